@@ -1,0 +1,61 @@
+import server/scenarios { Reply, anonymous, kill, start }
+import ./main
+
+with scenarios
+
+const scope = `{"name":"scope","endpoint":"http://lab.test/a"}`
+
+fn put(
+  name: Str,
+  settings: Str = `"tick_ps":100,"tolerance_ps":20`,
+  instruments: Str = scope,
+) -> Reply {
+  anonymous().put("/rigs/{name}", "\{{settings},\"instruments\":[{instruments}]}")
+}
+
+fn with_server(scene: fn()) { scenarios.run(main.main, scene) }
+
+test "a rig is created once, survives a crash and can be replaced" {
+  with_server(() => {
+    created = put("bench")
+    expect created.status() == 201 and created.int_at("probes") == 10
+    kill()
+    start([])
+    replaced = put("bench", `"tick_ps":50,"tolerance_ps":0`)
+    expect replaced.status() == 200 and replaced.int_at("tick_ps") == 50
+  })
+}
+
+test "settings that are missing or out of range are refused" {
+  with_server(() => {
+    for settings in [
+      `"tolerance_ps":20`,
+      `"tick_ps":100`,
+      `"tick_ps":0,"tolerance_ps":20`,
+      `"tick_ps":2.5,"tolerance_ps":20`,
+      `"tick_ps":1000000000001,"tolerance_ps":20`,
+      `"tick_ps":100,"tolerance_ps":-1`,
+      `"tick_ps":100,"tolerance_ps":20,"probes":1`,
+      `"tick_ps":100,"tolerance_ps":20,"probes":1001`,
+    ] {
+      expect put("bench", settings).status() == 400
+    }
+  })
+}
+
+test "a rig needs instruments, each with its own name and endpoint" {
+  with_server(() => {
+    same_name = `{"name":"scope","endpoint":"http://lab.test/b"}`
+    same_endpoint = `{"name":"pulser","endpoint":"http://lab.test/a"}`
+    expect put("bench", instruments: "").status() == 400
+    expect put("bench", instruments: "{scope},{same_name}").status() == 400
+    expect put("bench", instruments: "{scope},{same_endpoint}").status() == 400
+  })
+}
+
+test "a rig's name has to be safe in a path and a file name" {
+  with_server(() => {
+    expect put("Bench_2-b").status() == 201
+    for name in ["a%20b", "a%22b", "a.b", "a".repeat(65)] { expect put(name).status() == 400 }
+  })
+}
