@@ -7,3 +7,7 @@ pub type Tick = Int where 1 <= it <= one_second
 
 // The most that two probes of a stable instrument may differ by.
 pub type Tolerance = Int where 0 <= it <= one_second
+
+// When an instrument saw a pulse, counted from when the source fired it. An instrument's own offset
+// can make this negative.
+pub type Arrival = Int where -one_second <= it <= one_second
