@@ -1,0 +1,57 @@
+// Fires probe pulses through the instruments' endpoints. README.md describes the protocol.
+import json { Json }
+import tasks
+import web
+import ./rig { Rig }
+import ./skew { Fault, Probed }
+import ./units { Arrival }
+
+// The hosts that the operator lets instruments be at. No other is ever called.
+pub data Lab { hosts: List<Url> }
+
+data Reading is Json { arrival_ps: Arrival }
+
+// Fires one pulse. An extra pulse does no harm, so one that gets no answer is fired again.
+fn Lab.fire(self, endpoint: Str) -> Arrival {
+  pulse = web.Request { method: "POST", effect: :repeatable, timeout: 5s, max_body: 65_536 }
+  retry = web.Retry {
+    max_attempts: 3,
+    respect_retry_after: false,
+    budget: false,
+    keep_last_response: true,
+  }
+
+  sent = web.with_retries(pulse, retry, () => {
+    web.send_listed(@hosts, web.full_url(endpoint), pulse) catch _ { :not_sent(:denied) }
+  })
+
+  match sent {
+    :response(response) => {
+      if not response.ok() { fail Fault.bad_reply }
+      reading = response.parse_json<Reading>() catch _ { fail Fault.bad_reply }
+      reading.arrival_ps
+    }
+    :too_large(_, _) | :truncated(_, _) => fail Fault.bad_reply
+    :not_sent(_) | :invalid(_) | :lost(_) | :timed_out | :canceled(_) => fail Fault.unreachable
+  }
+}
+
+// Probes every instrument of the rig, or returns none if the task is canceled first.
+//
+// The instruments share a trigger source, so one pulse is fired at a time. They take turns, so that
+// a drift during the session affects them all alike, and isn't taken for skew.
+pub fn Lab.probe(self, rig: Rig) -> List<Probed>? {
+  var results = rig.instruments.map(instrument => Probed { name: instrument.name })
+  for _ in 0..rig.probes {
+    for i, instrument in rig.instruments {
+      edit probed = results[i]
+      if probed.fault is not none { continue }
+      probed.readings.push(@fire(instrument.endpoint)) catch fault { probed.fault = fault }
+
+      // A pulse that was canceled says nothing about the instrument.
+      if tasks.is_canceled() { return none }
+    }
+  }
+
+  results
+}

@@ -1,0 +1,86 @@
+// These tests play an instrument byte by byte, on a simulated network.
+import client
+import fake_net
+import server/fakes
+import ./rig { Instrument }
+
+with fake_net, Http = client.new_pool()
+
+fn lab() -> Lab { Lab { hosts: ["http://127.0.0.1:5025"] } }
+
+fn reply(body: Str, status: Int = 200) -> Text {
+  "HTTP/1.1 {status} X\r\nconnection: close\r\ncontent-length: {body.size}\r\n\r\n{body}"
+}
+
+fn rig_at(endpoint: Str) -> Rig {
+  Rig {
+    tick_ps: 100,
+    tolerance_ps: 20,
+    probes: 2,
+    instruments: [Instrument { name: "scope", endpoint }],
+  }
+}
+
+// Probes twice an instrument that sends these replies in turn, and is then switched off.
+fn probe_with(replies: [Text]) -> Probed {
+  (results, _) = tasks.all(
+    () => lab().probe(rig_at("http://127.0.0.1:5025/probe")),
+    () => {
+      for bytes in replies { _ = fakes.serve_once(5025, bytes) }
+    },
+  )
+
+  (results else panic("nothing canceled it"))[0]
+}
+
+fn saw(arrival: Int) -> Text { reply("\{\"arrival_ps\":{arrival},\"model\":\"DS-4\"}") }
+
+test "a pulse is a POST to the endpoint" {
+  (arrival, request) = tasks.all(
+    () => lab().fire("http://127.0.0.1:5025/probe?channel=2"),
+    () => fakes.serve_once(5025, saw(4200)),
+  )
+
+  expect arrival == 4200 and request.starts_with("POST /probe?channel=2 HTTP/1.1\r\n")
+}
+
+test "every reading is recorded, in order" {
+  expect probe_with([saw(4200), saw(-7)]) == Probed { name: "scope", readings: [4200, -7] }
+}
+
+test "a pulse is fired again if the instrument is busy or hangs up" {
+  probed = probe_with([reply("", 503), "", saw(4200), saw(4201)])
+  expect probed == Probed { name: "scope", readings: [4200, 4201] }
+}
+
+test "an instrument that goes away is unreachable, and keeps its readings" {
+  expect probe_with([saw(4200)]) == Probed { name: "scope", readings: [4200], fault: :unreachable }
+}
+
+test "a reply without a whole number of picoseconds is never taken for a reading" {
+  bad = each(
+    reply(`{}`),
+    reply(`{"arrival_ps":null}`),
+    reply(`{"arrival_ps":41.5}`),
+    reply(`{"arrival_ps":1000000000001}`),
+    reply("4200"),
+    reply(`{"arrival_ps":4200}`, 500),
+    reply(`{"arrival_ps":4200}`, 302),
+  )
+
+  expect probe_with([bad]) == Probed { name: "scope", fault: :bad_reply }
+}
+
+test "a host that isn't listed is never called" {
+  (results, request) = tasks.all(
+    () => lab().probe(rig_at("http://127.0.0.1:5026/probe")),
+    () => tasks.limit_waits(1m, () => fakes.serve_once(5026, saw(4200))),
+  )
+
+  expect request == "" and results == [Probed { name: "scope", fault: :unreachable }]
+}
+
+test "a session that's canceled has no results" {
+  rig = rig_at("http://127.0.0.1:5025/probe")
+  expect tasks.cancel_when(() => lab().probe(rig), () => { _ = tasks.sleep(1ms) }) is none
+}
