@@ -8,6 +8,7 @@ import server/auth
 import server/config
 import server/http
 import server/saved_state
+import ./probe { Lab }
 import ./rig_routes
 import ./state { database }
 
@@ -21,11 +22,12 @@ pub fn main() {
   system.private_file_modes()  // so that this machine's other users can't read what it saves
   host = settings.host("HOST") else "127.0.0.1"
   port = settings.port("PORT") else 8080
+  lab = Lab.from_settings()
   http_config = http.Config { max_body: 1 << 20 }
 
   // Check the settings first, since opening the data may upgrade it, and that can't be undone.
   http_config.validate(host)
-  with saved_state.Store = database.open() {
+  with saved_state.Store = database.open(), settings.Given = settings.give(lab) {
     cores.each(config.core_count(port), _ => {
       http.serve(
         host,

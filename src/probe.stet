@@ -1,5 +1,7 @@
 // Fires probe pulses through the instruments' endpoints. README.md describes the protocol.
 import json { Json }
+import net
+import settings
 import tasks
 import web
 import ./rig { Rig }
@@ -8,6 +10,19 @@ import ./units { Arrival }
 
 // The hosts that the operator lets instruments be at. No other is ever called.
 pub data Lab { hosts: List<Url> }
+
+pub fn Lab.from_settings() -> Lab {
+  hosts = settings.hosts("INSTRUMENT_HOSTS") else fail settings.invalid(
+    "INSTRUMENT_HOSTS",
+    "set it to the instruments' hosts, with commas between them",
+  )
+  Lab { hosts }
+}
+
+pub fn Lab.allows(self, endpoint: Str) -> Bool {
+  _ = net.check_allowed_url(@hosts, endpoint) catch _ { return false }
+  true
+}
 
 data Reading is Json { arrival_ps: Arrival }
 

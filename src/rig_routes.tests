@@ -13,7 +13,9 @@ fn put(
   anonymous().put("/rigs/{name}", "\{{settings},\"instruments\":[{instruments}]}")
 }
 
-fn with_server(scene: fn()) { scenarios.run(main.main, scene) }
+fn with_server(scene: fn()) {
+  scenarios.run(main.main, settings: ["INSTRUMENT_HOSTS=lab.test:80"], scene)
+}
 
 test "a rig is created once, survives a crash and can be replaced" {
   with_server(() => {
@@ -21,6 +23,7 @@ test "a rig is created once, survives a crash and can be replaced" {
     expect created.status() == 201 and created.int_at("probes") == 10
     kill()
     start([])
+    expect anonymous().get("/rigs/bench").body == created.body
     replaced = put("bench", `"tick_ps":50,"tolerance_ps":0`)
     expect replaced.status() == 200 and replaced.int_at("tick_ps") == 50
   })
@@ -57,5 +60,32 @@ test "a rig's name has to be safe in a path and a file name" {
   with_server(() => {
     expect put("Bench_2-b").status() == 201
     for name in ["a%20b", "a%22b", "a.b", "a".repeat(65)] { expect put(name).status() == 400 }
+  })
+}
+
+test "an endpoint has to be at a listed host" {
+  with_server(() => {
+    for endpoint in [
+      "http://elsewhere.test/a",
+      "http://lab.test:81/a",
+      "http://lab.test@elsewhere.test/a",
+      "http://lab.test.elsewhere.test/a",
+      "ftp://lab.test/a",
+      "lab.test",
+    ] {
+      refused = put("bench", instruments: "{scope},\{\"name\":\"b\",\"endpoint\":\"{endpoint}\"}")
+      expect refused.status() == 400 and refused.contains("instruments[1].endpoint")
+    }
+
+    expect anonymous().get("/rigs/bench").status() == 404
+  })
+}
+
+test "rigs are listed by name, a page at a time" {
+  with_server(() => {
+    for name in ["c", "a", "b"] { _ = put(name) }
+    first = anonymous().get("/rigs?limit=2")
+    expect first.json_at("rigs") == `["a","b"]`
+    expect anonymous().get("/rigs?cursor={first.text_at("next")}").body == `{"rigs":["c"]}`
   })
 }
