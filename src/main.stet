@@ -8,12 +8,14 @@ import server/auth
 import server/config
 import server/http
 import server/saved_state
+import ./calibration_routes
 import ./probe { Lab }
 import ./rig_routes
 import ./state { database }
 
 fn add_routes(edit router: http.Router<()>) {
   rig_routes.add_routes(edit router)
+  calibration_routes.add_routes(edit router)
   router.health("/healthz", () => true)
 }
 

@@ -1,0 +1,34 @@
+// The routes that ask for a calibration and show its results.
+import error
+import server/http { Anyone, NoLimit, Request, Response }
+import server/rules
+import server/verbs { Verbs }
+import ./calibration { Calibration }
+import ./report { Report, report }
+import ./state { database }
+
+pub fn add_routes(edit router: http.Router<()>) {
+  router.write("POST /rigs/:rig/calibrations", start)
+  router.read("GET /rigs/:rig/calibrations/:number", show)
+}
+
+fn start(_: Anyone<NoLimit>, request: Request, rig: Str) -> Response {
+  database.write(request, rules.no_caller(), (state, tx) => {
+    setup = error.found(state.rigs.get(rig))
+    if state.calibrations.find(it => it.pending, rig) is not none {
+      fail error.conflict("the rig's last calibration is still pending", code: "rig_busy")
+    }
+
+    number = state.calibrations.count_under(rig) + 1
+    calibration = Calibration { requested_at: tx.now, setup }
+    state.calibrations.insert((rig, number), calibration)
+    http.json_of(202, report((rig, number), calibration))
+      .header("location", "/rigs/{rig}/calibrations/{number}")
+  })
+}
+
+fn show(_: Anyone, request: Request, rig: Str, number: Int) -> Report {
+  database.read(request, state => {
+    report((rig, number), error.found(state.calibrations.get((rig, number))))
+  })
+}

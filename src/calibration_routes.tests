@@ -1,0 +1,34 @@
+import tasks
+import server/scenarios { anonymous, set_peer }
+import ./bench { define, fetch, request, with_server }
+
+with scenarios
+
+test "a calibration is pending at first, and each rig numbers its own" {
+  with_server(() => {
+    set_peer("bench", :slow(1s), optional: true)
+    for rig in ["east", "west"] {
+      define(rig, ["scope"])
+      accepted = request(rig)
+      expect accepted.status() == 202 and accepted.int_at("number") == 1
+      expect anonymous().get(accepted.header("location")).text_at("status") == "pending"
+    }
+  })
+}
+
+test "a rig or a calibration that doesn't exist gets 404" {
+  with_server(() => {
+    define("east", ["scope"])
+    expect request("west").status() == 404
+    for number in [-1, 0, 1] { expect fetch("east", number).status() == 404 }
+  })
+}
+
+test "when three engineers ask at once, the rig is calibrated for only one" {
+  with_server(() => {
+    set_peer("bench", :slow(4s), optional: true)
+    define("east", ["scope"])
+    statuses = simulate(only: [], () => tasks.map_index(3, _ => request("east").status()))
+    expect statuses.sorted() == [202, 409, 409]
+  })
+}
