@@ -1,7 +1,37 @@
 // What the scenes share: the real server, beside a bench of fake instruments.
 import json
-import server/scenarios { Reply, anonymous, peer_address }
+import server/scenarios {
+  FakeResponse, PeerRequest, Peers, Reply, anonymous, becomes_true, peer_address,
+}
 import ./main
+
+// Each instrument is at /NAME. It sends its readings in turn, and then starts them again.
+pub shared type Bench {
+  pub readings: Map<Text, List<Int>> = Map(),
+  pub pulses: List<Text> = [],  // the instrument that each pulse went to
+}
+
+pub Bench is Peers {
+  fn respond(edit self, call: PeerRequest) -> FakeResponse {
+    ["POST", name] = call.route else return FakeResponse { status: 404 }
+    turn = @pulses.count(earlier => earlier == name)
+    @pulses.push(name)
+    readings = @readings.get(name) else return FakeResponse { status: 404 }
+    body = json.object().put("arrival_ps", readings[turn % readings.size]).finish()
+    FakeResponse { body, delay_ms: 100 }
+  }
+}
+
+pub fn usual_bench() -> Bench {
+  Bench {
+    readings: Map.of_pairs([
+      ("scope", [1010, 1000, 1020]),
+      ("pulser", [1980]),
+      ("digitizer", [1500]),
+      ("loose", [9000, 9021, 9000]),
+    ]),
+  }
+}
 
 pub fn with_server(scene: fn()) {
   host = peer_address("bench").trim_prefix("http://").trim_suffix("/")
@@ -26,3 +56,10 @@ pub fn request(rig: Str) -> Reply { anonymous().post("/rigs/{rig}/calibrations",
 pub fn fetch(rig: Str, number: Int) -> Reply {
   anonymous().get("/rigs/{rig}/calibrations/{number}")
 }
+
+pub fn wait_until_ended(rig: Str, number: Int) -> Reply {
+  expect becomes_true(2m, () => fetch(rig, number).text_at("status") != "pending")
+  fetch(rig, number)
+}
+
+pub fn calibrate(rig: Str) -> Reply { wait_until_ended(rig, request(rig).int_at("number")) }

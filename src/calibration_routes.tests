@@ -1,12 +1,11 @@
 import tasks
-import server/scenarios { anonymous, set_peer }
-import ./bench { define, fetch, request, with_server }
+import server/scenarios { Peers, anonymous, set_peer }
+import ./bench { define, fetch, request, usual_bench, with_server }
 
-with scenarios
+with scenarios, Peers = usual_bench()
 
 test "a calibration is pending at first, and each rig numbers its own" {
   with_server(() => {
-    set_peer("bench", :slow(1s), optional: true)
     for rig in ["east", "west"] {
       define(rig, ["scope"])
       accepted = request(rig)

@@ -1,6 +1,7 @@
 // A service that measures the trigger skew of a rig's instruments, and computes the delays that
 // line them up. NOTES.md lists the rules that must always hold.
 
+import client
 import cores
 import settings
 import system
@@ -11,11 +12,13 @@ import server/saved_state
 import ./calibration_routes
 import ./probe { Lab }
 import ./rig_routes
+import ./sessions
 import ./state { database }
 
 fn add_routes(edit router: http.Router<()>) {
   rig_routes.add_routes(edit router)
   calibration_routes.add_routes(edit router)
+  router.background(sessions.run)
   router.health("/healthz", () => true)
 }
 
@@ -31,15 +34,17 @@ pub fn main() {
   http_config.validate(host)
   with saved_state.Store = database.open(), settings.Given = settings.give(lab) {
     cores.each(config.core_count(port), _ => {
-      http.serve(
-        host,
-        port,
-        http_config,
-        auth.no_sign_in,
-        http.coded_errors,
-        add_routes,
-        store: database.upkeep(),
-      )
+      with Http = client.new_pool() {
+        http.serve(
+          host,
+          port,
+          http_config,
+          auth.no_sign_in,
+          http.coded_errors,
+          add_routes,
+          store: database.upkeep(),
+        )
+      }
     })
   }
 }

@@ -1,6 +1,9 @@
 // A calibration as an engineer sees it.
 import json { Json }
 import ./calibration { Calibration, CalibrationId }
+import ./rig { Instrument }
+import ./skew { Fault, Finding }
+import ./units { Arrival }
 
 pub type Status = pending | done | interrupted
 
@@ -13,6 +16,60 @@ pub data Report is Json {
   tick_ps: Int,
   tolerance_ps: Int,
   probes: Int,
+  instruments: List<InstrumentReport>,  // empty unless it's done
+}
+
+pub type InstrumentStatus = aligned | unstable | unmeasured
+
+pub data InstrumentReport is Json {
+  name: Text,
+  endpoint: Text,
+  status: InstrumentStatus,
+  fault: Fault?,
+  arrival_ps: Int?,
+  delay_ticks: Int?,
+  delay_ps: Int?,
+  spread_ps: Int?,
+  readings_ps: List<Arrival>,
+}
+
+fn instrument_report(instrument: Instrument, finding: Finding) -> InstrumentReport {
+  // What's shown is what was computed, and only an aligned instrument is shown with a delay.
+  claim (result.status is :unstable) == (finding.outcome is :unstable)
+  claim match finding.outcome {
+    :aligned(a) => result.status is :aligned
+      and result.arrival_ps == a.arrival_ps
+      and result.delay_ticks == a.delay_ticks
+      and result.delay_ps == a.delay_ps
+    else => result.status is not :aligned
+      and result.arrival_ps is none
+      and result.delay_ticks is none
+      and result.delay_ps is none
+  }
+
+  alignment = if finding.outcome is :aligned(found) { some(found) } else { none }
+  InstrumentReport {
+    name: instrument.name,
+    endpoint: instrument.endpoint,
+    status: match finding.outcome {
+      :aligned(_) => :aligned
+      :unstable => :unstable
+      :unmeasured => :unmeasured
+    },
+    fault: finding.probed.fault,
+    arrival_ps: alignment?.arrival_ps,
+    delay_ticks: alignment?.delay_ticks,
+    delay_ps: alignment?.delay_ps,
+    spread_ps: finding.probed.spread(),
+    readings_ps: finding.probed.readings,
+  }
+}
+
+fn instrument_reports(calibration: Calibration) -> List<InstrumentReport> {
+  :done(results) = calibration.progress else return []
+  List.filled_by(results.findings.size, i => {
+    instrument_report(calibration.setup.instruments[i], results.findings[i])
+  })
 }
 
 pub fn report(id: CalibrationId, calibration: Calibration) -> Report {
@@ -29,5 +86,6 @@ pub fn report(id: CalibrationId, calibration: Calibration) -> Report {
     tick_ps: calibration.setup.tick_ps,
     tolerance_ps: calibration.setup.tolerance_ps,
     probes: calibration.setup.probes,
+    instruments: instrument_reports(calibration),
   }
 }

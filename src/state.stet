@@ -1,7 +1,7 @@
 // The stored data, and the rules that every change to it has to pass.
 import server/saved_state { Tx }
 import server/store
-import ./calibration { Calibration, CalibrationId }
+import ./calibration { Calibration, CalibrationId, Progress }
 import ./rig { Rig }
 
 pub type State {
@@ -21,6 +21,19 @@ CalibrationIndexes is store.Indexes<CalibrationId, Calibration> {
   fn add_keys(edit self, id: CalibrationId, calibration: Calibration) {
     if calibration.progress is :pending { @pending.add_unique(id.0) }
   }
+}
+
+pub fn State.pending_ids(self) -> List<CalibrationId> {
+  @calibrations.all_by(it => it.pending).keys()
+}
+
+// Does nothing if it has ended already, so it's safe to repeat after a save whose outcome is
+// unknown.
+pub fn State.end_calibration(edit self, id: CalibrationId, take progress: Progress) {
+  var calibration = @calibrations.get(id) else panic("no calibration is ever removed")
+  if calibration.progress is not :pending { return }
+  calibration.progress = progress
+  @calibrations.put(id, calibration)
 }
 
 pub State is saved_state.Stored {

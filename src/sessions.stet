@@ -1,0 +1,73 @@
+// Runs the pending calibrations in the background, a few at a time.
+import backoff
+import settings
+import system
+import tasks
+import server/rules
+import server/work_queue
+import ./calibration { CalibrationId, Progress, Results }
+import ./probe { Lab }
+import ./rig { Rig }
+import ./skew { Finding }
+import ./state { database }
+
+const worker_count = 4
+
+shared port Sessions = work_queue.Queue<CalibrationId, ()>
+
+// Runs until it's canceled. The queue needs no limit, since it has at most one job for each rig.
+pub fn run() {
+  with Sessions = work_queue.new(system.no_limit) {
+    _ = tasks.all(
+      feed_queue,
+      () => tasks.each_index(worker_count, _ => work_queue.worker(Sessions, run_session)),
+    )
+  }
+}
+
+// Queues each calibration once it has been saved. If the route did this, a request that was cut off
+// after its save would leave the rig pending, and a repeated request would be queued twice.
+fn feed_queue() {
+  var queued = Set<CalibrationId>()
+  loop {
+    pending = database.state().pending_ids()
+    for id in pending {
+      if not queued.has(id) { work_queue.add(Sessions, id) }
+    }
+
+    queued = Set.of(pending)
+    news = database.watch(state => state.pending_ids() != pending)
+    if not news.key.wait_until(test: () => news.is_due()) { return }
+  }
+}
+
+fn run_session(id: CalibrationId) {
+  calibration = database.state().calibrations.get(id) else panic("no calibration is ever removed")
+
+  // Even a session that panics has to end, or its rig would stay busy.
+  findings = tasks.isolated(() => measure(calibration.setup)) catch stop {
+    Log.line("calibration {id.1} of {id.0} was stopped: {stop}")
+    none
+  }
+
+  if tasks.is_canceled() { return }
+
+  // If the disk is full, the findings wait here until there's room.
+  backoff.retry_any_failure(() => save(id, findings), max_attempts: system.no_limit, max_delay: 10s)
+}
+
+fn measure(rig: Rig) -> List<Finding>? {
+  probed = try settings.Given<Lab>.get().probe(rig)
+  skew.calibrate(probed, rig.tick_ps, rig.tolerance_ps)
+}
+
+fn save(id: CalibrationId, findings: List<Finding>?) {
+  database.change(rules.no_caller(), (state, tx) => {
+    progress: Progress = match findings {
+      some(found) => :done(Results { finished_at: tx.now, findings: found })
+      none => :interrupted
+    }
+
+    state.end_calibration(id, progress)
+  })
+}
