@@ -9,16 +9,17 @@ import server/auth
 import server/config
 import server/http
 import server/saved_state
+import ./calibration { CalibrationId }
 import ./calibration_routes
 import ./probe { Lab }
 import ./rig_routes
 import ./sessions
 import ./state { database }
 
-fn add_routes(edit router: http.Router<()>) {
+fn add_routes(edit router: http.Router<()>, leftovers: [CalibrationId]) {
   rig_routes.add_routes(edit router)
   calibration_routes.add_routes(edit router)
-  router.background(sessions.run)
+  router.background(() => sessions.run(leftovers))
   router.health("/healthz", () => true)
 }
 
@@ -33,6 +34,7 @@ pub fn main() {
   // Check the settings first, since opening the data may upgrade it, and that can't be undone.
   http_config.validate(host)
   with saved_state.Store = database.open(), settings.Given = settings.give(lab) {
+    leftovers = database.state().pending_ids()
     cores.each(config.core_count(port), _ => {
       with Http = client.new_pool() {
         http.serve(
@@ -41,7 +43,7 @@ pub fn main() {
           http_config,
           auth.no_sign_in,
           http.coded_errors,
-          add_routes,
+          router => add_routes(edit router, leftovers),
           store: database.upkeep(),
         )
       }

@@ -15,8 +15,12 @@ const worker_count = 4
 
 shared port Sessions = work_queue.Queue<CalibrationId, ()>
 
-// Runs until it's canceled. The queue needs no limit, since it has at most one job for each rig.
-pub fn run() {
+// Runs until it's canceled. `leftovers` are the calibrations that an earlier process left pending.
+// They aren't resumed, since by now the rig may be in a real run, which pulses would spoil.
+pub fn run(leftovers: [CalibrationId]) {
+  for id in leftovers { end(id, none) }
+
+  // The queue needs no limit, since it has at most one job for each rig.
   with Sessions = work_queue.new(system.no_limit) {
     _ = tasks.all(
       feed_queue,
@@ -50,10 +54,7 @@ fn run_session(id: CalibrationId) {
     none
   }
 
-  if tasks.is_canceled() { return }
-
-  // If the disk is full, the findings wait here until there's room.
-  backoff.retry_any_failure(() => save(id, findings), max_attempts: system.no_limit, max_delay: 10s)
+  if not tasks.is_canceled() { end(id, findings) }
 }
 
 fn measure(rig: Rig) -> List<Finding>? {
@@ -61,13 +62,17 @@ fn measure(rig: Rig) -> List<Finding>? {
   skew.calibrate(probed, rig.tick_ps, rig.tolerance_ps)
 }
 
-fn save(id: CalibrationId, findings: List<Finding>?) {
-  database.change(rules.no_caller(), (state, tx) => {
-    progress: Progress = match findings {
-      some(found) => :done(Results { finished_at: tx.now, findings: found })
-      none => :interrupted
-    }
+// Saves a calibration as done, or as interrupted if there are no findings. If the disk is full,
+// this waits until there's room.
+fn end(id: CalibrationId, findings: List<Finding>?) {
+  progress: Progress = match findings {
+    some(found) => :done(Results { finished_at: Clock.now(), findings: found })
+    none => :interrupted
+  }
 
-    state.end_calibration(id, progress)
-  })
+  backoff.retry_any_failure(
+    () => database.change(rules.no_caller(), (state, _) => state.end_calibration(id, progress)),
+    max_attempts: system.no_limit,
+    max_delay: 10s,
+  )
 }

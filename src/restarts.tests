@@ -1,0 +1,108 @@
+// What becomes of a calibration when the server stops, or its disk or network fails.
+import server/scenarios {
+  Peers, anonymous, kill, power_loss, send_sigterm, set_disk_fault, start, wait,
+}
+import ./bench { calibrate, define, fetch, request, usual_bench, wait_until_ended, with_server }
+
+with scenarios, Peers = usual_bench()
+
+type Stop = crash | power_cut | shutdown
+
+fn stop(how: Stop) {
+  match how {
+    :crash => kill()
+    :power_cut => power_loss()
+    :shutdown => send_sigterm()
+  }
+}
+
+test "a finished calibration is the same after a restart" {
+  with_server(() => {
+    define("east", ["scope", "pulser", "loose", "absent"])
+    done = calibrate("east")
+    stop(each(Stop.all))
+    start([])
+    expect fetch("east", 1).body == done.body
+  })
+}
+
+test "a restart interrupts a session, which fires no more pulses and gives no delays" {
+  with_server(() => {
+    define("east", ["scope", "pulser"])
+    _ = request("east")
+    wait(250ms)
+    stop(each(Stop.all))
+    fired = Peers.pulses.size
+    expect 0 < fired < 6
+
+    start([])
+    interrupted = wait_until_ended("east", 1)
+    expect interrupted.text_at("status") == "interrupted"
+    expect interrupted.int_at("instruments.size") == 0
+    wait(10s)
+    expect Peers.pulses.size == fired
+    expect calibrate("east").int_at("instruments.0.delay_ticks") == 9
+  })
+}
+
+test "findings wait for room on a full disk, without being probed again" {
+  with_server(() => {
+    define("east", ["scope", "pulser"])
+    _ = request("east")
+    set_disk_fault(:full)
+    wait(1m)
+    expect fetch("east", 1).text_at("status") == "pending"
+    set_disk_fault(:ok)
+    expect wait_until_ended("east", 1).int_at("instruments.0.delay_ticks") == 9
+    expect Peers.pulses.size == 6
+  })
+}
+
+test "a host that's taken off the list gets no more pulses" {
+  with_server(() => {
+    define("east", ["scope"])
+    kill()
+    start(["INSTRUMENT_HOSTS=elsewhere.test"])
+    expect calibrate("east").text_at("instruments.0.fault") == "unreachable"
+    expect Peers.pulses.is_empty()
+  })
+}
+
+test "whatever fails, a calibration ends, gives no wrong delay and frees its rig" {
+  set_time_limit(120s)
+  with_server(() => {
+    define("east", ["digitizer", "pulser"])
+    engineer = anonymous().with_header("idempotency-key", "k")
+    simulate(() => {
+      _ = engineer.post("/rigs/east/calibrations", "")
+      wait(1s)
+    })
+
+    expect engineer.post("/rigs/east/calibrations", "").int_at("number") == 1
+    ended = wait_until_ended("east", 1)
+    if ended.text_at("status") == "done" {
+      is_aligned = [0, 1].map(i => ended.text_at("instruments.{i}.status") == "aligned")
+      if is_aligned[0] {
+        expect ended.int_at("instruments.0.delay_ticks") == if is_aligned[1] { 4 } else { 0 }
+      }
+
+      if is_aligned[1] { expect ended.int_at("instruments.1.delay_ticks") == 0 }
+    }
+
+    next = calibrate("east")
+    expect next.int_at("number") == 2 and next.int_at("instruments.0.delay_ticks") == 4
+  })
+}
+
+test "the server starts on a full disk, even with a session to interrupt" {
+  with_server(() => {
+    define("east", ["scope", "pulser"])
+    _ = request("east")
+    kill()
+    set_disk_fault(:full)
+    start([])
+    expect fetch("east", 1).text_at("status") == "pending"
+    set_disk_fault(:ok)
+    expect wait_until_ended("east", 1).text_at("status") == "interrupted"
+  })
+}
