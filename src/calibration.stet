@@ -12,3 +12,9 @@ pub type Progress = pending | done(Results) | interrupted
 
 // `setup` is the rig as it was at the request, so a later edit of the rig doesn't reach it.
 pub data Calibration { requested_at: Moment, setup: Rig, progress: Progress = :pending }
+
+// There are none unless it's done.
+pub fn Calibration.findings(self) -> [Finding] {
+  :done(results) = @progress else return []
+  results.findings
+}

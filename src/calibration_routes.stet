@@ -1,14 +1,17 @@
 // The routes that ask for a calibration and show its results.
 import error
+import json { Json }
 import server/http { Anyone, NoLimit, Request, Response }
 import server/rules
 import server/verbs { Verbs }
 import ./calibration { Calibration }
-import ./report { Report, report }
+import ./paging { Paging }
+import ./report { Report, Summary, report, summary }
 import ./state { database }
 
 pub fn add_routes(edit router: http.Router<()>) {
   router.write("POST /rigs/:rig/calibrations", start)
+  router.read("GET /rigs/:rig/calibrations", list)
   router.read("GET /rigs/:rig/calibrations/:number", show)
 }
 
@@ -24,6 +27,20 @@ fn start(_: Anyone<NoLimit>, request: Request, rig: Str) -> Response {
     state.calibrations.insert((rig, number), calibration)
     http.json_of(202, report((rig, number), calibration))
       .header("location", "/rigs/{rig}/calibrations/{number}")
+  })
+}
+
+data History is Json { calibrations: List<Summary>, next: Text? }
+
+// The newest comes first.
+fn list(_: Anyone, request: Request, rig: Str, paging: Paging) -> History {
+  database.read(request, state => {
+    if not state.rigs.has(rig) { fail error.not_found() }
+    page = state.calibrations.all()
+      .under(rig)
+      .reversed()
+      .page(paging.cursor, paging.limit, (id, calibration) => summary(id, calibration))
+    History { calibrations: page.items, next: page.next }
   })
 }
 

@@ -1,6 +1,6 @@
 import tasks
 import server/scenarios { Peers, anonymous, set_peer }
-import ./bench { define, fetch, request, usual_bench, with_server }
+import ./bench { calibrate, define, fetch, request, usual_bench, with_server }
 
 with scenarios, Peers = usual_bench()
 
@@ -19,6 +19,7 @@ test "a rig or a calibration that doesn't exist gets 404" {
   with_server(() => {
     define("east", ["scope"])
     expect request("west").status() == 404
+    expect anonymous().get("/rigs/west/calibrations").status() == 404
     for number in [-1, 0, 1] { expect fetch("east", number).status() == 404 }
   })
 }
@@ -29,5 +30,24 @@ test "when three engineers ask at once, the rig is calibrated for only one" {
     define("east", ["scope"])
     statuses = simulate(only: [], () => tasks.map_index(3, _ => request("east").status()))
     expect statuses.sorted() == [202, 409, 409]
+  })
+}
+
+test "a rig's history has only its own calibrations, newest first" {
+  with_server(() => {
+    define("east-2", ["scope"])
+    _ = calibrate("east-2")
+    define("east", ["pulser", "scope", "loose", "digitizer", "absent"])
+    for _ in 0..2 { _ = calibrate("east") }
+    _ = request("east")
+
+    first = anonymous().get("/rigs/east/calibrations?limit=2")
+    expect first.int_at("calibrations.0.number") == 3
+    expect first.text_at("calibrations.0.status") == "pending"
+    expect first.int_at("calibrations.1.largest_delay_ps") == 900
+    expect first.json_at("calibrations.1.without_delay") == `["loose","absent"]`
+
+    second = anonymous().get("/rigs/east/calibrations?cursor={first.text_at("next")}")
+    expect second.int_at("calibrations.size") == 1 and second.int_at("calibrations.0.number") == 1
   })
 }

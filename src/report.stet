@@ -1,4 +1,5 @@
 // A calibration as an engineer sees it.
+import format { Flat }
 import json { Json }
 import ./calibration { Calibration, CalibrationId }
 import ./rig { Instrument }
@@ -7,7 +8,7 @@ import ./units { Arrival }
 
 pub type Status = pending | done | interrupted
 
-pub data Report is Json {
+pub data Summary is Json {
   rig: Text,
   number: Int,
   status: Status,
@@ -16,8 +17,12 @@ pub data Report is Json {
   tick_ps: Int,
   tolerance_ps: Int,
   probes: Int,
-  instruments: List<InstrumentReport>,  // empty unless it's done
+  largest_delay_ps: Int?,
+  without_delay: List<Text>,  // the instruments that are unstable or unmeasured
 }
+
+// It has no instruments unless it's done.
+pub data Report is Json { summary: Flat<Summary>, instruments: List<InstrumentReport> }
 
 pub type InstrumentStatus = aligned | unstable | unmeasured
 
@@ -47,7 +52,7 @@ fn instrument_report(instrument: Instrument, finding: Finding) -> InstrumentRepo
       and result.delay_ps is none
   }
 
-  alignment = if finding.outcome is :aligned(found) { some(found) } else { none }
+  alignment = finding.alignment()
   InstrumentReport {
     name: instrument.name,
     endpoint: instrument.endpoint,
@@ -66,14 +71,16 @@ fn instrument_report(instrument: Instrument, finding: Finding) -> InstrumentRepo
 }
 
 fn instrument_reports(calibration: Calibration) -> List<InstrumentReport> {
-  :done(results) = calibration.progress else return []
-  List.filled_by(results.findings.size, i => {
-    instrument_report(calibration.setup.instruments[i], results.findings[i])
-  })
+  findings = calibration.findings()
+  List.filled_by(
+    findings.size,
+    i => instrument_report(calibration.setup.instruments[i], findings[i]),
+  )
 }
 
-pub fn report(id: CalibrationId, calibration: Calibration) -> Report {
-  Report {
+pub fn summary(id: CalibrationId, calibration: Calibration) -> Summary {
+  findings = calibration.findings()
+  Summary {
     rig: id.0,
     number: id.1,
     status: match calibration.progress {
@@ -86,6 +93,13 @@ pub fn report(id: CalibrationId, calibration: Calibration) -> Report {
     tick_ps: calibration.setup.tick_ps,
     tolerance_ps: calibration.setup.tolerance_ps,
     probes: calibration.setup.probes,
-    instruments: instrument_reports(calibration),
+    largest_delay_ps: findings.filter_map(finding => finding.alignment()?.delay_ps).max(),
+    without_delay: findings
+      .filter(finding => finding.alignment() is none)
+      .map(finding => finding.probed.name),
   }
+}
+
+pub fn report(id: CalibrationId, calibration: Calibration) -> Report {
+  Report { summary: Flat(summary(id, calibration)), instruments: instrument_reports(calibration) }
 }

@@ -14,6 +14,10 @@ pub type Outcome = aligned(Alignment) | unstable | unmeasured
 
 pub data Finding { probed: Probed, outcome: Outcome }
 
+pub fn Finding.alignment(self) -> Alignment? {
+  if @outcome is :aligned(alignment) { alignment } else { none }
+}
+
 type Verdict = stable(Arrival) | unstable | unmeasured
 
 // Returns how far apart the earliest and the latest reading are, or none if there are no readings.
