@@ -4,15 +4,17 @@ import json { Json }
 import server/http { Anyone, NoLimit, Request, Response }
 import server/rules
 import server/verbs { Verbs }
-import ./calibration { Calibration }
+import ./calibration { Calibration, CalibrationId }
+import ./comparison { Comparison }
 import ./paging { Paging }
 import ./report { Report, Summary, report, summary }
-import ./state { database }
+import ./state { State, database }
 
 pub fn add_routes(edit router: http.Router<()>) {
   router.write("POST /rigs/:rig/calibrations", start)
   router.read("GET /rigs/:rig/calibrations", list)
   router.read("GET /rigs/:rig/calibrations/:number", show)
+  router.read("GET /rigs/:rig/comparison", compare)
 }
 
 fn start(_: Anyone<NoLimit>, request: Request, rig: Str) -> Response {
@@ -47,5 +49,25 @@ fn list(_: Anyone, request: Request, rig: Str, paging: Paging) -> History {
 fn show(_: Anyone, request: Request, rig: Str, number: Int) -> Report {
   database.read(request, state => {
     report((rig, number), error.found(state.calibrations.get((rig, number))))
+  })
+}
+
+fn finished_report(state: State, id: CalibrationId) -> Report {
+  calibration = error.found(state.calibrations.get(id))
+  if calibration.progress is not :done(_) {
+    fail error.conflict("the calibration is pending or was interrupted", code: "not_done")
+  }
+
+  report(id, calibration)
+}
+
+data Pair is http.Query { from: Int, to: Int }
+
+fn compare(_: Anyone, request: Request, rig: Str, pair: Pair) -> Comparison {
+  database.read(request, state => {
+    comparison.compare(
+      finished_report(state, (rig, pair.from)),
+      finished_report(state, (rig, pair.to)),
+    )
   })
 }
