@@ -1,13 +1,16 @@
 // The routes that ask for a calibration and show its results.
 import error
 import json { Json }
+import time
 import server/http { Anyone, NoLimit, Request, Response }
 import server/rules
+import server/sheets
 import server/verbs { Verbs }
 import ./calibration { Calibration, CalibrationId }
 import ./comparison { Comparison }
 import ./paging { Paging }
 import ./report { Report, Summary, report, summary }
+import ./spreadsheet
 import ./state { State, database }
 
 pub fn add_routes(edit router: http.Router<()>) {
@@ -15,6 +18,8 @@ pub fn add_routes(edit router: http.Router<()>) {
   router.read("GET /rigs/:rig/calibrations", list)
   router.read("GET /rigs/:rig/calibrations/:number", show)
   router.read("GET /rigs/:rig/comparison", compare)
+  router.read("GET /rigs/:rig/calibrations/:number/sheet.csv", download_one)
+  router.read("GET /rigs/:rig/history.csv", download_history)
 }
 
 fn start(_: Anyone<NoLimit>, request: Request, rig: Str) -> Response {
@@ -69,5 +74,40 @@ fn compare(_: Anyone, request: Request, rig: Str, pair: Pair) -> Comparison {
       finished_report(state, (rig, pair.from)),
       finished_report(state, (rig, pair.to)),
     )
+  })
+}
+
+fn download_one(_: Anyone, request: Request, rig: Str, number: Int) -> Response {
+  database.read(request, state => {
+    var sheet = spreadsheet.new()
+    spreadsheet.add(edit sheet, finished_report(state, (rig, number)))
+    sheets.download("{rig}-calibration-{number}.csv", sheet)
+  })
+}
+
+// Days in UTC, including both ends.
+data Period is http.Query { from: time.Date?, to: time.Date? }
+
+fn Period.includes(self, moment: Moment) -> Bool {
+  day = time.date(moment)
+  (@from else day) <= day <= (@to else day)
+}
+
+// The oldest comes first.
+fn download_history(_: Anyone, request: Request, rig: Str, period: Period) -> Response {
+  if period.from is some(from) and period.to is some(to) and to < from {
+    fail error.with_field(error.bad_request("can't be before `from`"), "to")
+  }
+
+  database.read(request, state => {
+    if not state.rigs.has(rig) { fail error.not_found() }
+    var sheet = spreadsheet.new()
+    for row in state.calibrations.all().under(rig) {
+      if period.includes(row.value().requested_at) {
+        spreadsheet.add(edit sheet, report(row.key(), row.value()))
+      }
+    }
+
+    sheets.download("{rig}-history.csv", sheet)
   })
 }

@@ -1,0 +1,79 @@
+import server/scenarios { Peers, Reply, anonymous, day, move_clock }
+import ./bench { calibrate, define, request, usual_bench, with_server }
+
+with scenarios, Peers = usual_bench()
+
+// Returns the cells under a heading.
+fn column(sheet: Reply, heading: Str) -> List<Text> {
+  rows = csv.rows(sheet.body, ',')
+  expect rows.all(row => row.size == rows[0].size)
+  at = rows[0].find(heading) else panic("no column has that heading")
+  rows[1..].map(row => row[at])
+}
+
+test "a calibration's sheet has its delays, and blanks where there are none" {
+  with_server(() => {
+    define("east", ["scope", "pulser", "loose", "absent"])
+    done = calibrate("east")
+    sheet = anonymous().get("/rigs/east/calibrations/1/sheet.csv")
+    expect sheet.header("content-type").starts_with("text/csv")
+    expect sheet.header("content-disposition").contains("east-calibration-1.csv")
+    expect column(sheet, "instrument") == ["scope", "pulser", "loose", "absent"]
+    expect column(sheet, "status") == ["aligned", "aligned", "unstable", "unmeasured"]
+    expect column(sheet, "fault") == ["", "", "", "bad_reply"]
+    expect column(sheet, "arrival_ps") == ["1010", "1980", "", ""]
+    expect column(sheet, "spread_ps") == ["20", "0", "21", ""]
+    expect column(sheet, "delay_ticks") == ["9", "0", "", ""]
+    expect column(sheet, "delay_ps") == ["900", "0", "", ""]
+    expect column(sheet, "endpoint")[1] == done.text_at("instruments.1.endpoint")
+    for heading in ["rig", "requested_at", "finished_at", "tick_ps", "tolerance_ps", "probes"] {
+      expect column(sheet, heading).all(value => value == done.text_at(heading))
+    }
+  })
+}
+
+test "a name isn't run as a formula or taken for a date, and a negative time stays a number" {
+  with_server(() => {
+    Peers.readings["3-4"] = [-250]
+    define("east", ["=1+1", "3-4", "a,\"b\""])
+    _ = calibrate("east")
+    sheet = anonymous().get("/rigs/east/history.csv")
+    expect column(sheet, "instrument") == ["'=1+1", "'3-4", "a,\"b\""]
+    expect column(sheet, "arrival_ps") == ["", "-250", ""]
+  })
+}
+
+fn history(query: Str) -> Reply { anonymous().get("/rigs/east/history.csv?{query}") }
+
+test "a history has the rig's calibrations in order, and can be limited to some days" {
+  with_server(() => {
+    define("east-2", ["scope"])
+    _ = calibrate("east-2")
+    define("east", ["scope", "pulser"])
+    expect column(history(""), "calibration") == []
+    for _ in 0..2 {  // on March 1 and 8
+      _ = calibrate("east")
+      move_clock(day * 7)
+    }
+
+    _ = request("east")
+    all = history("")
+    expect column(all, "calibration") == ["1", "1", "2", "2", "3"]
+    expect column(all, "calibration_status") == ["done", "done", "done", "done", "pending"]
+    expect column(history("from=2027-03-02"), "calibration") == ["2", "2", "3"]
+    expect column(history("to=2027-03-07"), "calibration") == ["1", "1"]
+    expect column(history("from=2027-03-08&to=2027-03-08"), "calibration") == ["2", "2"]
+  })
+}
+
+test "a download is refused if there's nothing to show, or its days make no sense" {
+  with_server(() => {
+    expect history("").status() == 404
+    define("east", ["scope"])
+    _ = request("east")
+    expect anonymous().get("/rigs/east/calibrations/1/sheet.csv").status() == 409
+    expect anonymous().get("/rigs/east/calibrations/2/sheet.csv").status() == 404
+    expect history("from=yesterday").status() == 400
+    expect history("from=2027-03-02&to=2027-03-01").status() == 400
+  })
+}
