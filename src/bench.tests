@@ -34,8 +34,7 @@ pub fn usual_bench() -> Bench {
 }
 
 pub fn with_server(scene: fn()) {
-  host = peer_address("bench").trim_prefix("http://").trim_suffix("/")
-  scenarios.run(main.main, settings: ["INSTRUMENT_HOSTS={host}"], scene)
+  scenarios.run(main.main, settings: ["INSTRUMENT_ORIGINS={peer_address("bench")}"], scene)
 }
 
 // Defines a rig that's probed three times, with a tolerance of 20 ps.

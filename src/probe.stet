@@ -8,19 +8,19 @@ import ./rig { Rig }
 import ./skew { Fault, Probed }
 import ./units { Arrival }
 
-// The hosts that the operator lets instruments be at. No other is ever called.
-pub data Lab { hosts: List<Url> }
+// The origins that the operator lets instruments be at. No other is ever called.
+pub data Lab { origins: List<Url> }
 
 pub fn Lab.from_settings() -> Lab {
-  hosts = settings.hosts("INSTRUMENT_HOSTS") else fail settings.invalid(
-    "INSTRUMENT_HOSTS",
-    "set it to the instruments' hosts, with commas between them",
+  origins = settings.origins("INSTRUMENT_ORIGINS") else fail settings.invalid(
+    "INSTRUMENT_ORIGINS",
+    "list where the instruments are, as in http://10.0.0.5:5025,http://10.0.0.6:5025",
   )
-  Lab { hosts }
+  Lab { origins }
 }
 
 pub fn Lab.allows(self, endpoint: Str) -> Bool {
-  _ = net.check_allowed_url(@hosts, endpoint) catch _ { return false }
+  _ = net.check_allowed_url(@origins, endpoint) catch _ { return false }
   true
 }
 
@@ -37,7 +37,7 @@ fn Lab.fire(self, endpoint: Str) -> Arrival {
   }
 
   sent = web.with_retries(pulse, retry, () => {
-    web.send_listed(@hosts, web.full_url(endpoint), pulse) catch _ { :not_sent(:denied) }
+    web.send_listed(@origins, web.full_url(endpoint), pulse) catch _ { :not_sent(:denied) }
   })
 
   match sent {

@@ -6,7 +6,7 @@ import ./rig { Instrument }
 
 with fake_net, Http = client.new_pool()
 
-fn lab() -> Lab { Lab { hosts: ["http://127.0.0.1:5025"] } }
+fn lab() -> Lab { Lab { origins: ["http://127.0.0.1:5025"] } }
 
 fn reply(body: Str, status: Int = 200) -> Text {
   "HTTP/1.1 {status} X\r\nconnection: close\r\ncontent-length: {body.size}\r\n\r\n{body}"

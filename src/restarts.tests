@@ -62,7 +62,7 @@ test "a host that's taken off the list gets no more pulses" {
   with_server(() => {
     define("east", ["scope"])
     kill()
-    start(["INSTRUMENT_HOSTS=elsewhere.test"])
+    start(["INSTRUMENT_ORIGINS=http://elsewhere.test"])
     expect calibrate("east").text_at("instruments.0.fault") == "unreachable"
     expect Peers.pulses.is_empty()
   })

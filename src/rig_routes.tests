@@ -14,7 +14,7 @@ fn put(
 }
 
 fn with_server(scene: fn()) {
-  scenarios.run(main.main, settings: ["INSTRUMENT_HOSTS=lab.test:80"], scene)
+  scenarios.run(main.main, settings: ["INSTRUMENT_ORIGINS=http://lab.test"], scene)
 }
 
 test "a rig is created once, survives a crash and can be replaced" {
@@ -70,6 +70,7 @@ test "an endpoint has to be at a listed host" {
       "http://lab.test:81/a",
       "http://lab.test@elsewhere.test/a",
       "http://lab.test.elsewhere.test/a",
+      "https://lab.test/a",
       "ftp://lab.test/a",
       "lab.test",
     ] {
@@ -87,5 +88,12 @@ test "rigs are listed by name, a page at a time" {
     first = anonymous().get("/rigs?limit=2")
     expect first.json_at("rigs") == `["a","b"]`
     expect anonymous().get("/rigs?cursor={first.text_at("next")}").body == `{"rigs":["c"]}`
+  })
+}
+
+test "the server doesn't start without a list of whole origins" {
+  setting = each("OTHER=1", "INSTRUMENT_ORIGINS=lab.test")
+  scenarios.run(main.main, autostart: false, settings: [setting], () => {
+    expect scenarios.run_command("").exit_code == 2
   })
 }

@@ -23,7 +23,7 @@ def start(program, **settings):
 
 
 def start_server():
-    return start(os.environ["PROGRAM"], INSTRUMENT_HOSTS=f"127.0.0.1:{FAKES_PORT}")
+    return start(os.environ["PROGRAM"], INSTRUMENT_ORIGINS=f"http://127.0.0.1:{FAKES_PORT}")
 
 
 def call(path, method="GET", body=None):
