@@ -3,6 +3,7 @@
 ## Open questions
 - **How does an instrument answer a probe?** SPEC.md gives no protocol, so README.md defines a small one over HTTP. A real instrument needs an adapter that speaks it.
 - **What if the instrument that arrives last is unstable?** It gets no delay at all, not even zero. The others are aligned among themselves, and the last of them gets zero.
+- **Can two rigs share a trigger source or an instrument?** They're taken to be separate, so different rigs are probed at the same time.
 - **Who may use the service?** SPEC.md names no accounts, so there are none. Anyone who can reach it can define rigs, fire probes and read the results.
 
 ## Rules that must always hold
@@ -11,4 +12,21 @@
 3. With the delays applied, any two instruments see the trigger less than one tick apart.
 4. An instrument whose probes disagree by more than the tolerance is reported as unstable and gets no delay. It has no effect on the others' delays.
 5. A calibration that has ended never changes or disappears, so it always matches the test report that it was attached to.
-6. Probes go only to the hosts that the operator has listed, and one rig is never probed for two calibrations at once.
+6. Probes go only to the places that the operator has listed, and one rig is never probed for two calibrations at once.
+
+## Other rules
+- An instrument that's unmeasured is left out of the alignment, as an unstable one is.
+- Readings that disagree make an instrument unstable even if it then stops answering. Its `fault` is shown too.
+- A mean that ends in half a picosecond is rounded up.
+- A rig gets one pulse at a time, and its instruments take turns.
+- A pulse that gets no answer, or a 429, 502, 503 or 504, is tried three times in all. After that, or after any other bad reply, that instrument gets no more pulses in this calibration. Redirects aren't followed.
+- Four rigs are probed at once, and the others wait as `pending`. A session can't be canceled.
+- A restart interrupts every pending calibration, and keeps none of its readings. It isn't resumed, since the rig may be in a real run by then.
+- If the disk is full, a calibration stays `pending` until its result can be saved.
+- A calibration uses the rig as it was when it was asked for. Neither a rig nor a calibration can be deleted.
+- A request that repeats an `idempotency-key` header gets the first reply, and starts no second calibration.
+- A rig's name is 1 to 64 ASCII letters, digits, `-` or `_`. An instrument's name is up to 100 bytes and its endpoint up to 500, and neither may be written twice in one rig.
+- A tick is from 1 ps to one second, and a tolerance from 0 to one second.
+- A comparison matches instruments by name.
+- In a spreadsheet, a missing delay is a blank cell, and a calibration that isn't done is one row with no instrument. A name that could be taken for a formula or a date has a `'` before it.
+- A history of more than about 100 MB gets 507, and has to be downloaded a period at a time.

@@ -1,3 +1,85 @@
 # Instrument trigger skew compensator
 
-An HTTP service that probes a rig's instruments to measure their cable skew, and computes the trigger delay to program into each one.
+An HTTP service that probes a rig's instruments to measure their cable skew, and computes the trigger delay to program into each one. It keeps every calibration, so that you can compare them and download them as spreadsheets. Times are in whole picoseconds.
+
+## Try it
+
+Build the service and some fake instruments, and start both:
+
+    stet build
+    stet build src/fake_instruments/main.stet
+    tmp/fake_instruments &
+    INSTRUMENT_ORIGINS=http://127.0.0.1:5025 tmp/main &
+
+Define a rig, calibrate it, and read the results:
+
+    curl -X PUT 127.0.0.1:8080/rigs/bench --json '{
+      "tick_ps": 100, "tolerance_ps": 20, "probes": 10,
+      "instruments": [
+        {"name": "scope",  "endpoint": "http://127.0.0.1:5025/probe?arrival_ps=4200&jitter_ps=5"},
+        {"name": "pulser", "endpoint": "http://127.0.0.1:5025/probe?arrival_ps=5150&jitter_ps=5"},
+        {"name": "loose",  "endpoint": "http://127.0.0.1:5025/probe?arrival_ps=7000&jitter_ps=400"}
+      ]}'
+    curl -X POST 127.0.0.1:8080/rigs/bench/calibrations
+    sleep 1
+    curl 127.0.0.1:8080/rigs/bench/calibrations/1
+    curl 127.0.0.1:8080/rigs/bench/history.csv
+
+The pulser arrives last of the stable two, so its delay is 0, and the scope's is 9 ticks. The third is unstable, and has none.
+
+| Setting | What it's for |
+|-|-|
+| `INSTRUMENT_ORIGINS` | Required. The places that may be probed, as in `http://10.0.0.5:5025,http://10.0.0.6:5025` |
+| `HOST`, `PORT` | Where to listen, by default 127.0.0.1 and 8080 |
+| `HOSTS` | The names that other machines call the service by |
+| `DATA` | The folder for its data, by default `data` |
+
+There are no accounts, so **anyone who can reach the service can use all of it.**
+
+## Routes
+
+| Route | What it does |
+|-|-|
+| `PUT /rigs/:name` | Creates or replaces a rig. It has up to 256 instruments, and each gets from 2 to 1,000 `probes`, or 10 by default |
+| `GET /rigs`, `GET /rigs/:name` | Lists the rigs, or shows one |
+| `POST /rigs/:name/calibrations` | Starts a calibration in the background. It answers 202 with its `number`, or 409 while the rig has one pending |
+| `GET /rigs/:name/calibrations/:number` | Shows one, with each instrument's readings and delay |
+| `GET /rigs/:name/calibrations` | Lists them, newest first, each with its largest delay and the instruments that got none |
+| `GET /rigs/:name/comparison?from=1&to=2` | Shows how each instrument's arrival and delay changed between two that are done |
+| `GET /rigs/:name/calibrations/:number/sheet.csv` | Downloads one that's done |
+| `GET /rigs/:name/history.csv` | Downloads them all, or with `?from=2027-01-01&to=2027-01-31`, those asked for on those days in UTC |
+| `GET /healthz` | Says whether the service is ready |
+
+A list takes a `limit` of up to 200. If there's more, pass its `next` back as `cursor`.
+
+A calibration's `status` is `pending`, `done` or, if the service stopped first, `interrupted`. Once it's done, each instrument has a `status` too:
+
+- `aligned`: it has an `arrival_ps`, which is the mean of its readings, and a delay in `delay_ticks` and `delay_ps`.
+- `unstable`: two of its readings differ by more than `tolerance_ps`. It has no delay.
+- `unmeasured`: a probe got no reading, and `fault` is `unreachable` or `bad_reply`. It has no delay.
+
+## What an instrument has to do
+
+Each probe is a `POST` with no body to the instrument's `endpoint`. The endpoint has the trigger source fire one pulse, and answers within 5 seconds with when the instrument saw it, counted from the firing:
+
+    {"arrival_ps": 4200}
+
+That has to be a whole number, within one second of zero. Other fields are ignored.
+
+## What's proved
+
+For any readings, tick and tolerance, the computation of delays (src/skew.stet) is proved to keep these rules whenever it returns:
+
+- An instrument is unstable exactly when two of its readings differ by more than the tolerance, and then has no delay. Every other instrument that has readings and no fault gets one.
+- An arrival is the mean of that instrument's readings, to the nearest picosecond.
+- Every delay is a whole number of ticks, and none is negative.
+- Of the instruments that get a delay, the last to arrive gets zero.
+- With the delays applied, any two of their arrivals are less than one tick apart.
+- No valid choice gives any instrument a smaller delay, so none has a smaller largest delay.
+
+It's also proved that no route or worker changes or removes a calibration that has ended.
+
+## What's only tested or checked at run time
+
+- **Tested:** collecting the readings, passing them and the rig's settings to that computation, and showing its results in JSON, comparisons and spreadsheets. So is what happens after a crash, a power loss, a full disk or a lost reply. A script runs the largest rig through the built program.
+- **Checked at run time, and tested:** that probes go only to `INSTRUMENT_ORIGINS`, and that a rig has at most one calibration pending.
