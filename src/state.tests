@@ -1,38 +1,95 @@
-// These tests break the rule in `State.rules` on purpose, to show that it refuses a bad change.
+// These tests break the rules in `State.rules` on purpose, to show that each refuses a bad change.
 import ./calibration { Progress, Results }
 import ./rig { Instrument }
 
-fn row(take progress: Progress) -> Calibration {
+const first: CalibrationId = ("bench", 1)
+
+fn setup() -> Rig {
   instrument = Instrument { name: "scope", endpoint: "http://lab.test" }
-  setup = Rig { tick_ps: 100, tolerance_ps: 20, instruments: [instrument] }
-  Calibration { requested_at: Moment.epoch(), setup, progress }
+  Rig { tick_ps: 100, tolerance_ps: 20, instruments: [instrument] }
+}
+
+fn row(take progress: Progress) -> Calibration {
+  Calibration { requested_at: Moment.epoch(), setup: setup(), progress }
 }
 
 fn done_after(time: Duration) -> Progress {
   :done(Results { finished_at: Moment.epoch() + time, findings: [] })
 }
 
-// Returns whether a calibration may go from one state to another, or be removed if `to` is none.
-fn may_change(from: Progress, to: Progress?) -> Bool {
-  var before = State {}
-  before.calibrations.insert(("bench", 1), row(from))
-  var after = copy before, tx = saved_state.fake_tx("", Moment.epoch())
-  match to {
-    some(progress) => after.calibrations.put(("bench", 1), row(progress))
-    none => after.calibrations.remove(("bench", 1))
-  }
+fn with_calibration(progress: Progress) -> State {
+  var state = State {}
+  state.rigs.put("bench", setup())
+  state.calibrations.insert(first, row(progress))
+  state
+}
 
+// Returns the rule that refuses a change, on a rig whose only calibration has got as far as `from`.
+fn broken_rule(from: Progress, change: fn(edit State)) -> Text? {
+  before = with_calibration(from)
+  var after = copy before, tx = saved_state.fake_tx("", Moment.epoch())
+  change(edit after)
   saved_state.run_rules(before, after, edit tx)
-  tx.broken_rule is none
+  tx.broken_rule.map(name => "{name}")
+}
+
+fn rule_against_put(from: Progress, number: Int, calibration: Calibration) -> Text? {
+  broken_rule(from, state => state.calibrations.put(("bench", number), calibration))
 }
 
 test "a pending calibration may end" {
-  expect may_change(:pending, done_after(1s)) and may_change(:pending, :interrupted)
+  expect rule_against_put(:pending, 1, row(each(done_after(1s), Progress.interrupted))) is none
 }
 
-test "one that has ended can't be changed or removed" {
+test "one that has ended can't be changed" {
   ended = each(done_after(1s), Progress.interrupted)
-  expect not may_change(ended, done_after(2s))
-  expect not may_change(ended, :pending)
-  expect not may_change(ended, none)
+  expect rule_against_put(ended, 1, row(each(done_after(2s), Progress.pending)))
+    == "a calibration that has ended never changes"
+}
+
+test "ending a calibration a second time changes nothing" {
+  var state = with_calibration(done_after(1s))
+  state.end_calibration(first, :interrupted)
+  expect state.calibrations.get(first) == row(done_after(1s))
+}
+
+test "no calibration can be removed, even while it's pending" {
+  progress = each(Progress.pending, done_after(1s), Progress.interrupted)
+  expect broken_rule(progress, state => state.calibrations.remove(first))
+    == "a calibration is never removed"
+}
+
+test "a rig can be replaced, but not removed" {
+  expect broken_rule(:pending, state => state.rigs.put("bench", Rig { ..setup(), tick_ps: 7 }))
+    is none
+  expect broken_rule(:pending, state => state.rigs.remove("bench")) == "a rig is never removed"
+}
+
+test "a pending calibration's setup and date can't be changed, even as it ends" {
+  calibration = row(each(Progress.pending, Progress.interrupted))
+  edited = each(
+    Calibration { ..calibration, setup: Rig { ..setup(), tick_ps: 7 } },
+    Calibration { ..calibration, requested_at: Moment.epoch() + 1s },
+  )
+
+  expect rule_against_put(:pending, 1, edited) == "a calibration keeps its setup and its date"
+}
+
+test "a new calibration is pending, and has the setup of a rig that exists" {
+  rule = "a calibration starts pending, with its rig's setup"
+  other_setup = Calibration { ..row(:pending), setup: Rig { ..setup(), tick_ps: 7 } }
+  expect rule_against_put(:interrupted, 2, row(:pending)) is none
+  expect rule_against_put(:interrupted, 2, row(done_after(1s))) == rule
+  expect rule_against_put(:interrupted, 2, other_setup) == rule
+  expect broken_rule(:interrupted, state => state.calibrations.put(("other", 1), row(:pending)))
+    == rule
+}
+
+test "a new calibration has the next number" {
+  expect rule_against_put(:interrupted, each(-1, 0, 3), row(:pending))
+    == "a rig's calibrations are numbered from 1, with no gap"
+}
+
+test "a rig can't have a second calibration pending" {
+  expect rule_against_put(:pending, 2, row(:pending)) == "a rig has at most one calibration pending"
 }
