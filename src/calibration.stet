@@ -1,6 +1,6 @@
 // One run of probes over a rig, as it's stored.
 import ./rig { Rig }
-import ./skew { Finding }
+import ./skew { Finding, Probed }
 
 // A rig's name, and the calibration's number in that rig's history, which starts at 1.
 pub type CalibrationId = (Text, Int)
@@ -17,4 +17,23 @@ pub data Calibration { requested_at: Moment, setup: Rig, progress: Progress = :p
 pub fn Calibration.findings(self) -> [Finding] {
   :done(results) = @progress else return []
   results.findings
+}
+
+// Whether these could be the probes of this rig. Each instrument has its own entry, in order, and
+// that has a reading for every probe unless a fault cut it short.
+pub fn are_probes_of(setup: Rig, probed: [Probed]) -> Bool {
+  probed.size == setup.instruments.size and every i in 0..probed.size {
+    probed[i].name == setup.instruments[i].name
+      and probed[i].readings.size <= setup.probes
+      and (probed[i].fault is none) == (probed[i].readings.size == setup.probes)
+  }
+}
+
+// Whether its findings, if it's done, are what `skew.calibrate` makes of its own readings and
+// setup.
+pub fn Calibration.has_right_findings(self) -> Bool {
+  :done(results) = @progress else return true
+  probed = results.findings.map(finding => finding.probed)
+  are_probes_of(@setup, probed)
+    and results.findings == skew.calibrate(probed, @setup.tick_ps, @setup.tolerance_ps)
 }

@@ -4,7 +4,8 @@ import net
 import settings
 import tasks
 import web
-import ./rig { Rig }
+import ./calibration { are_probes_of }
+import ./rig { Instrument, Rig }
 import ./skew { Fault, Probed }
 import ./units { Arrival }
 
@@ -51,14 +52,31 @@ fn Lab.fire(self, endpoint: Str) -> Arrival {
   }
 }
 
+// Whether `probed` is what this instrument could have after that many rounds of probes.
+spec fn has_had(rounds: Int, instrument: Instrument, probed: Probed) -> Bool {
+  probed.name == instrument.name
+    and probed.readings.size <= rounds
+    and (probed.fault is none) == (probed.readings.size == rounds)
+}
+
 // Probes every instrument of the rig, or returns none if the task is canceled first.
 //
 // The instruments share a trigger source, so one pulse is fired at a time. They take turns, so that
 // a drift during the session affects them all alike, and isn't taken for skew.
 pub fn Lab.probe(self, rig: Rig) -> List<Probed>? {
+  claim if result is some(probed) { are_probes_of(rig, probed) }
+
   var results = rig.instruments.map(instrument => Probed { name: instrument.name })
-  for _ in 0..rig.probes {
+  for round in 0..rig.probes {
+    invariant results.size == rig.instruments.size
+    invariant every k, probed in results { has_had(round, rig.instruments[k], probed) }
+
     for i, instrument in rig.instruments {
+      invariant results.size == rig.instruments.size
+      invariant every k, probed in results {
+        has_had(if k < i { round + 1 } else { round }, rig.instruments[k], probed)
+      }
+
       edit probed = results[i]
       if probed.fault is not none { continue }
       probed.readings.push(@fire(instrument.endpoint)) catch fault { probed.fault = fault }

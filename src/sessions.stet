@@ -5,10 +5,10 @@ import system
 import tasks
 import server/rules
 import server/work_queue
-import ./calibration { CalibrationId, Progress, Results }
+import ./calibration { CalibrationId }
 import ./probe { Lab }
 import ./rig { Rig }
-import ./skew { Finding }
+import ./skew { Probed }
 import ./state { database }
 
 const worker_count = 4
@@ -49,29 +49,27 @@ fn run_session(id: CalibrationId) {
   calibration = database.state().calibrations.get(id) else panic("no calibration is ever removed")
 
   // Even a session that panics has to end, or its rig would stay busy.
-  findings = tasks.isolated(() => measure(calibration.setup)) catch stop {
+  is_done = tasks.isolated(() => measure(id, calibration.setup)) catch stop {
     Log.line("calibration {id.1} of {id.0} was stopped: {stop}")
-    none
+    false
   }
 
-  if not tasks.is_canceled() { end(id, findings) }
+  if not is_done and not tasks.is_canceled() { end(id, none) }
 }
 
-fn measure(rig: Rig) -> List<Finding>? {
-  probed = try settings.Given<Lab>.get().probe(rig)
-  skew.calibrate(probed, rig.tick_ps, rig.tolerance_ps)
+// Probes the rig and saves the results, or returns false if it's canceled first.
+fn measure(id: CalibrationId, setup: Rig) -> Bool {
+  probed = settings.Given<Lab>.get().probe(setup) else return false
+  end(id, probed)
+  true
 }
 
-// Saves a calibration as done, or as interrupted if there are no findings. If the disk is full,
-// this waits until there's room.
-fn end(id: CalibrationId, findings: List<Finding>?) {
-  progress: Progress = match findings {
-    some(found) => :done(Results { finished_at: Clock.now(), findings: found })
-    none => :interrupted
-  }
-
+// Saves a calibration as done, or as interrupted if `probed` is none. If the disk is full, this
+// waits until there's room.
+fn end(id: CalibrationId, probed: List<Probed>?) {
+  now = Clock.now()
   backoff.retry_any_failure(
-    () => database.change(rules.no_caller(), (state, _) => state.end_calibration(id, progress)),
+    () => database.change(rules.no_caller(), (state, _) => state.end_calibration(id, probed, now)),
     max_attempts: system.no_limit,
     max_delay: 10s,
   )

@@ -1,8 +1,9 @@
 // The stored data, and the rules that every change to it has to pass.
 import server/saved_state { Tx }
 import server/store
-import ./calibration { Calibration, CalibrationId, Progress }
+import ./calibration { Calibration, CalibrationId, Results, are_probes_of }
 import ./rig { Rig }
+import ./skew { Probed }
 
 pub type State {
   pub rigs: store.Table<Text, Rig> = store.Table(),  // by name
@@ -27,13 +28,26 @@ pub fn State.pending_ids(self) -> List<CalibrationId> {
   @calibrations.all_by(it => it.pending).keys()
 }
 
+// Ends a calibration as done, or as interrupted if `probed` is none. The delays are computed here,
+// from the stored setup, so that no caller can supply others.
+//
 // Does nothing if it has ended already, so it's safe to repeat after a save whose outcome is
 // unknown.
-pub fn State.end_calibration(edit self, id: CalibrationId, take progress: Progress) {
+pub fn State.end_calibration(edit self, id: CalibrationId, probed: List<Probed>?, now: Moment) {
   var calibration = @calibrations.get(id) else panic("no calibration is ever removed")
   if calibration.progress is not :pending { return }
-  calibration.progress = progress
+  calibration.progress = match probed {
+    some(instruments) => :done(results(calibration.setup, instruments, now))
+    none => :interrupted
+  }
+
   @calibrations.put(id, calibration)
+}
+
+fn results(setup: Rig, probed: [Probed], now: Moment) -> Results {
+  require are_probes_of(setup, probed)
+
+  Results { finished_at: now, findings: skew.calibrate(probed, setup.tick_ps, setup.tolerance_ps) }
 }
 
 pub State is saved_state.Stored {
@@ -69,6 +83,14 @@ pub State is saved_state.Stored {
     kept_start =
       tx.keeps_rule("a calibration starts pending, with its rig's setup", starts_from_rig)
     proved require kept_start
+
+    right_findings = calibrations.all_changes(before.calibrations, (_, _, now) => {
+      row = now else return true
+      row.has_right_findings()
+    })
+
+    kept_findings = tx.keeps_rule("findings are computed from their own setup", right_findings)
+    proved require kept_findings
 
     // The next number is a count of the rig's rows, so a gap would make it one that's in use.
     no_gap = calibrations.all_changes(before.calibrations, (id, was, _) => {

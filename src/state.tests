@@ -1,12 +1,22 @@
 // These tests break the rules in `State.rules` on purpose, to show that each refuses a bad change.
-import ./calibration { Progress, Results }
+import ./calibration { Progress }
 import ./rig { Instrument }
+import ./skew { Alignment, Finding }
 
 const first: CalibrationId = ("bench", 1)
 
 fn setup() -> Rig {
-  instrument = Instrument { name: "scope", endpoint: "http://lab.test" }
-  Rig { tick_ps: 100, tolerance_ps: 20, instruments: [instrument] }
+  scope = Instrument { name: "scope", endpoint: "http://lab.test/a" }
+  pulser = Instrument { name: "pulser", endpoint: "http://lab.test/b" }
+  Rig { tick_ps: 100, tolerance_ps: 20, probes: 2, instruments: [scope, pulser] }
+}
+
+fn scope() -> Probed { Probed { name: "scope", readings: [990, 1010] } }
+fn pulser() -> Probed { Probed { name: "pulser", readings: [1250, 1250] } }
+
+fn aligned(probed: Probed, arrival_ps: Int, delay_ticks: Int) -> Finding {
+  alignment = Alignment { arrival_ps, delay_ticks, delay_ps: delay_ticks * 100 }
+  Finding { probed, outcome: :aligned(alignment) }
 }
 
 fn row(take progress: Progress) -> Calibration {
@@ -14,7 +24,8 @@ fn row(take progress: Progress) -> Calibration {
 }
 
 fn done_after(time: Duration) -> Progress {
-  :done(Results { finished_at: Moment.epoch() + time, findings: [] })
+  findings: List<Finding> = [aligned(scope(), 1000, 2), aligned(pulser(), 1250, 0)]
+  :done(Results { finished_at: Moment.epoch() + time, findings })
 }
 
 fn with_calibration(progress: Progress) -> State {
@@ -47,10 +58,49 @@ test "one that has ended can't be changed" {
     == "a calibration that has ended never changes"
 }
 
-test "ending a calibration a second time changes nothing" {
-  var state = with_calibration(done_after(1s))
-  state.end_calibration(first, :interrupted)
+test "a calibration ends with the delays for its own setup, and a second ending changes nothing" {
+  var state = with_calibration(:pending)
+  state.rigs.put("bench", Rig { ..setup(), tick_ps: 7, tolerance_ps: 0 })
+  state.end_calibration(first, [scope(), pulser()], Moment.epoch() + 1s)
   expect state.calibrations.get(first) == row(done_after(1s))
+  state.end_calibration(first, none, Moment.epoch() + 2s)
+  expect state.calibrations.get(first) == row(done_after(1s))
+}
+
+fn rule_against_findings(findings: List<Finding>) -> Text? {
+  rule_against_put(:pending, 1, row(:done(Results { finished_at: Moment.epoch(), findings })))
+}
+
+test "a done calibration has every probe of each of its instruments, in order" {
+  probed: List<Probed> = each(
+    [],
+    [scope()],
+    [pulser(), scope()],
+    [scope(), pulser(), pulser()],
+    [scope(), Probed { ..pulser(), name: "other" }],
+    [scope(), Probed { ..pulser(), readings: [1250] }],
+    [scope(), Probed { ..pulser(), fault: :unreachable }],
+    [scope(), Probed { ..pulser(), readings: [1250, 1250, 1250], fault: :unreachable }],
+  )
+
+  expect rule_against_findings(skew.calibrate(probed, 100, 20))
+    == "findings are computed from their own setup"
+}
+
+test "a done calibration can't have other delays, or those for another tick or tolerance" {
+  findings: List<Finding> = each(
+    [aligned(scope(), 1000, 3), aligned(pulser(), 1250, 0)],
+    [aligned(scope(), 1250, 0), aligned(pulser(), 1000, 2)],
+    skew.calibrate([scope(), pulser()], 50, 20),
+    skew.calibrate([scope(), pulser()], 100, 19),
+  )
+
+  expect rule_against_findings(findings) == "findings are computed from their own setup"
+}
+
+test "a done calibration may have an instrument that stopped answering" {
+  silent = Probed { ..pulser(), readings: [1250], fault: :unreachable }
+  expect rule_against_findings(skew.calibrate([scope(), silent], 100, 20)) is none
 }
 
 test "no calibration can be removed, even while it's pending" {
