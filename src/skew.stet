@@ -29,8 +29,9 @@ spec fn disagree(readings: [Arrival], tolerance: Int) -> Bool {
   }
 }
 
+// Of two that are equally near, only the later one counts.
 spec fn is_nearest_to_mean(arrival: Int, readings: [Arrival]) -> Bool {
-  -readings.size <= 2 * (arrival * readings.size - readings.sum()) <= readings.size
+  -readings.size < 2 * (arrival * readings.size - readings.sum()) <= readings.size
 }
 
 // Rounds to the nearest picosecond, and a half upward.
@@ -164,5 +165,33 @@ pub proof fn delays_are_least(
     every i, finding in calibrate(instruments, tick, tolerance) {
       if finding.outcome is :aligned(a) { a.delay_ticks <= ticks[i] }
     }
+  }
+}
+
+// An instrument that's unstable or unmeasured has no effect on the others. Whatever such
+// instruments saw, and however many there are, one that's in both rigs gets the same outcome in
+// each.
+pub proof fn only_aligned_ones_matter(
+  one: [Probed],
+  other: [Probed],
+  tick: Tick,
+  tolerance: Tolerance,
+) {
+  require has_every_steady_one(one, other, tolerance)
+  require has_every_steady_one(other, one, tolerance)
+
+  claim every a in calibrate(one, tick, tolerance) {
+    every b in calibrate(other, tick, tolerance) {
+      if a.probed == b.probed { a.outcome == b.outcome }
+    }
+  }
+}
+
+spec fn has_every_steady_one(instruments: [Probed], from: [Probed], tolerance: Int) -> Bool {
+  every probed in from {
+    instruments.has(probed)
+      or probed.fault is not none
+      or probed.readings.size == 0
+      or disagree(probed.readings, tolerance)
   }
 }

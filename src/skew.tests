@@ -31,6 +31,7 @@ test "probes may differ by the tolerance, and no more" {
 test "an arrival is the mean of the probes, to the nearest picosecond" {
   expect outcome(saw([10, 10, 11]), 5) == alone_at(10)
   expect outcome(saw([10, 11]), 5) == alone_at(11)
+  expect outcome(saw([-10, -11]), 5) == alone_at(-10)
   expect outcome(saw([-10, -11, -11]), 5) == alone_at(-11)
 }
 
