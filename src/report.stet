@@ -3,7 +3,7 @@ import format { Flat }
 import json { Json }
 import ./calibration { Calibration, CalibrationId }
 import ./rig { Instrument }
-import ./skew { Fault, Finding }
+import ./skew { Fault, Finding, disagree, is_last, is_nearest_to_mean }
 import ./units { Arrival }
 
 pub type Status = pending | done | interrupted
@@ -101,5 +101,100 @@ pub fn summary(id: CalibrationId, calibration: Calibration) -> Summary {
 }
 
 pub fn report(id: CalibrationId, calibration: Calibration) -> Report {
+  // Nothing is shown as a result unless it's done.
+  claim (result.summary.value.status is :done) == (calibration.progress is :done(_))
+  claim if calibration.progress is not :done(_) { result.instruments.size == 0 }
+
+  // The summary has the settings that were used, and the largest of the delays that are shown.
+  claim result.summary.value.tick_ps == calibration.setup.tick_ps
+  claim result.summary.value.tolerance_ps == calibration.setup.tolerance_ps
+  claim every shown in result.instruments {
+    if shown.delay_ps is some(delay) {
+      result.summary.value.largest_delay_ps is some(largest) and delay <= largest
+    }
+  }
+
+  claim if result.summary.value.largest_delay_ps is some(largest) {
+    any shown in result.instruments { shown.delay_ps == largest }
+  }
+
   Report { summary: Flat(summary(id, calibration)), instruments: instrument_reports(calibration) }
 }
+
+// SPEC.md's rules, said of the numbers that an engineer reads. `State.rules` sees to it that every
+// calibration that's saved has the right findings.
+pub proof fn report_keeps_the_rules(
+  id: CalibrationId,
+  calibration: Calibration,
+  instruments: [InstrumentReport],
+) {
+  require calibration.progress is :done(_) and calibration.has_right_findings()
+  require instruments == report(id, calibration).instruments
+
+  spec setup = calibration.setup
+
+  // Each instrument of the rig is shown once, with the readings that were saved under its name.
+  claim instruments.size == setup.instruments.size
+  claim every i, shown in instruments {
+    shown.name == setup.instruments[i].name
+      and shown.endpoint == setup.instruments[i].endpoint
+      and shown.name == calibration.findings()[i].probed.name
+      and shown.readings_ps == calibration.findings()[i].probed.readings
+  }
+
+  // It has a delay just when it answered every probe, and no two of its readings disagree.
+  claim every shown in instruments {
+    (shown.status is :unstable) == disagree(shown.readings_ps, setup.tolerance_ps)
+      and (shown.status is :aligned)
+        == (shown.readings_ps.size == setup.probes and shown.status is not :unstable)
+      and (shown.arrival_ps is not none) == (shown.status is :aligned)
+      and (shown.delay_ticks is not none) == (shown.status is :aligned)
+      and (shown.delay_ps is not none) == (shown.status is :aligned)
+  }
+
+  claim every shown in instruments {
+    if shown.arrival_ps is some(arrival) { is_nearest_to_mean(arrival, shown.readings_ps) }
+  }
+
+  claim every shown in instruments {
+    if shown.delay_ticks is some(ticks) { ticks >= 0 and shown.delay_ps == ticks * setup.tick_ps }
+  }
+
+  // With the delays applied, any two instruments are less than a tick apart.
+  claim every one in instruments {
+    every other in instruments {
+      if one.delayed_arrival() is some(a) and other.delayed_arrival() is some(b) {
+        a - b < setup.tick_ps
+      }
+    }
+  }
+
+  // The last to arrive has no delay, and none is delayed past it. So with a tick less, any other
+  // would be a whole tick ahead of it.
+  claim every last in instruments {
+    if last.arrival_ps is some(arrival) and none_arrives_after(arrival, instruments) {
+      last.delay_ticks == 0 and every one in instruments {
+        if one.delayed_arrival() is some(delayed) { delayed <= arrival }
+      }
+    }
+  }
+
+  spec findings = calibration.findings()
+  prove every i, finding in findings {
+    instruments[i].arrival_ps == finding.alignment()?.arrival_ps
+  }
+
+  prove every finding in findings {
+    if finding.outcome is :aligned(a) and none_arrives_after(a.arrival_ps, instruments) {
+      is_last(a.arrival_ps, findings)
+    }
+  }
+}
+
+spec fn none_arrives_after(time: Int, instruments: [InstrumentReport]) -> Bool {
+  every shown in instruments {
+    if shown.arrival_ps is some(arrival) { arrival <= time }
+  }
+}
+
+spec fn InstrumentReport.delayed_arrival(self) -> Int? { (try @arrival_ps) + (try @delay_ps) }

@@ -23,14 +23,14 @@ type Verdict = stable(Arrival) | unstable | unmeasured
 // Returns how far apart the earliest and the latest reading are, or none if there are no readings.
 pub fn Probed.spread(self) -> Int? { (try @readings.max()) - (try @readings.min()) }
 
-spec fn disagree(readings: [Arrival], tolerance: Int) -> Bool {
+pub spec fn disagree(readings: [Arrival], tolerance: Int) -> Bool {
   any a in readings {
     any b in readings { a - b > tolerance }
   }
 }
 
 // Of two that are equally near, only the later one counts.
-spec fn is_nearest_to_mean(arrival: Int, readings: [Arrival]) -> Bool {
+pub spec fn is_nearest_to_mean(arrival: Int, readings: [Arrival]) -> Bool {
   -readings.size < 2 * (arrival * readings.size - readings.sum()) <= readings.size
 }
 
@@ -82,7 +82,7 @@ fn align(arrival: Arrival, last: Arrival, tick: Tick) -> Alignment {
   Alignment { arrival_ps: arrival, delay_ticks, delay_ps: delay_ticks * tick }
 }
 
-spec fn is_last(arrival: Int, findings: [Finding]) -> Bool {
+pub spec fn is_last(arrival: Int, findings: [Finding]) -> Bool {
   every finding in findings {
     if finding.outcome is :aligned(a) { a.arrival_ps <= arrival }
   }
@@ -118,6 +118,17 @@ pub fn calibrate(instruments: [Probed], tick: Tick, tolerance: Tolerance) -> Lis
   // An instrument that no other arrives after has no delay.
   claim every finding in result {
     if finding.outcome is :aligned(a) and is_last(a.arrival_ps, result) { a.delay_ticks == 0 }
+  }
+
+  // None is delayed past that one.
+  claim every last in result {
+    every one in result {
+      if last.outcome is :aligned(a)
+          and is_last(a.arrival_ps, result)
+          and one.outcome is :aligned(b) {
+        b.arrival_ps + b.delay_ps <= a.arrival_ps
+      }
+    }
   }
 
   // With the delays applied, any two instruments are less than a tick apart.
