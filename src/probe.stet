@@ -27,23 +27,34 @@ pub fn Lab.allows(self, endpoint: Str) -> Bool {
 
 data Reading is Json { arrival_ps: Arrival }
 
+// With `truncate_body`, a 503 is tried again even if its body is too long or breaks off.
+fn pulse(effect: web.Effect) -> web.Request {
+  web.Request { method: "POST", effect, timeout: 5s, max_body: 65_536, truncate_body: true }
+}
+
 // Fires one pulse. An extra pulse does no harm, so one that gets no answer is fired again.
 fn Lab.fire(self, endpoint: Str) -> Arrival {
-  pulse = web.Request { method: "POST", effect: :repeatable, timeout: 5s, max_body: 65_536 }
+  claim before web.send_listed(allowed, to, request, _, _) {
+    allowed == @origins and to == web.full_url(endpoint) and request.max_redirects == 0
+  }
+
   retry = web.Retry {
     max_attempts: 3,
+    statuses: [429, 502, 503, 504],
     respect_retry_after: false,
     budget: false,
     keep_last_response: true,
   }
 
-  sent = web.with_retries(pulse, retry, () => {
-    web.send_listed(@origins, web.full_url(endpoint), pulse) catch _ { :not_sent(:denied) }
+  // Given a repeatable request, the pool would add a try of its own when a connection closes.
+  one_try = pulse(:once)
+  sent = web.with_retries(pulse(:repeatable), retry, () => {
+    web.send_listed(@origins, web.full_url(endpoint), one_try) catch _ { :not_sent(:denied) }
   })
 
   match sent {
     :response(response) => {
-      if not response.ok() { fail Fault.bad_reply }
+      if not response.ok() or response.truncated { fail Fault.bad_reply }
       reading = response.parse_json<Reading>() catch _ { fail Fault.bad_reply }
       reading.arrival_ps
     }

@@ -8,8 +8,8 @@ with fake_net, Http = client.new_pool()
 
 fn lab() -> Lab { Lab { origins: ["http://127.0.0.1:5025"] } }
 
-fn reply(body: Str, status: Int = 200) -> Text {
-  "HTTP/1.1 {status} X\r\nconnection: close\r\ncontent-length: {body.size}\r\n\r\n{body}"
+fn reply(body: Str, status: Int = 200, headers: Str = "") -> Text {
+  "HTTP/1.1 {status} X\r\n{headers}connection: close\r\ncontent-length: {body.size}\r\n\r\n{body}"
 }
 
 fn rig_at(endpoint: Str) -> Rig {
@@ -21,13 +21,14 @@ fn rig_at(endpoint: Str) -> Rig {
   }
 }
 
-// Probes twice an instrument that sends these replies in turn, and is then switched off.
+// Probes twice an instrument that sends these replies in turn, and is then switched off. It gives
+// up on those that no pulse asks for.
 fn probe_with(replies: [Text]) -> Probed {
   (results, _) = tasks.all(
     () => lab().probe(rig_at("http://127.0.0.1:5025/probe")),
-    () => {
+    () => tasks.limit_waits(1m, () => {
       for bytes in replies { _ = fakes.serve_once(5025, bytes) }
-    },
+    }),
   )
 
   (results else panic("nothing canceled it"))[0]
@@ -51,6 +52,79 @@ test "every reading is recorded, in order" {
 test "a pulse is fired again if the instrument is busy or hangs up" {
   probed = probe_with([reply("", 503), "", saw(4200), saw(4201)])
   expect probed == Probed { name: "scope", readings: [4200, 4201] }
+}
+
+// Each way in which a pulse may fail and be fired again. An empty reply is a hang-up.
+fn busy() -> Text {
+  each(
+    "",
+    reply("", 429),
+    reply("", 502),
+    reply("", 503),
+    reply("", 504),
+    reply("x".repeat(70_000), 503),
+    "HTTP/1.1 503 X\r\ncontent-length: 9\r\n\r\ncut",
+  )
+}
+
+test "each pulse has three tries" {
+  failure = busy()
+  probed = probe_with([failure, failure, saw(4200), failure, failure, saw(4201)])
+  expect probed == Probed { name: "scope", readings: [4200, 4201] }
+}
+
+test "after a third failure, an instrument gets no more pulses" {
+  failure = busy()
+  fault: Fault = if failure == "" { :unreachable } else { :bad_reply }
+  expect probe_with([failure, failure, failure, saw(4200), saw(4201)])
+    == Probed { name: "scope", fault }
+}
+
+// Plays an instrument that answers one pulse and keeps the connection open, and then hangs up on
+// each pulse that it gets. Returns how many it hung up on.
+fn answer_once_and_hang_up() -> Int {
+  listener = net.listen("127.0.0.1", 5025)
+  var pulses = 0
+  while listener.next_client() is :ok(connection) {
+    while connection.next() is not none {
+      pulses += 1
+      if pulses > 1 { break }
+      connection.add("HTTP/1.1 200 X\r\ncontent-length: 16\r\n\r\n" + `{"arrival_ps":7}`)
+    }
+  }
+
+  pulses - 1
+}
+
+test "a hang-up on a connection that was kept open counts as one of the three tries" {
+  (hang_ups, results) = tasks.all(
+    () => tasks.limit_waits(1m, answer_once_and_hang_up),
+    () => lab().probe(rig_at("http://127.0.0.1:5025/probe")),
+  )
+
+  expect results == [Probed { name: "scope", readings: [7], fault: :unreachable }]
+  expect hang_ups == 3
+}
+
+test "no other bad reply is followed by another pulse" {
+  bad = each(
+    reply("", 400),
+    reply("", 404),
+    reply("", 408),
+    reply("", 500),
+    reply("", 501),
+    reply(`{}`),
+    reply(`{"arrival_ps":4200}` + " ".repeat(70_000)),
+    "HTTP/1.1 200 X\r\ncontent-length: 99\r\n\r\n" + `{"arrival_ps":4200}`,
+  )
+
+  expect probe_with([bad, saw(4200), saw(4201)]) == Probed { name: "scope", fault: :bad_reply }
+}
+
+test "a redirect isn't followed, even to a listed origin that would answer" {
+  location = each("http://127.0.0.1:5025/other", "/other")
+  redirect = reply("", each(301, 302, 303, 307, 308), "location: {location}\r\n")
+  expect probe_with([redirect, saw(4200), saw(4201)]) == Probed { name: "scope", fault: :bad_reply }
 }
 
 test "an instrument that goes away is unreachable, and keeps its readings" {

@@ -44,6 +44,26 @@ test "an instrument that's off or hangs doesn't keep the rig busy" {
   })
 }
 
+test "a pulse that gets no answer is fired three times" {
+  with_server(() => {
+    define("east", ["scope"])
+    set_peer("bench", each(:stall, :drop))
+    since = checkpoint()
+    expect column(calibrate("east"), "fault") == `"unreachable"`
+    expect since.outgoing_calls("POST").size == 3
+  })
+}
+
+test "an instrument has five seconds to answer" {
+  with_server(() => {
+    define("east", ["scope"])
+    set_peer("bench", :slow(4800ms))
+    expect column(calibrate("east"), "status") == `"aligned"`
+    set_peer("bench", :slow(5100ms))
+    expect column(calibrate("east"), "fault") == `"unreachable"`
+  })
+}
+
 test "editing a rig changes only the calibrations that are asked for later" {
   with_server(() => {
     define("east", ["scope", "pulser"])
