@@ -15,6 +15,8 @@ pub type Endpoint = Text where 1 <= it.size <= 500
 pub data Instrument { name: InstrumentName, endpoint: Endpoint }
 
 // An endpoint that's listed twice would give one instrument a delay meant for another's cable.
+// This only compares spellings, since rigs that were saved before `endpoint.find_repeat` was added
+// still have to be read.
 pub type Instruments = List<Instrument>
   where 1 <= it.size <= 256 and are_distinct(it),
     "must be 1 to 256 instruments, each with its own name and endpoint"

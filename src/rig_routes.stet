@@ -5,6 +5,7 @@ import settings
 import server/http { Anyone, NoLimit, Request, Response }
 import server/rules
 import server/verbs { Verbs }
+import ./endpoint
 import ./paging { Paging }
 import ./probe { Lab }
 import ./rig { Rig, RigName }
@@ -35,6 +36,11 @@ fn check_endpoints(rig: Rig) {
   lab = settings.Given<Lab>.get()
   if rig.instruments.find_where(instrument => not lab.allows(instrument.endpoint)) is some(i) {
     refusal = error.bad_request("must be a URL at one of the INSTRUMENT_ORIGINS")
+    fail error.with_field(refusal, "instruments[{i}].endpoint")
+  }
+
+  if endpoint.find_repeat(rig.instruments) is some(i) {
+    refusal = error.bad_request("reaches the same place as an earlier instrument's")
     fail error.with_field(refusal, "instruments[{i}].endpoint")
   }
 }

@@ -56,6 +56,25 @@ test "a rig needs instruments, each with its own name and endpoint" {
   })
 }
 
+test "an endpoint can't be listed again in another spelling" {
+  with_server(() => {
+    for endpoint in [
+      "HTTP://lab.test/a",
+      "http://LAB.test/a",
+      "http://lab.test/a#x",
+      "http://lab.test:80/a",
+      "http://lab.test/%61",
+    ] {
+      pulser = "\{\"name\":\"pulser\",\"endpoint\":\"{endpoint}\"}"
+      refused = put("bench", instruments: "{scope},{pulser}")
+      expect refused.status() == 400 and refused.contains("instruments[1].endpoint")
+      expect put("alone", instruments: pulser).text_at("instruments.0.endpoint") == endpoint
+    }
+
+    expect anonymous().get("/rigs/bench").status() == 404
+  })
+}
+
 test "a rig's name has to be safe in a path and a file name" {
   with_server(() => {
     expect put("Bench_2-b").status() == 201
