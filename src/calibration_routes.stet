@@ -6,12 +6,12 @@ import server/http { Anyone, NoLimit, Request, Response }
 import server/rules
 import server/sheets
 import server/verbs { Verbs }
-import ./calibration { Calibration, CalibrationId }
+import ./calibration { CalibrationId }
 import ./comparison { Comparison }
 import ./paging { Paging }
 import ./report { Report, Summary, report, summary }
 import ./spreadsheet
-import ./state { State, database }
+import ./state { Refusal, State, database }
 
 pub fn add_routes(edit router: http.Router<()>) {
   router.write("POST /rigs/:rig/calibrations", start)
@@ -22,16 +22,21 @@ pub fn add_routes(edit router: http.Router<()>) {
   router.read("GET /rigs/:rig/history.csv", download_history)
 }
 
+fn explain(refusal: Refusal) -> error.Error {
+  match refusal {
+    :no_such_rig => error.not_found()
+    :rig_busy => error.conflict("the rig's last calibration is still pending", code: "rig_busy")
+    :repeated_endpoint => error.conflict(
+      "two of the rig's endpoints reach the same place, so define it again",
+      code: "repeated_endpoint",
+    )
+  }
+}
+
 fn start(_: Anyone<NoLimit>, request: Request, rig: Str) -> Response {
   database.write(request, rules.no_caller(), (state, tx) => {
-    setup = error.found(state.rigs.get(rig))
-    if state.calibrations.find(it => it.pending, rig) is not none {
-      fail error.conflict("the rig's last calibration is still pending", code: "rig_busy")
-    }
-
-    number = state.calibrations.count_under(rig) + 1
-    calibration = Calibration { requested_at: tx.now, setup }
-    state.calibrations.insert((rig, number), calibration)
+    number = state.begin_calibration(rig, tx.now) catch refusal { fail explain(refusal) }
+    calibration = state.calibrations.get((rig, number)) else panic("it was just added")
     http.json_of(202, report((rig, number), calibration))
       .header("location", "/rigs/{rig}/calibrations/{number}")
   })

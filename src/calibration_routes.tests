@@ -30,6 +30,7 @@ test "when three engineers ask at once, the rig is calibrated for only one" {
     define("east", ["scope"])
     statuses = simulate(only: [], () => tasks.map_index(3, _ => request("east").status()))
     expect statuses.sorted() == [202, 409, 409]
+    expect request("east").contains("rig_busy")
   })
 }
 

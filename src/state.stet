@@ -2,6 +2,7 @@
 import server/saved_state { Tx }
 import server/store
 import ./calibration { Calibration, CalibrationId, Results, are_probes_of }
+import ./endpoint
 import ./rig { Rig }
 import ./skew { Probed }
 
@@ -26,6 +27,28 @@ CalibrationIndexes is store.Indexes<CalibrationId, Calibration> {
 
 pub fn State.pending_ids(self) -> List<CalibrationId> {
   @calibrations.all_by(it => it.pending).keys()
+}
+
+pub type Refusal = no_such_rig | rig_busy | repeated_endpoint
+
+// Adds a pending calibration of the rig, and returns its number.
+pub fn State.begin_calibration(edit self, rig: Str, now: Moment) -> Int {
+  // A request is refused only for one of these reasons.
+  claim succeeds
+    == ((old @rigs).row(rig) is some(setup)
+      and (old @calibrations).count_by(it => it.pending, rig) == 0
+      and endpoint.find_repeat(setup.instruments) is none)
+  claim if succeeds { @calibrations.row((rig, result))?.progress == :pending }
+
+  setup = @rigs.get(rig) else fail Refusal.no_such_rig
+  if @calibrations.find(it => it.pending, rig) is not none { fail Refusal.rig_busy }
+
+  // Only a rig that was saved before its route checked this can have one.
+  if endpoint.find_repeat(setup.instruments) is not none { fail Refusal.repeated_endpoint }
+
+  number = @calibrations.count_under(rig) + 1
+  @calibrations.insert((rig, number), Calibration { requested_at: now, setup })
+  number
 }
 
 // Ends a calibration as done, or as interrupted if `probed` is none. The delays are computed here,
@@ -83,6 +106,14 @@ pub State is saved_state.Stored {
     kept_start =
       tx.keeps_rule("a calibration starts pending, with its rig's setup", starts_from_rig)
     proved require kept_start
+
+    no_repeats = calibrations.all_changes(before.calibrations, (_, was, now) => {
+      (none, some(row)) = (was, now) else return true
+      endpoint.find_repeat(row.setup.instruments) is none
+    })
+
+    kept_endpoints = tx.keeps_rule("a new calibration has no endpoint twice", no_repeats)
+    proved require kept_endpoints
 
     right_findings = calibrations.all_changes(before.calibrations, (_, _, now) => {
       row = now else return true

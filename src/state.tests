@@ -143,3 +143,18 @@ test "a new calibration has the next number" {
 test "a rig can't have a second calibration pending" {
   expect rule_against_put(:pending, 2, row(:pending)) == "a rig has at most one calibration pending"
 }
+
+test "a rig that was saved with one endpoint in two spellings can't be calibrated" {
+  alias = Instrument { name: "alias", endpoint: "HTTP://lab.test/a#x" }
+  rig = Rig { ..setup(), instruments: setup().instruments + [alias] }
+  var state = State {}
+  state.rigs.put("bench", rig)
+  expect state.begin_calibration("bench", Moment.epoch()) fails :repeated_endpoint
+
+  broken = broken_rule(:interrupted, after => {
+    after.rigs.put("bench", rig)
+    after.calibrations.put(("bench", 2), Calibration { ..row(:pending), setup: rig })
+  })
+
+  expect broken == "a new calibration has no endpoint twice"
+}
