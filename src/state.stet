@@ -73,6 +73,16 @@ fn results(setup: Rig, probed: [Probed], now: Moment) -> Results {
   Results { finished_at: now, findings: skew.calibrate(probed, setup.tick_ps, setup.tolerance_ps) }
 }
 
+// While this holds, the number that `begin_calibration` picks is free. `State.rules` has every
+// change keep it true.
+spec fn State.has_no_number_past_count(self) -> Bool {
+  every id: CalibrationId {
+    if @calibrations.row(id) is not none { 1 <= id.1 <= @calibrations.count_in(:under(id.0)) }
+  }
+}
+
+pub proof fn a_new_store_has_no_number_past_count() { claim State {}.has_no_number_past_count() }
+
 pub State is saved_state.Stored {
   fn rules(before: State, after: State, edit tx: Tx) {
     // A new table won't compile until it's listed here.
@@ -137,5 +147,9 @@ pub State is saved_state.Stored {
 
     kept_one_pending = tx.keeps_rule("a rig has at most one calibration pending", one_pending)
     proved require kept_one_pending
+
+    if not tx.skips_proof {
+      proved require if before.has_no_number_past_count() { after.has_no_number_past_count() }
+    }
   }
 }
