@@ -5,10 +5,13 @@ import server/scenarios {
 }
 import ./main
 
+pub const answer_time = 100ms
+
 // Each instrument is at /NAME. It sends its readings in turn, and then starts them again.
 pub shared type Bench {
   pub readings: Map<Text, List<Int>> = Map(),
-  pub pulses: List<Text> = [],  // the instrument that each pulse went to
+  pub pulses: List<Text> = [],      // the instrument that each pulse went to
+  pub fired_at: List<Moment> = [],  // and when
 }
 
 pub Bench is Peers {
@@ -16,9 +19,10 @@ pub Bench is Peers {
     ["POST", name] = call.route else return FakeResponse { status: 404 }
     turn = @pulses.count(earlier => earlier == name)
     @pulses.push(name)
+    @fired_at.push(call.at)
     readings = @readings.get(name) else return FakeResponse { status: 404 }
     body = json.object().put("arrival_ps", readings[turn % readings.size]).finish()
-    FakeResponse { body, delay_ms: 100 }
+    FakeResponse { body, delay_ms: answer_time.ms() }
   }
 }
 

@@ -1,0 +1,107 @@
+// Runs generated steps on the server and on a plain list of calibrations, and compares them.
+import tasks
+import server/scenarios { Peers, anonymous, kill, power_loss, start, wait }
+import ./bench { answer_time, define, fetch, request, usual_bench, with_server }
+
+with scenarios, Peers = usual_bench()
+
+// Three ways to set the rig up, and the delay that each gives its first instrument.
+table Wiring | first: Str  | tick_ps: Int | delay_ticks: Int {
+  coarse     | "digitizer" | 100          | 4
+  fine       | "digitizer" | 7            | 68
+  rewired    | "scope"     | 100          | 9
+}
+
+type Step = wire(Wiring) | ask | three_ask | finish | crash | power_cut
+type Steps = List<Step> where it.size <= 12
+
+// `report` is what it showed when it was first seen to have ended.
+data Entry { wiring: Wiring, status: Text = "pending", report: Text? = none }
+
+fn wire(wiring: Wiring) { define("east", [wiring.first, "pulser"], wiring.tick_ps) }
+
+fn end_pending(edit history: List<Entry>, status: Str) {
+  for edit entry in history {
+    if entry.status == "pending" { entry.status = status }
+  }
+}
+
+fn ask(edit history: List<Entry>, wiring: Wiring, engineers: Int) {
+  is_free = history.all(entry => entry.status != "pending")
+  statuses = tasks.map_index(engineers, _ => request("east").status())
+  accepted = if is_free { 1 } else { 0 }
+  expect statuses.count(status => status == 202) == accepted
+  expect statuses.count(status => status == 409) == engineers - accepted
+  if is_free { history.push(Entry { wiring }) }
+}
+
+fn compare(edit history: List<Entry>) {
+  expect anonymous().get("/rigs/east/calibrations").int_at("calibrations.size") == history.size
+  for i, edit entry in history {
+    shown = fetch("east", i + 1)
+    expect shown.text_at("status") == entry.status
+    expect shown.int_at("tick_ps") == entry.wiring.tick_ps
+    if entry.status == "done" {
+      expect shown.text_at("instruments.0.name") == entry.wiring.first
+      expect shown.int_at("instruments.0.delay_ticks") == entry.wiring.delay_ticks
+    }
+
+    if entry.report is some(report) { expect shown.body == report }
+    if entry.status != "pending" { entry.report = shown.body }
+  }
+}
+
+fn check_steps(steps: [Step]) {
+  with_server(() => {
+    var wiring = Wiring.coarse, history = List<Entry>()
+    wire(wiring)
+    for step in steps {
+      match step {
+        :wire(chosen) => {
+          wiring = chosen
+          wire(wiring)
+        }
+        :ask => ask(edit history, wiring, 1)
+        :three_ask => ask(edit history, wiring, 3)
+        :finish => {
+          wait(10s)
+          end_pending(edit history, "done")
+        }
+        :crash | :power_cut => {
+          if step is :crash { kill() } else { power_loss() }
+          start([])
+          wait(1s)
+          end_pending(edit history, "interrupted")
+        }
+      }
+
+      compare(edit history)
+    }
+
+    // No pulse was fired while another was still waiting for its answer.
+    times = Peers.fired_at
+    for i in 1..times.size { expect times[i] - times[i - 1] >= answer_time }
+  })
+}
+
+test "a rig's history agrees with a plain list, and its pulses never overlap" (steps: Steps) {
+  check_steps(steps)
+}
+
+test "so does a history with every kind of step" {
+  check_steps([
+    :three_ask,
+    :wire(:fine),
+    :ask,
+    :finish,
+    :ask,
+    :crash,
+    :three_ask,
+    :wire(:rewired),
+    :finish,
+    :ask,
+    :power_cut,
+    :ask,
+    :finish,
+  ])
+}
