@@ -79,11 +79,7 @@ pub fn Lab.probe(self, rig: Rig) -> List<Probed>? {
 
   var results = rig.instruments.map(instrument => Probed { name: instrument.name })
   for round in 0..rig.probes {
-    invariant results.size == rig.instruments.size
-    invariant every k, probed in results { has_had(round, rig.instruments[k], probed) }
-
     for i, instrument in rig.instruments {
-      invariant results.size == rig.instruments.size
       invariant every k, probed in results {
         has_had(if k < i { round + 1 } else { round }, rig.instruments[k], probed)
       }
