@@ -47,9 +47,13 @@ fn Lab.fire(self, endpoint: Str) -> Arrival {
   }
 
   // Given a repeatable request, the pool would add a try of its own when a connection closes.
+  // Any other gets a new connection unless `reuse` is set, and that makes a session twice as slow.
   one_try = pulse(:once)
+  network = web.Network { reuse: :always }
   sent = web.with_retries(pulse(:repeatable), retry, () => {
-    web.send_listed(@origins, web.full_url(endpoint), one_try) catch _ { :not_sent(:denied) }
+    web.send_listed(@origins, web.full_url(endpoint), one_try, network: network) catch _ {
+      :not_sent(:denied)
+    }
   })
 
   match sent {

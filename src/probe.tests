@@ -81,11 +81,12 @@ test "after a third failure, an instrument gets no more pulses" {
 }
 
 // Plays an instrument that answers one pulse and keeps the connection open, and then hangs up on
-// each pulse that it gets. Returns how many it hung up on.
-fn answer_once_and_hang_up() -> Int {
+// each pulse that it gets. Returns how many it hung up on, and how many connections it was given.
+fn answer_once_and_hang_up() -> (Int, Int) {
   listener = net.listen("127.0.0.1", 5025)
-  var pulses = 0
+  var pulses = 0, connections = 0
   while listener.next_client() is :ok(connection) {
+    connections += 1
     while connection.next() is not none {
       pulses += 1
       if pulses > 1 { break }
@@ -93,17 +94,18 @@ fn answer_once_and_hang_up() -> Int {
     }
   }
 
-  pulses - 1
+  (pulses - 1, connections)
 }
 
 test "a hang-up on a connection that was kept open counts as one of the three tries" {
-  (hang_ups, results) = tasks.all(
+  ((hang_ups, connections), results) = tasks.all(
     () => tasks.limit_waits(1m, answer_once_and_hang_up),
     () => lab().probe(rig_at("http://127.0.0.1:5025/probe")),
   )
 
   expect results == [Probed { name: "scope", readings: [7], fault: :unreachable }]
   expect hang_ups == 3
+  expect connections == 3  // The first one is used for two pulses.
 }
 
 test "no other bad reply is followed by another pulse" {
