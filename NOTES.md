@@ -4,6 +4,7 @@
 - **How does an instrument answer a probe?** SPEC.md gives no protocol, so README.md defines a small one over HTTP. A real instrument needs an adapter that speaks it.
 - **What if the instrument that arrives last is unstable?** It gets no delay at all, not even zero. The others are aligned among themselves, and the last of them gets zero.
 - **Can two rigs share a trigger source or an instrument?** They're taken to be separate, so different rigs are probed at the same time.
+- **When do two endpoints reach the same instrument?** Only the URL is compared, as "Other rules" says. Two names for one machine, such as `localhost` and `127.0.0.1`, or two paths that an adapter treats alike, pass as different instruments. So list each machine under one name in `INSTRUMENT_ORIGINS`.
 - **Who may use the service?** SPEC.md names no accounts, so there are none. Anyone who can reach it can define rigs, fire probes and read the results.
 
 ## Rules that must always hold
@@ -13,6 +14,7 @@
 4. An instrument whose probes disagree by more than the tolerance is reported as unstable and gets no delay. It has no effect on the others' delays.
 5. A calibration that has ended never changes or disappears, so it always matches the test report that it was attached to.
 6. Probes go only to the places that the operator has listed, and one rig is never probed for two calibrations at once.
+7. A calibration uses the rig as it was when it was asked for, and its delays come from that setup and its own readings. Neither a rig nor a calibration can be deleted, and a rig's calibrations are numbered from 1 with no gap.
 
 ## Other rules
 - An instrument that's unmeasured is left out of the alignment, as an unstable one is.
@@ -23,9 +25,9 @@
 - Four rigs are probed at once, and the others wait as `pending`. A session can't be canceled.
 - A restart interrupts every pending calibration, and keeps none of its readings. It isn't resumed, since the rig may be in a real run by then.
 - If the disk is full, a calibration stays `pending` until its result can be saved.
-- A calibration uses the rig as it was when it was asked for. Neither a rig nor a calibration can be deleted.
 - A request that repeats an `idempotency-key` header gets the first reply, and starts no second calibration.
 - A rig's name is 1 to 64 ASCII letters, digits, `-` or `_`. An instrument's name is up to 100 bytes and its endpoint up to 500, and neither may be written twice in one rig.
+- Two endpoints are the same if they differ only in the case of the scheme or host, a default port, the way an IP address or an escape is written, a fragment, an empty path or query, or the order of differently named query parameters. A rig that was saved with such a pair can still be read, but a request to calibrate it gets 409 (`repeated_endpoint`) until it's defined again.
 - A tick is from 1 ps to one second, and a tolerance from 0 to one second.
 - A comparison matches instruments by name.
 - In a spreadsheet, a missing delay is a blank cell, and a calibration that isn't done is one row with no instrument. A name that could be taken for a formula or a date has a `'` before it.

@@ -68,18 +68,38 @@ That has to be a whole number, within one second of zero. Other fields are ignor
 
 ## What's proved
 
-For any readings, tick and tolerance, the computation of delays (src/skew.stet) is proved to keep these rules whenever it returns:
+These are about calls that return, and assume that Stet's libraries work as they say.
+
+**The delays** (src/skew.stet). For any readings, tick and tolerance:
 
 - An instrument is unstable exactly when two of its readings differ by more than the tolerance, and then has no delay. Every other instrument that has readings and no fault gets one.
-- An arrival is the mean of that instrument's readings, to the nearest picosecond.
+- An instrument with no delay has no effect on the others' delays.
+- An arrival is the mean of that instrument's readings, to the nearest picosecond, with a half rounded up.
 - Every delay is a whole number of ticks, and none is negative.
 - Of the instruments that get a delay, the last to arrive gets zero.
 - With the delays applied, any two of their arrivals are less than one tick apart.
 - No valid choice gives any instrument a smaller delay, so none has a smaller largest delay.
 
-It's also proved that no route or worker changes or removes a calibration that has ended.
+**What's saved** (src/state.stet). For every route and worker:
+
+- A calibration that's saved as done has an entry for each instrument of its setup, in order, with a reading for every probe or else a fault. Its results are just what the computation above makes of those readings, with that setup's tick and tolerance.
+- A calibration starts as pending, with its rig's setup at that time. Its setup and the time of its request never change, and once it has ended nothing in it does.
+- No rig or calibration is removed, and a rig's next number is never one that's in use.
+- A rig has at most one calibration pending.
+- No calibration starts if the check for repeated endpoints finds one. That check is only tested.
+
+The step that adds a calibration is also proved to refuse only a rig that's missing, is busy or has a repeated endpoint. Rows that an earlier version saved aren't checked again.
+
+**What's shown** (src/report.stet). The report of a calibration that was saved in that way has each instrument once, with its own name, endpoint and readings. The statuses, arrivals and delays in it keep the rules above, and `largest_delay_ps` is the largest of those delays. A calibration that isn't done shows no instruments. The proof stops at the report's fields, before they're written as JSON or CSV or compared.
+
+**Probing** (src/probe.stet). A session that finishes has an entry for each instrument, with every reading or else a fault. A pulse is handed to the HTTP client with the operator's list of origins, and with redirects turned off.
 
 ## What's only tested or checked at run time
 
-- **Tested:** collecting the readings, passing them and the rig's settings to that computation, and showing its results in JSON, comparisons and spreadsheets. So is what happens after a crash, a power loss, a full disk or a lost reply. A script runs the largest rig through the built program.
-- **Checked at run time, and tested:** that probes go only to `INSTRUMENT_ORIGINS`, and that a rig has at most one calibration pending.
+- **Tested:**
+  - That a reading is what that instrument sent, and which replies get a pulse tried again, and how often.
+  - That two spellings of one endpoint are found. NOTES.md says which ones can't be.
+  - That a rig gets one pulse at a time, and that every calibration ends, even after a crash, a power loss, a full disk or a lost reply.
+  - The routes, their JSON, a report's other fields, comparisons and spreadsheets. A script runs the largest rig through the built program.
+- **Checked at run time, and tested:** that probes go only to `INSTRUMENT_ORIGINS`.
+- **Checked at run time:** that the readings which a worker hands in fit the stored setup. If they didn't, the calibration would end as `interrupted`.
