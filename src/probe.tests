@@ -1,5 +1,6 @@
 // These tests play an instrument byte by byte, on a simulated network.
 import client
+import error
 import fake_net
 import server/fakes
 import ./rig { Instrument }
@@ -106,6 +107,65 @@ test "a hang-up on a connection that was kept open counts as one of the three tr
   expect results == [Probed { name: "scope", readings: [7], fault: :unreachable }]
   expect hang_ups == 3
   expect connections == 3  // The first one is used for two pulses.
+}
+
+// What an adapter does with a connection once it has answered on it. One that `forgets` says
+// nothing, and hangs up on the next pulse.
+type Habit = keeps | forgets
+
+// The instrument at /N sees every pulse at N ps.
+fn answer_pulses(connection: net.Conn, habit: Habit) {
+  while connection.next() is some(request) {
+    path = request.words().get(1) else panic("a request has a path")
+    body = "\{\"arrival_ps\":{path[1..].utf8_lossy()}}"
+    _ = tasks.sleep(10ms)
+    connection.add("HTTP/1.1 200 X\r\ncontent-length: {body.size}\r\n\r\n{body}")
+    if habit is :forgets {
+      _ = connection.next()
+      return
+    }
+  }
+}
+
+// Plays an adapter that has room for so many clients at once, until it's canceled. Returns how many
+// were still connected then.
+fn serve(port: net.Port, habit: Habit, room: Int) -> Int {
+  listener = net.listen("127.0.0.1", port) catch _ { panic("the port is free") }
+  connected = tasks.map_index(room, _ => {
+    while listener.next_client() is :ok(connection) {
+      answer_pulses(connection, habit) catch error.Error { cause: :stopped, .. } { return 1 }
+    }
+
+    0
+  })
+
+  connected.sum()
+}
+
+test "once a session is over, an instrument that takes one client is free for another" {
+  (answer, _) = tasks.race(
+    () => {
+      _ = lab().probe(rig_at("http://127.0.0.1:5025/7"))
+      tasks.limit_waits(1s, () => fakes.send_request(5025, "POST /8 HTTP/1.1\r\n\r\n", true, 0).0)
+    },
+    () => serve(5025, :keeps, 1),
+  )
+
+  expect answer.ends_with(`{"arrival_ps":8}`)
+}
+
+test "connections that other rigs have left don't use up a pulse's tries" {
+  (sessions, _) = tasks.race(
+    () => tasks.map_index(4, i => {
+      _ = tasks.sleep(40ms * i)
+      lab().probe(rig_at("http://127.0.0.1:5025/{i}"))
+    }),
+    () => serve(5025, :forgets, 8),
+  )
+
+  for i, results in sessions {
+    expect results == [Probed { name: "scope", readings: [i, i] }]
+  }
 }
 
 test "no other bad reply is followed by another pulse" {
