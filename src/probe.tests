@@ -168,6 +168,46 @@ test "connections that other rigs have left don't use up a pulse's tries" {
   }
 }
 
+table Adapter | port: net.Port | habit: Habit {
+  steady      | 5025           | :keeps
+  forgetful   | 5026           | :forgets
+}
+
+type StartMs = Int where 0 <= it <= 300
+type Wiring = List<Adapter> where 1 <= it.size <= 3  // where each instrument is
+
+data Session { start_ms: StartMs, wiring: Wiring }
+
+type Sessions = List<Session> where it.size <= 4
+
+// Each instrument of each rig has an arrival of its own, which is also its name.
+fn check_session(number: Int, session: Session) {
+  arrivals = List.filled_by(session.wiring.size, i => 10 * number + i)
+  instruments = List.filled_by(arrivals.size, i => Instrument {
+    name: "{arrivals[i]}",
+    endpoint: "http://127.0.0.1:{session.wiring[i].port}/{arrivals[i]}",
+  })
+
+  _ = tasks.sleep(Duration.from_ms(session.start_ms))
+  both = Lab { origins: ["http://127.0.0.1:5025", "http://127.0.0.1:5026"] }
+  expect both.probe(Rig { tick_ps: 100, tolerance_ps: 20, probes: 2, instruments })
+    == arrivals.map(arrival => Probed { name: "{arrival}", readings: [arrival, arrival] })
+}
+
+test "however sessions overlap, each gets its own readings and leaves no connection open" (
+  sessions: Sessions,
+) {
+  (_, left_open) = tasks.race(
+    () => {
+      tasks.each_index(sessions.size, i => check_session(i, sessions[i]))
+      _ = tasks.sleep(10ms)
+    },
+    () => tasks.map(Adapter.all, adapter => serve(adapter.port, adapter.habit, 8)),
+  )
+
+  expect left_open == [0, 0]
+}
+
 test "no other bad reply is followed by another pulse" {
   bad = each(
     reply("", 400),
