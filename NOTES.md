@@ -21,6 +21,7 @@
 - Readings that disagree make an instrument unstable even if it then stops answering. Its `fault` is shown too.
 - A mean that ends in half a picosecond is rounded up.
 - A rig gets one pulse at a time, and its instruments take turns.
+- A session may stay connected to an instrument until it ends, and then hangs up. It shares no connection with another session.
 - A pulse that gets no answer, or a 429, 502, 503 or 504, is tried three times in all. After that, or after any other bad reply, that instrument gets no more pulses in this calibration. Redirects aren't followed.
 - Four rigs are probed at once, and the others wait as `pending`. A session can't be canceled.
 - A restart interrupts every pending calibration, and keeps none of its readings. It isn't resumed, since the rig may be in a real run by then.

@@ -1,7 +1,6 @@
 // A service that measures the trigger skew of a rig's instruments, and computes the delays that
 // line them up. NOTES.md lists the rules that must always hold.
 
-import client
 import cores
 import settings
 import system
@@ -36,17 +35,15 @@ pub fn main() {
   with saved_state.Store = database.open(), settings.Given = settings.give(lab) {
     leftovers = database.state().pending_ids()
     cores.each(config.core_count(port), _ => {
-      with Http = client.new_pool() {
-        http.serve(
-          host,
-          port,
-          http_config,
-          auth.no_sign_in,
-          http.coded_errors,
-          router => add_routes(edit router, leftovers),
-          store: database.upkeep(),
-        )
-      }
+      http.serve(
+        host,
+        port,
+        http_config,
+        auth.no_sign_in,
+        http.coded_errors,
+        router => add_routes(edit router, leftovers),
+        store: database.upkeep(),
+      )
     })
   }
 }

@@ -1,4 +1,5 @@
 // Fires probe pulses through the instruments' endpoints. README.md describes the protocol.
+import client
 import json { Json }
 import net
 import settings
@@ -82,18 +83,23 @@ pub fn Lab.probe(self, rig: Rig) -> List<Probed>? {
   claim if result is some(probed) { are_probes_of(rig, probed) }
 
   var results = rig.instruments.map(instrument => Probed { name: instrument.name })
-  for round in 0..rig.probes {
-    for i, instrument in rig.instruments {
-      invariant every k, probed in results {
-        has_had(if k < i { round + 1 } else { round }, rig.instruments[k], probed)
+
+  // A session has its own connections, which close when it ends, since an instrument may take only
+  // one client. It has at most one to each origin, so a stale one can't cost a pulse two tries.
+  with Http = client.new_pool() {
+    for round in 0..rig.probes {
+      for i, instrument in rig.instruments {
+        invariant every k, probed in results {
+          has_had(if k < i { round + 1 } else { round }, rig.instruments[k], probed)
+        }
+
+        edit probed = results[i]
+        if probed.fault is not none { continue }
+        probed.readings.push(@fire(instrument.endpoint)) catch fault { probed.fault = fault }
+
+        // A pulse that was canceled says nothing about the instrument.
+        if tasks.is_canceled() { return none }
       }
-
-      edit probed = results[i]
-      if probed.fault is not none { continue }
-      probed.readings.push(@fire(instrument.endpoint)) catch fault { probed.fault = fault }
-
-      // A pulse that was canceled says nothing about the instrument.
-      if tasks.is_canceled() { return none }
     }
   }
 

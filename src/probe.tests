@@ -113,15 +113,22 @@ test "a hang-up on a connection that was kept open counts as one of the three tr
 // nothing, and hangs up on the next pulse.
 type Habit = keeps | forgets
 
+// A pulse has no body, and may come in pieces.
+fn next_pulse(connection: net.Conn) -> List<u8>? {
+  var request = List<u8>()
+  while not request.ends_with("\r\n\r\n") { request.append(try connection.next()) }
+  request
+}
+
 // The instrument at /N sees every pulse at N ps.
 fn answer_pulses(connection: net.Conn, habit: Habit) {
-  while connection.next() is some(request) {
+  while next_pulse(connection) is some(request) {
     path = request.words().get(1) else panic("a request has a path")
     body = "\{\"arrival_ps\":{path[1..].utf8_lossy()}}"
     _ = tasks.sleep(10ms)
     connection.add("HTTP/1.1 200 X\r\ncontent-length: {body.size}\r\n\r\n{body}")
     if habit is :forgets {
-      _ = connection.next()
+      _ = next_pulse(connection)
       return
     }
   }
