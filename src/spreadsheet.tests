@@ -43,6 +43,16 @@ test "a name isn't run as a formula or taken for a date, and a negative time sta
   })
 }
 
+test "a name such as OCT1 isn't taken for a day of that month" {
+  with_server(() => {
+    define("dec-2", ["OCT1", "scope 1"])
+    _ = calibrate("dec-2")
+    sheet = anonymous().get("/rigs/dec-2/calibrations/1/sheet.csv")
+    expect column(sheet, "instrument") == ["'OCT1", "scope 1"]
+    expect column(sheet, "rig") == ["'dec-2", "'dec-2"]
+  })
+}
+
 fn history(query: Str) -> Reply { anonymous().get("/rigs/east/history.csv?{query}") }
 
 test "a history has the rig's calibrations in order, and can be limited to some days" {
