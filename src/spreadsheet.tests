@@ -53,6 +53,55 @@ test "a name such as OCT1 isn't taken for a day of that month" {
   })
 }
 
+// Checks how both downloads show the instruments that have these names.
+fn expect_names(names: [Text], shown: [Text]) {
+  with_server(() => {
+    define("east", names.map(name => name[..]))
+    _ = calibrate("east")
+    for path in ["history.csv", "calibrations/1/sheet.csv"] {
+      expect column(anonymous().get("/rigs/east/{path}"), "instrument") == shown
+    }
+  })
+}
+
+test "a month with a day or a year is marked, however it's written" {
+  month = each(
+    "January",
+    "February",
+    "March",
+    "April",
+    "May",
+    "June",
+    "July",
+    "August",
+    "September",
+    "Sept",
+    "October",
+    "November",
+    "December",
+  )
+
+  var names = List<Text>()
+  for word in [month, month[..3]] {
+    for gap in ["", " ", "-", "/", ". "] {
+      for date in ["{word}{gap}1", "12{gap}{word}", "{word}{gap}2027", "5{gap}{word}{gap}27"] {
+        for name in [date, date.upper_ascii(), date.lower_ascii()] { names.push_unique(name) }
+      }
+    }
+
+    names.push_unique("{word} 5, 2027")
+  }
+
+  expect_names(names, names.map(name => "'{name}"))
+}
+
+test "a name that's no date is left as it is" {
+  names: List<Text> = [
+    "scope 1", "ch2", "T1", "MA1", "marker 1", "Oct", "bench-mar-2027", "12", "#1",
+  ]
+  expect_names(names, names)
+}
+
 fn history(query: Str) -> Reply { anonymous().get("/rigs/east/history.csv?{query}") }
 
 test "a history has the rig's calibrations in order, and can be limited to some days" {
