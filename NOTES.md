@@ -31,5 +31,5 @@
 - Two endpoints are the same if they differ only in the case of the scheme or host, a default port, the way an IP address or an escape is written, a fragment, an empty path or query, or the order of differently named query parameters. A rig that was saved with such a pair can still be read, but a request to calibrate it gets 409 (`repeated_endpoint`) until it's defined again.
 - A tick is from 1 ps to one second, and a tolerance from 0 to one second.
 - A comparison matches instruments by name.
-- In a spreadsheet, a missing delay is a blank cell, and a calibration that isn't done is one row with no instrument. A name that could be taken for a formula or a date has a `'` before it.
+- In a spreadsheet, a missing delay is a blank cell, and a calibration that isn't done is one row with no instrument. A name that could be taken for a formula or a date, such as `=1+1`, `3-4` or `OCT1`, has a `'` before it. Only English months are known.
 - A history of more than about 100 MB gets 507, and has to be downloaded a period at a time.
