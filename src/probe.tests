@@ -50,6 +50,12 @@ test "every reading is recorded, in order" {
   expect probe_with([saw(4200), saw(-7)]) == Probed { name: "scope", readings: [4200, -7] }
 }
 
+test "a whole number is a reading, however it's written" {
+  written = each("-4200", "-4200.0", "-4.2e3", "-4.200000E+03", "-42000e-1")
+  expect probe_with([reply("\{\"arrival_ps\":{written}}"), reply(`{"arrival_ps":1e12}`)])
+    == Probed { name: "scope", readings: [-4200, 1_000_000_000_000] }
+}
+
 test "a pulse is fired again if the instrument is busy or hangs up" {
   probed = probe_with([reply("", 503), "", saw(4200), saw(4201)])
   expect probed == Probed { name: "scope", readings: [4200, 4201] }
@@ -245,7 +251,13 @@ test "a reply without a whole number of picoseconds is never taken for a reading
     reply(`{}`),
     reply(`{"arrival_ps":null}`),
     reply(`{"arrival_ps":41.5}`),
+    reply(`{"arrival_ps":4.2e-9}`),
+    reply(`{"arrival_ps":4200.0000000000000000001}`),
+    reply(`{"arrival_ps":"4200"}`),
     reply(`{"arrival_ps":1000000000001}`),
+    reply(`{"arrival_ps":-1.000000000001e12}`),
+    reply(`{"arrival_ps":1e999999999}`),
+    reply(`{"arrival_ps":1,"arrival_ps":2}`),
     reply("4200"),
     reply(`{"arrival_ps":4200}`, 500),
     reply(`{"arrival_ps":4200}`, 302),
