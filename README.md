@@ -64,7 +64,7 @@ Each probe is a `POST` with no body to the instrument's `endpoint`. The endpoint
 
     {"arrival_ps": 4200}
 
-That has to be a whole number, within one second of zero. Other fields are ignored.
+That has to be a whole number, within one second of zero, and may be written as `4.2E+03`. Other fields are ignored, but the reply's body may be at most 64 KiB.
 
 ## What's proved
 

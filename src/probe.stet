@@ -1,5 +1,6 @@
 // Fires probe pulses through the instruments' endpoints. README.md describes the protocol.
 import client
+import decimal
 import json { Json }
 import net
 import settings
@@ -26,7 +27,10 @@ pub fn Lab.allows(self, endpoint: Str) -> Bool {
   true
 }
 
-data Reading is Json { arrival_ps: Arrival }
+// An Int would refuse a whole number that has an exponent, such as 4.2E+03.
+data Reading is Json { arrival_ps: json.Number }
+
+fn Reading.arrival(self) -> Arrival? { Arrival.of(try decimal.read(@arrival_ps.source, places: 0)) }
 
 // With `truncate_body`, a 503 is tried again even if its body is too long or breaks off.
 fn pulse(effect: web.Effect) -> web.Request {
@@ -61,7 +65,7 @@ fn Lab.fire(self, endpoint: Str) -> Arrival {
     :response(response) => {
       if not response.ok() or response.truncated { fail Fault.bad_reply }
       reading = response.parse_json<Reading>() catch _ { fail Fault.bad_reply }
-      reading.arrival_ps
+      reading.arrival() else fail Fault.bad_reply
     }
     :too_large(_, _) | :truncated(_, _) => fail Fault.bad_reply
     :not_sent(_) | :invalid(_) | :lost(_) | :timed_out | :canceled(_) => fail Fault.unreachable
