@@ -101,6 +101,16 @@ test "an endpoint has to be at a listed host" {
   })
 }
 
+test "an endpoint that no pulse could be sent to is refused" {
+  with_server(() => {
+    for path in ["a%00", "%C0a", "%252e%252e/a"] {
+      refused =
+        put("bench", instruments: "\{\"name\":\"a\",\"endpoint\":\"http://lab.test/{path}\"}")
+      expect refused.status() == 400 and refused.contains("instruments[0].endpoint")
+    }
+  })
+}
+
 test "rigs are listed by name, a page at a time" {
   with_server(() => {
     for name in ["c", "a", "b"] { _ = put(name) }
