@@ -24,9 +24,9 @@ fn rig_at(endpoint: Str) -> Rig {
 
 // Probes twice an instrument that sends these replies in turn, and is then switched off. It gives
 // up on those that no pulse asks for.
-fn probe_with(replies: [Text]) -> Probed {
+fn probe_with(replies: [Text], endpoint: Str = "http://127.0.0.1:5025/probe") -> Probed {
   (results, _) = tasks.all(
-    () => lab().probe(rig_at("http://127.0.0.1:5025/probe")),
+    () => lab().probe(rig_at(endpoint)),
     () => tasks.limit_waits(1m, () => {
       for bytes in replies { _ = fakes.serve_once(5025, bytes) }
     }),
@@ -273,6 +273,18 @@ test "a host that isn't listed is never called" {
   )
 
   expect request == "" and results == [Probed { name: "scope", fault: :unreachable }]
+}
+
+test "whatever its characters, an endpoint that's allowed gets its pulse" {
+  byte = u8(each(0..=255))
+  escape = "%{byte.hex(2)}"
+  for text in ["{Char(byte)}", escape, escape.replace("%", "%25")] {
+    for rest in ["/a{text}", "/{text}/a", "/?a={text}", "/a#{text}"] {
+      endpoint = "http://127.0.0.1:5025{rest}"
+      if not lab().allows(endpoint) { continue }
+      expect probe_with([saw(7), saw(7)], endpoint) == Probed { name: "scope", readings: [7, 7] }
+    }
+  }
 }
 
 test "a session that's canceled has no results" {
