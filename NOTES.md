@@ -28,6 +28,7 @@
 - If the disk is full, a calibration stays `pending` until its result can be saved.
 - A request that repeats an `idempotency-key` header gets the first reply, and starts no second calibration.
 - A rig's name is 1 to 64 ASCII letters, digits, `-` or `_`. An instrument's name is up to 100 bytes and its endpoint up to 500, and neither may be written twice in one rig.
+- An endpoint is refused if the HTTP client wouldn't send to it, as when its path has `..` or `%00`. In a rig that was saved with one, that instrument is `unreachable`.
 - Two endpoints are the same if they differ only in the case of the scheme or host, a default port, the way an IP address or an escape is written, a fragment, an empty path or query, or the order of differently named query parameters. A rig that was saved with such a pair can still be read, but a request to calibrate it gets 409 (`repeated_endpoint`) until it's defined again.
 - A tick is from 1 ps to one second, and a tolerance from 0 to one second.
 - A comparison matches instruments by name.

@@ -22,8 +22,10 @@ pub fn Lab.from_settings() -> Lab {
   Lab { origins }
 }
 
+// Whether a pulse can be sent there. The client refuses some paths even at a listed origin.
 pub fn Lab.allows(self, endpoint: Str) -> Bool {
   _ = net.check_allowed_url(@origins, endpoint) catch _ { return false }
+  client.validate_url(endpoint.cut('#').0) catch _ { return false }
   true
 }
 

@@ -35,7 +35,7 @@ fn show(_: Anyone, request: Request, name: Str) -> Rig {
 fn check_endpoints(rig: Rig) {
   lab = settings.Given<Lab>.get()
   if rig.instruments.find_where(instrument => not lab.allows(instrument.endpoint)) is some(i) {
-    refusal = error.bad_request("must be a URL at one of the INSTRUMENT_ORIGINS")
+    refusal = error.bad_request("must be a valid URL at one of the INSTRUMENT_ORIGINS")
     fail error.with_field(refusal, "instruments[{i}].endpoint")
   }
 

@@ -103,7 +103,7 @@ test "an endpoint has to be at a listed host" {
 
 test "an endpoint that no pulse could be sent to is refused" {
   with_server(() => {
-    for path in ["a%00", "%C0a", "%252e%252e/a"] {
+    for path in ["a%00", "%C0%AE", "%252e%252e/a"] {
       refused =
         put("bench", instruments: "\{\"name\":\"a\",\"endpoint\":\"http://lab.test/{path}\"}")
       expect refused.status() == 400 and refused.contains("instruments[0].endpoint")
