@@ -2,9 +2,15 @@
 
 ## Open questions
 - **How does an instrument answer a probe?** SPEC.md gives no protocol, so README.md defines a small one over HTTP. A real instrument needs an adapter that speaks it.
-- **What if the instrument that arrives last is unstable?** It gets no delay at all, not even zero. The others are aligned among themselves, and the last of them gets zero.
-- **Can two rigs share a trigger source or an instrument?** They're taken to be separate, so different rigs are probed at the same time.
+- **What if the instrument that arrives last is unstable?** It gets no delay at all, not even zero. The others are aligned among themselves, and the last of them gets zero. The same goes if it's unmeasured. So one loose cable can move every other delay, in a calibration that's still `done`. The alternative is to give no delays then.
+- **Can two rigs share a trigger source or an instrument?** They're taken to be separate, so different rigs are probed at the same time, even if they list the same endpoint. Their pulses then overlap. The alternative is to make such a rig wait.
 - **When do two endpoints reach the same instrument?** Only the URL is compared, as "Other rules" says. Two names for one machine, such as `localhost` and `127.0.0.1`, or two paths that an adapter treats alike, pass as different instruments. So list each machine under one name in `INSTRUMENT_ORIGINS`.
+- **May a pulse be fired again while the last one could still be under way?** One that times out is tried again at once, so a slow instrument can have two in hand. The alternative is to end the session.
+- **How long may an instrument be busy?** The waits between a pulse's three tries add up to 0.3 seconds at most, and `Retry-After` is ignored. So one that says it's busy while it takes half a second to rearm is `unmeasured`. The alternative is to wait as it asks.
+- **Should a session have a time limit, or a way to cancel it?** It has neither. The largest rig can take two weeks if its instruments are slow, and four such rigs hold up all the others until a restart.
+- **Is it the mean arrivals that have to line up?** It's taken to be. Single pulses can be further apart than a tick, by up to twice the tolerance, and a tolerance may be larger than the tick.
+- **Is an instrument the same if its endpoint has changed?** A comparison goes by name alone, so swapping two endpoints shows up as drift. The alternative is to flag the change.
+- **How much history has to be kept?** All of it stays in memory, with every reading, which is over 2 MB for a calibration of the largest rig. When memory is nearly full, sessions end as `interrupted` and requests fail, until `STET_MEMORY` is raised. The alternative is a table on disk.
 - **Who may use the service?** SPEC.md names no accounts, so there are none. Anyone who can reach it can define rigs, fire probes and read the results.
 
 ## Rules that must always hold
@@ -26,7 +32,7 @@
 - Four rigs are probed at once, and the others wait as `pending`. A session can't be canceled.
 - A restart interrupts every pending calibration, and keeps none of its readings. It isn't resumed, since the rig may be in a real run by then.
 - If the disk is full, a calibration stays `pending` until its result can be saved.
-- A request that repeats an `idempotency-key` header gets the first reply, and starts no second calibration.
+- A request that repeats an `idempotency-key` header gets the first reply, and starts no second calibration. A key lasts for a day.
 - A rig's name is 1 to 64 ASCII letters, digits, `-` or `_`. An instrument's name is up to 100 bytes and its endpoint up to 500, and neither may be written twice in one rig.
 - An endpoint is refused if the HTTP client wouldn't send to it, as when its path has `..` or `%00`. In a rig that was saved with one, that instrument is `unreachable`.
 - Two endpoints are the same if they differ only in the case of the scheme or host, a default port, the way an IP address or an escape is written, a fragment, an empty path or query, or the order of differently named query parameters. A rig that was saved with such a pair can still be read, but a request to calibrate it gets 409 (`repeated_endpoint`) until it's defined again.

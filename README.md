@@ -52,7 +52,7 @@ There are no accounts, so **anyone who can reach the service can use all of it.*
 
 A list takes a `limit` of up to 200. If there's more, pass its `next` back as `cursor`.
 
-A calibration's `status` is `pending`, `done` or, if the service stopped first, `interrupted`. Once it's done, each instrument has a `status` too:
+A calibration's `status` is `pending`, `done` or, if the service stopped first or ran out of memory, `interrupted`. Once it's done, each instrument has a `status` too:
 
 - `aligned`: it has an `arrival_ps`, which is the mean of its readings, and a delay in `delay_ticks` and `delay_ps`.
 - `unstable`: two of its readings differ by more than `tolerance_ps`. It has no delay.
@@ -77,7 +77,7 @@ These are about calls that return, and assume that Stet's libraries work as they
 - An arrival is the mean of that instrument's readings, to the nearest picosecond, with a half rounded up.
 - Every delay is a whole number of ticks, and none is negative.
 - Of the instruments that get a delay, the last to arrive gets zero.
-- With the delays applied, any two of their arrivals are less than one tick apart.
+- With the delays applied, any two of their arrivals are less than one tick apart. Those are means, so single pulses may be further apart.
 - No valid choice gives any instrument a smaller delay, so none has a smaller largest delay.
 
 **What's saved** (src/state.stet). For every route and worker:
@@ -97,9 +97,11 @@ The step that adds a calibration is also proved to refuse only a rig that's miss
 ## What's only tested or checked at run time
 
 - **Tested:**
-  - That a reading is what that instrument sent, and which replies get a pulse tried again, and how often.
+  - That an instrument which answers gets its readings, that they're what it sent, and that they're saved. The proofs alone would let every instrument be unmeasured, or every calibration be interrupted.
+  - Which replies get a pulse tried again, and how often.
+  - That an endpoint which is accepted gets its pulses, and that a session leaves no connection open.
   - That two spellings of one endpoint are found. NOTES.md says which ones can't be.
-  - That a rig gets one pulse at a time, and that every calibration ends, even after a crash, a power loss, a full disk or a lost reply.
+  - That a rig's next pulse waits until the last is answered or has timed out, and that every calibration ends, even after a crash, a power loss, a full disk or a lost reply.
   - The routes, their JSON, a report's other fields, comparisons and spreadsheets. A script runs the largest rig through the built program.
 - **Checked at run time, and tested:** that probes go only to `INSTRUMENT_ORIGINS`.
 - **Checked at run time:** that the readings which a worker hands in fit the stored setup. If they didn't, the calibration would end as `interrupted`.
