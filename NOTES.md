@@ -1,42 +1,41 @@
 # Notes
 
 ## Open questions
-- **How does an instrument answer a probe?** SPEC.md gives no protocol, so README.md defines a small one over HTTP. A real instrument needs an adapter that speaks it.
-- **What if the instrument that arrives last is unstable?** It gets no delay at all, not even zero. The others are aligned among themselves, and the last of them gets zero. The same goes if it's unmeasured. So one loose cable can move every other delay, in a calibration that's still `done`. The alternative is to give no delays then.
 - **Can two rigs share a trigger source or an instrument?** They're taken to be separate, so different rigs are probed at the same time, even if they list the same endpoint. Their pulses then overlap. The alternative is to make such a rig wait.
-- **When do two endpoints reach the same instrument?** Only the URL is compared, as "Other rules" says. Two names for one machine, such as `localhost` and `127.0.0.1`, or two paths that an adapter treats alike, pass as different instruments. So list each machine under one name in `INSTRUMENT_ORIGINS`.
-- **May a pulse be fired again while the last one could still be under way?** One that times out is tried again at once, so a slow instrument can have two in hand. The alternative is to end the session.
 - **How long may an instrument be busy?** The waits between a pulse's three tries add up to 0.3 seconds at most, and `Retry-After` is ignored. So one that says it's busy while it takes half a second to rearm is `unmeasured`. The alternative is to wait as it asks.
-- **Should a session have a time limit, or a way to cancel it?** It has neither. The largest rig can take two weeks if its instruments are slow, and four such rigs hold up all the others until a restart.
-- **Is it the mean arrivals that have to line up?** It's taken to be. Single pulses can be further apart than a tick, by up to twice the tolerance, and a tolerance may be larger than the tick.
-- **Is an instrument the same if its endpoint has changed?** A comparison goes by name alone, so swapping two endpoints shows up as drift. The alternative is to flag the change.
-- **How much history has to be kept?** All of it stays in memory, with every reading, which is over 2 MB for a calibration of the largest rig. When memory is nearly full, sessions end as `interrupted` and requests fail, until `STET_MEMORY` is raised. The alternative is a table on disk.
-- **Who may use the service?** SPEC.md names no accounts, so there are none. Anyone who can reach it can define rigs, fire probes and read the results.
 
 ## Rules that must always hold
 1. Every delay is a whole number of ticks, and none is negative.
 2. The instrument whose trigger arrives last gets a delay of zero, and the largest delay is as small as any valid choice allows.
 3. With the delays applied, any two instruments see the trigger less than one tick apart.
 4. An instrument whose probes disagree by more than the tolerance is reported as unstable and gets no delay. It has no effect on the others' delays.
-5. A calibration that has ended never changes or disappears, so it always matches the test report that it was attached to.
+5. A calibration that has ended, by canceling too, never changes or disappears, so it always matches the test report that it was attached to.
 6. Probes go only to the places that the operator has listed, and one rig is never probed for two calibrations at once.
 7. A calibration uses the rig as it was when it was asked for, and its delays come from that setup and its own readings. Neither a rig nor a calibration can be deleted, and a rig's calibrations are numbered from 1 with no gap.
+8. Every calibration ends. None waits forever for its turn.
 
 ## Other rules
-- An instrument that's unmeasured is left out of the alignment, as an unstable one is.
+- Instruments speak the probe protocol in README.md, through an adapter if they need one. There are no accounts.
+- An instrument that's unstable or unmeasured gets no delay, not even zero, even if it arrives last. The others are aligned among themselves, and the last of them gets zero. The calibration is still `done`.
+- It's the mean arrivals that line up. Single pulses can be further apart than a tick, and a tolerance may be larger than the tick.
 - Readings that disagree make an instrument unstable even if it then stops answering. Its `fault` is shown too.
 - A mean that ends in half a picosecond is rounded up.
 - A rig gets one pulse at a time, and its instruments take turns.
 - A session may stay connected to an instrument until it ends, and then hangs up. It shares no connection with another session.
 - A pulse that gets no answer, or a 429, 502, 503 or 504, is tried three times in all. After that, or after any other bad reply, that instrument gets no more pulses in this calibration. Redirects aren't followed.
-- Four rigs are probed at once, and the others wait as `pending`. A session can't be canceled.
+- A pulse that times out is tried again at once, and a session has no time limit.
+- Four rigs are probed at once, and the others wait as `pending`.
+- A pending calibration can be canceled, whether it's being probed or waiting. It keeps its number and none of its readings, and is otherwise shown as an interrupted one is. Its rig accepts a new calibration at once.
+- After the reply to a cancel, that calibration starts no pulse, not even another try. A pulse that's under way is answered or times out before that rig, or one that shares an endpoint with it, gets another.
 - A restart interrupts every pending calibration, and keeps none of its readings. It isn't resumed, since the rig may be in a real run by then.
 - If the disk is full, a calibration stays `pending` until its result can be saved.
 - A request that repeats an `idempotency-key` header gets the first reply, and starts no second calibration. A key lasts for a day.
 - A rig's name is 1 to 64 ASCII letters, digits, `-` or `_`. An instrument's name is up to 100 bytes and its endpoint up to 500, and neither may be written twice in one rig.
 - An endpoint is refused if the HTTP client wouldn't send to it, as when its path has `..` or `%00`. In a rig that was saved with one, that instrument is `unreachable`.
+- Endpoints are compared by URL alone, so `localhost` and `127.0.0.1` pass as different instruments. List each machine under one name in `INSTRUMENT_ORIGINS`.
 - Two endpoints are the same if they differ only in the case of the scheme or host, a default port, the way an IP address or an escape is written, a fragment, an empty path or query, or the order of differently named query parameters. A rig that was saved with such a pair can still be read, but a request to calibrate it gets 409 (`repeated_endpoint`) until it's defined again.
 - A tick is from 1 ps to one second, and a tolerance from 0 to one second.
-- A comparison matches instruments by name.
+- A comparison matches instruments by name, so swapping two endpoints shows up as drift.
+- All history stays in memory, with every reading.
 - In a spreadsheet, a missing delay is a blank cell, and a calibration that isn't done is one row with no instrument. A name that could be taken for a formula or a date, such as `=1+1`, `3-4` or `OCT1`, has a `'` before it. Only English months are known.
 - A history of more than about 100 MB gets 507, and has to be downloaded a period at a time.

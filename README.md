@@ -66,6 +66,12 @@ Each probe is a `POST` with no body to the instrument's `endpoint`. The endpoint
 
 That has to be a whole number, within one second of zero, and may be written as `4.2E+03`. Other fields are ignored, but the reply's body may be at most 64 KiB.
 
+## Limits
+
+- **Memory.** All history stays in memory, which is over 2 MB for a calibration of the largest rig. When memory is nearly full, sessions end as `interrupted` and requests fail, until you raise `STET_MEMORY` and restart.
+- **A slow instrument.** A pulse that times out is tried again at once, so a slow instrument may still have it in hand when the next one comes.
+- **One reply to each probe.** An adapter must send exactly one. A second, late reply can be taken for the answer to the next probe on that connection, even another instrument's.
+
 ## What's proved
 
 These are about calls that return, and assume that Stet's libraries work as they say.
