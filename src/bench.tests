@@ -10,8 +10,15 @@ pub const answer_time = 100ms
 // Each instrument is at /NAME. It sends its readings in turn, and then starts them again.
 pub shared type Bench {
   pub readings: Map<Text, List<Int>> = Map(),
-  pub pulses: List<Text> = [],      // the instrument that each pulse went to
-  pub fired_at: List<Moment> = [],  // and when
+  pub rearm_times: Map<Text, Duration> = Map(),  // how long it answers 429 after each reading
+  pub always_busy: Map<Text, Text> = Map(),      // the Retry-After of one that only answers 503
+  pub pulses: List<Text> = [],                   // the instrument that each pulse went to
+  pub fired_at: List<Moment> = [],               // and when
+  ready_at: Map<Text, Moment> = Map(),
+}
+
+fn busy(status: Int, retry_after: Str) -> FakeResponse {
+  FakeResponse { status, headers: [("Retry-After", retry_after)] }
 }
 
 pub Bench is Peers {
@@ -20,6 +27,9 @@ pub Bench is Peers {
     turn = @pulses.count(earlier => earlier == name)
     @pulses.push(name)
     @fired_at.push(call.at)
+    if @always_busy.get(name) is some(retry_after) { return busy(503, retry_after) }
+    if @ready_at.get(name) is some(ready) and call.at < ready { return busy(429, "1") }
+    if @rearm_times.get(name) is some(time) { @ready_at[name] = call.at + answer_time + time }
     readings = @readings.get(name) else return FakeResponse { status: 404 }
     body = json.object().put("arrival_ps", readings[turn % readings.size]).finish()
     FakeResponse { body, delay_ms: answer_time.ms() }

@@ -64,6 +64,43 @@ test "an instrument has five seconds to answer" {
   })
 }
 
+test "an instrument that needs time to rearm is waited for" {
+  with_server(() => {
+    Peers.readings["scope"] = [4200]
+    Peers.readings["digitizer"] = [5150]
+    Peers.rearm_times["digitizer"] = 500ms
+    define("east", ["scope", "digitizer"])
+    done = calibrate("east")
+    expect done.text_at("status") == "done"
+    expect done.json_at("instruments.1.readings_ps") == "[5150,5150,5150]"
+    expect column(done, "delay_ticks") == "9 0"
+  })
+}
+
+test "an instrument that stays busy gets three tries, and the rig has no other pulse meanwhile" {
+  with_server(() => {
+    Peers.always_busy["scope"] = "1"
+    define("east", ["scope", "pulser"])
+    done = calibrate("east")
+    expect column(done, "status") == `"unmeasured" "aligned"`
+    expect column(done, "fault") == `"bad_reply" -`
+    expect Peers.pulses == ["scope", "scope", "scope", "pulser", "pulser", "pulser"]
+    for i in 1..3 { expect Peers.fired_at[i] - Peers.fired_at[i - 1] >= 1s }
+  })
+}
+
+test "an instrument that asks for over ten seconds gets one pulse, and isn't waited for" {
+  with_server(() => {
+    Peers.always_busy["scope"] = "11"
+    define("east", ["scope"])
+    _ = request("east")
+    wait(500ms)
+    expect column(fetch("east", 1), "status") == `"unmeasured"`
+    expect column(fetch("east", 1), "fault") == `"bad_reply"`
+    expect Peers.pulses.size == 1
+  })
+}
+
 test "editing a rig changes only the calibrations that are asked for later" {
   with_server(() => {
     define("east", ["scope", "pulser"])
