@@ -2,6 +2,7 @@
 import client
 import error
 import fake_net
+import sim
 import server/fakes
 import ./rig { Instrument }
 
@@ -85,6 +86,100 @@ test "after a third failure, an instrument gets no more pulses" {
   fault: Fault = if failure == "" { :unreachable } else { :bad_reply }
   expect probe_with([failure, failure, failure, saw(4200), saw(4201)])
     == Probed { name: "scope", fault }
+}
+
+// What a busy instrument may put in Retry-After. Only `seconds` and `too_long` are whole numbers.
+type Advice = seconds(ShortWait) | too_long(LongWait) | other(OtherForm) | absent
+type ShortWait = Int where 0 <= it <= 10
+
+table LongWait | text: Str {
+  eleven       | "11"
+  a_day        | "86400"
+  past_64_bits | "18446744073709551617"
+}
+
+table OtherForm | text: Str {
+  empty         | ""
+  fraction      | "1.5"
+  large_float   | "20.0"
+  negative      | "-20"
+  signed        | "+5"
+  with_unit     | "20s"
+  list          | "5, 20"
+  two_headers   | "5\r\nretry-after: 20"
+  date          | "Fri, 01 Jan 2100 00:00:00 GMT"
+}
+
+table BusyStatus | code: Int | may_advise: Bool {
+  too_many       | 429       | true
+  unavailable    | 503       | true
+  bad_gateway    | 502       | false
+  gateway_late   | 504       | false
+}
+
+data Busy { status: BusyStatus, advice: Advice }
+
+fn Busy.reply(self) -> Text {
+  value: Text = match @advice {
+    :seconds(seconds) => "{seconds}"
+    :too_long(wait) => wait.text
+    :other(form) => form.text
+    :absent => return reply("", @status.code)
+  }
+
+  reply("", @status.code, "Retry-After: {value}\r\n")
+}
+
+// Sends these replies in turn, and returns when each one was asked for.
+fn serve_and_time(replies: [Text]) -> List<MonotonicTime> {
+  replies.filter_map(bytes => {
+    if fakes.serve_once(5025, bytes) == "" { none } else { Clock.monotonic() }
+  })
+}
+
+// Fires a pulse at an instrument that's busy in these ways, and then has a reading.
+fn check_tries(refusals: [Busy]) {
+  sim.set_max_delay(0ms)
+  replies = refusals.map(busy => busy.reply()) + [saw(4200)]
+  ((outcome, ended_at), times) = tasks.all(
+    () => {
+      arrival = "{lab().fire("http://127.0.0.1:5025/probe")}" catch fault { "{fault}" }
+      (arrival, Clock.monotonic())
+    },
+    () => tasks.limit_waits(1m, () => serve_and_time(replies)),
+  )
+
+  for i, busy in refusals {
+    advice = if busy.status.may_advise { busy.advice } else { Advice.absent }
+    if i == 2 or advice is :too_long(_) {
+      expect outcome == "bad_reply" and times.size == i + 1
+      expect ended_at - times[i] < 50ms
+      return
+    }
+
+    asked = if advice is :seconds(seconds) { 1s * seconds } else { 0s }
+    expect asked <= times[i + 1] - times[i] < asked + 300ms
+  }
+
+  expect outcome == "4200" and times.size == refusals.size + 1
+}
+
+type Refusals = List<Busy> where it.size <= 3
+
+test "whatever a busy instrument says, a pulse's next try comes when it should" (
+  refusals: Refusals,
+) {
+  check_tries(refusals)
+}
+
+test "so it does for every form of Retry-After, and for the longest waits" {
+  advice: Advice = match each(0..3) {
+    0 => :seconds(each(0..=10))
+    1 => :too_long(each(LongWait.all))
+    else => :other(each(OtherForm.all))
+  }
+
+  check_tries(List.filled(each(1..=3), Busy { status: each(BusyStatus.all), advice }))
 }
 
 // Plays an instrument that answers one pulse and keeps the connection open, and then hangs up on
