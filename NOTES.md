@@ -2,7 +2,6 @@
 
 ## Open questions
 - **Can two rigs share a trigger source or an instrument?** They're taken to be separate, so different rigs are probed at the same time, even if they list the same endpoint. Their pulses then overlap. The alternative is to make such a rig wait.
-- **How long may an instrument be busy?** The waits between a pulse's three tries add up to 0.3 seconds at most, and `Retry-After` is ignored. So one that says it's busy while it takes half a second to rearm is `unmeasured`. The alternative is to wait as it asks.
 
 ## Rules that must always hold
 1. Every delay is a whole number of ticks, and none is negative.
@@ -23,6 +22,7 @@
 - A rig gets one pulse at a time, and its instruments take turns.
 - A session may stay connected to an instrument until it ends, and then hangs up. It shares no connection with another session.
 - A pulse that gets no answer, or a 429, 502, 503 or 504, is tried three times in all. After that, or after any other bad reply, that instrument gets no more pulses in this calibration. Redirects aren't followed.
+- If a 429 or 503 has a `Retry-After` of 0 to 10 whole seconds, that pulse's next try waits at least that long, and the rig gets no other pulse meanwhile. A larger whole number ends the tries at once, with `bad_reply`. Any other form is ignored, such as a date, a fraction, a sign or the header twice. There's no wait after a third try.
 - A pulse that times out is tried again at once, and a session has no time limit.
 - Four rigs are probed at once, and the others wait as `pending`.
 - A pending calibration can be canceled, whether it's being probed or waiting. It keeps its number and none of its readings, and is otherwise shown as an interrupted one is. Its rig accepts a new calibration at once.

@@ -66,6 +66,8 @@ Each probe is a `POST` with no body to the instrument's `endpoint`. The endpoint
 
 That has to be a whole number, within one second of zero, and may be written as `4.2E+03`. Other fields are ignored, but the reply's body may be at most 64 KiB.
 
+An instrument that needs time to rearm can answer 429 or 503 with a `Retry-After` of up to 10 whole seconds. The pulse is then tried again after that long, for three tries in all.
+
 ## Limits
 
 - **Memory.** All history stays in memory, which is over 2 MB for a calibration of the largest rig. When memory is nearly full, sessions end as `interrupted` and requests fail, until you raise `STET_MEMORY` and restart.
@@ -104,7 +106,7 @@ The step that adds a calibration is also proved to refuse only a rig that's miss
 
 - **Tested:**
   - That an instrument which answers gets its readings, that they're what it sent, and that they're saved. The proofs alone would let every instrument be unmeasured, or every calibration be interrupted.
-  - Which replies get a pulse tried again, and how often.
+  - Which replies get a pulse tried again, how often, and after what wait.
   - That an endpoint which is accepted gets its pulses, and that a session leaves no connection open.
   - That two spellings of one endpoint are found. NOTES.md says which ones can't be.
   - That a rig's next pulse waits until the last is answered or has timed out, and that every calibration ends, even after a crash, a power loss, a full disk or a lost reply.

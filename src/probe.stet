@@ -39,6 +39,19 @@ fn pulse(effect: web.Effect) -> web.Request {
   web.Request { method: "POST", effect, timeout: 5s, max_body: 65_536, truncate_body: true }
 }
 
+const max_rearm_time = 10s
+
+// Returns how long a busy instrument asks to be left alone. The client's own handling of
+// Retry-After would also obey a date, or a 502 or a 504.
+fn rearm_time(sent: web.SendResult) -> Duration {
+  :response(response) = sent else return 0s
+  if response.status is not 429 | 503 { return 0s }
+  [text] = response.headers.all("retry-after") else return 0s
+  if text.is_empty() or not text.bytes.all(c => c.is_digit()) { return 0s }
+  seconds = text.to_int() else return forever  // It has too many digits for an Int.
+  Duration.from_seconds(seconds)
+}
+
 // Fires one pulse. An extra pulse does no harm, so one that gets no answer is fired again.
 fn Lab.fire(self, endpoint: Str) -> Arrival {
   claim before web.send_listed(allowed, to, request, _, _) {
@@ -57,11 +70,18 @@ fn Lab.fire(self, endpoint: Str) -> Arrival {
   // Any other gets a new connection unless `reuse` is set, and that makes a session twice as slow.
   one_try = pulse(:once)
   network = web.Network { reuse: :always }
+  var pause = 0s
   sent = web.with_retries(pulse(:repeatable), retry, () => {
-    web.send_listed(@origins, web.full_url(endpoint), one_try, network: network) catch _ {
+    if pause > 0s and tasks.sleep(pause) is not :woke { return :canceled(none) }
+    answer = web.send_listed(@origins, web.full_url(endpoint), one_try, network: network) catch _ {
       :not_sent(:denied)
     }
+
+    pause = rearm_time(answer)
+    if pause > max_rearm_time { :canceled(none) } else { answer }  // A cancel ends the tries.
   })
+
+  if pause > max_rearm_time { fail Fault.bad_reply }
 
   match sent {
     :response(response) => {
