@@ -10,6 +10,7 @@ pub const answer_time = 100ms
 // Each instrument is at /NAME. It sends its readings in turn, and then starts them again.
 pub shared type Bench {
   pub readings: Map<Text, List<Int>> = Map(),
+  pub answer_times: Map<Text, Duration> = Map(),  // where it isn't `answer_time`
   pub rearm_times: Map<Text, Duration> = Map(),  // how long it answers 429 after each reading
   pub always_busy: Map<Text, Text> = Map(),      // the Retry-After of one that only answers 503
   pub pulses: List<Text> = [],                   // the instrument that each pulse went to
@@ -29,10 +30,11 @@ pub Bench is Peers {
     @fired_at.push(call.at)
     if @always_busy.get(name) is some(retry_after) { return busy(503, retry_after) }
     if @ready_at.get(name) is some(ready) and call.at < ready { return busy(429, "1") }
-    if @rearm_times.get(name) is some(time) { @ready_at[name] = call.at + answer_time + time }
+    delay = @answer_times.get(name) else answer_time
+    if @rearm_times.get(name) is some(time) { @ready_at[name] = call.at + delay + time }
     readings = @readings.get(name) else return FakeResponse { status: 404 }
     body = json.object().put("arrival_ps", readings[turn % readings.size]).finish()
-    FakeResponse { body, delay_ms: answer_time.ms() }
+    FakeResponse { body, delay_ms: delay.ms() }
   }
 }
 
@@ -51,16 +53,17 @@ pub fn with_server(scene: fn()) {
   scenarios.run(main.main, settings: ["INSTRUMENT_ORIGINS={peer_address("bench")}"], scene)
 }
 
-// Defines a rig that's probed three times, with a tolerance of 20 ps.
-pub fn define(rig: Str, names: [Str], tick_ps: Int = 100) {
+// Defines a rig with a tolerance of 20 ps.
+pub fn define(rig: Str, names: [Str], tick_ps: Int = 100, probes: Int = 3, scheme: Str = "http") {
+  origin = peer_address("bench").replace("http:", "{scheme}:")
   instruments = names.map(name => {
     json.object()
       .put("name", name)
-      .put("endpoint", "{peer_address("bench")}/{name.percent_encode()}")
+      .put("endpoint", "{origin}/{name.percent_encode()}")
       .finish()
   })
 
-  body = "\{\"tick_ps\":{tick_ps},\"tolerance_ps\":20,\"probes\":3,\"instruments\":[{instruments.join(",")}]}"
+  body = "\{\"tick_ps\":{tick_ps},\"tolerance_ps\":20,\"probes\":{probes},\"instruments\":[{instruments.join(",")}]}"
   expect anonymous().put("/rigs/{rig}", body).status() is 200 | 201
 }
 
