@@ -1,5 +1,6 @@
 // What happens when rigs list the same endpoint.
-import server/scenarios { Peers }
+import time
+import server/scenarios { Peers, wait }
 import ./bench { answer_time, define, fetch, request, usual_bench, wait_until_ended, with_server }
 
 with scenarios, Peers = usual_bench()
@@ -38,5 +39,85 @@ test "rigs that share an instrument go in the order asked, and take no place whi
 
     for rig in rigs { expect delays(rig) == [5, 0] }
     expect Peers.pulses.filter(name => rigs.has(name)) == rigs.flat_map(rig => List.filled(10, rig))
+  })
+}
+
+type RigNumber = Int where 0 <= it < 6
+type PauseMs = Int where 0 <= it <= 500
+type Common = scope | pulser | digitizer
+
+// The rig has one or two of the instruments that others may have too.
+data Wiring { rig: RigNumber, one: Common, other: Common, is_in_capitals: Bool }
+
+data Step { wiring: Wiring, pause_ms: PauseMs }
+
+type Steps = List<Step> where 4 <= it.size <= 10
+
+// A request that was accepted. Its first instrument is `own`, which no other calibration has.
+data Asked { wiring: Wiring, number: Int, own: Text }
+
+fn Wiring.name(self) -> Text { "rig-{@rig}" }
+
+fn Wiring.common(self) -> Set<Common> { Set.of([@one, @other]) }
+
+fn Wiring.overlaps(self, other: Wiring) -> Bool {
+  @rig == other.rig or @common().has_any(other.common())
+}
+
+fn ask(edit accepted: List<Asked>, wiring: Wiring) {
+  own = "own-{accepted.size}"
+  Peers.readings[own] = [1000]
+  names = [own] + wiring.common().map(common => Text(common.name))
+  scheme = if wiring.is_in_capitals { "HTTP" } else { "http" }
+  define(wiring.name(), names.map(name => name[..]), probes: 2, scheme: scheme)
+  reply = request(wiring.name())
+  if reply.contains("rig_busy") { return }
+  accepted.push(Asked { wiring, number: reply.int_at("number"), own })
+}
+
+fn pulse_times(instrument: Str) -> List<Moment> {
+  var times = List<Moment>()
+  for i, name in Peers.pulses {
+    if name == instrument { times.push(Peers.fired_at[i]) }
+  }
+
+  times
+}
+
+fn check_turns(accepted: [Asked]) {
+  for asked in accepted {
+    ended = wait_until_ended(asked.wiring.name(), asked.number)
+    expect ended.text_at("status") == "done" and ended.int_at("without_delay.size") == 0
+  }
+
+  // No instrument ever had two pulses in hand.
+  for common in Common.all {
+    times = pulse_times(common.name)
+    for i in 1..times.size { expect times[i] - times[i - 1] >= answer_time }
+  }
+
+  // None began until each earlier one with its rig or one of its instruments had ended.
+  for i, earlier in accepted {
+    finished_at = fetch(earlier.wiring.name(), earlier.number).text_at("finished_at")
+    ended_at = time.parse(finished_at) else panic("it's a time")
+    for later in accepted[i + 1..] {
+      if later.wiring.overlaps(earlier.wiring) {
+        expect pulse_times(later.own).all(fired_at => fired_at >= ended_at)
+      }
+    }
+  }
+}
+
+test "however rigs share instruments, each calibration gets its turn, alone and in order" (
+  steps: Steps,
+) {
+  with_server(() => {
+    var accepted = List<Asked>()
+    for step in steps {
+      ask(edit accepted, step.wiring)
+      wait(Duration.from_ms(step.pause_ms))
+    }
+
+    check_turns(accepted)
   })
 }
