@@ -11,7 +11,15 @@ pub data Results { finished_at: Moment, findings: List<Finding> }
 pub type Progress = pending | done(Results) | interrupted
 
 // `setup` is the rig as it was at the request, so a later edit of the rig doesn't reach it.
-pub data Calibration { requested_at: Moment, setup: Rig, progress: Progress = :pending }
+//
+// `sequence` is how many calibrations, of all rigs, were asked for before it. Times can't give that
+// order, since two may be equal and the clock may be set back. It's 0 in rows that predate it.
+pub data Calibration {
+  requested_at: Moment,
+  setup: Rig,
+  progress: Progress = :pending,
+  sequence: Int = 0,
+}
 
 // There are none unless it's done.
 pub fn Calibration.findings(self) -> [Finding] {

@@ -16,17 +16,21 @@ pub State is store.Tables
 
 pub const database = saved_state.Database<State>.new()
 
-pub data CalibrationIndexes { pub pending: store.Index<Text> }
+pub data CalibrationIndexes { pub pending: store.Index<Text>, pub pending_order: store.Index<Int> }
 
 CalibrationIndexes is store.Indexes<CalibrationId, Calibration> {
-  // The key is the rig's name, and is unique, so a rig can't have two that are pending.
   fn add_keys(edit self, id: CalibrationId, calibration: Calibration) {
-    if calibration.progress is :pending { @pending.add_unique(id.0) }
+    if calibration.progress is not :pending { return }
+
+    // The key is the rig's name, and is unique, so a rig can't have two that are pending.
+    @pending.add_unique(id.0)
+    @pending_order.add(calibration.sequence)
   }
 }
 
+// In the order that they were asked for.
 pub fn State.pending_ids(self) -> List<CalibrationId> {
-  @calibrations.all_by(it => it.pending).keys()
+  @calibrations.all_by(it => it.pending_order).keys()
 }
 
 pub type Refusal = no_such_rig | rig_busy | repeated_endpoint
@@ -47,7 +51,8 @@ pub fn State.begin_calibration(edit self, rig: Str, now: Moment) -> Int {
   if endpoint.find_repeat(setup.instruments) is not none { fail Refusal.repeated_endpoint }
 
   number = @calibrations.count_under(rig) + 1
-  @calibrations.insert((rig, number), Calibration { requested_at: now, setup })
+  sequence = @calibrations.size()
+  @calibrations.insert((rig, number), Calibration { requested_at: now, setup, sequence })
   number
 }
 

@@ -67,6 +67,17 @@ test "a calibration ends with the delays for its own setup, and a second ending 
   expect state.calibrations.get(first) == row(done_after(1s))
 }
 
+test "pending calibrations are listed in the order asked, whatever their names and times" {
+  var state = with_calibration(:interrupted)
+  step = each(0s, -1h)
+  for i, rig in ["west", "bench", "east"] {
+    state.rigs.put(rig, setup())
+    _ = state.begin_calibration(rig, Moment.epoch() + step * i)
+  }
+
+  expect state.pending_ids() == [("west", 1), ("bench", 2), ("east", 1)]
+}
+
 fn rule_against_findings(findings: List<Finding>) -> Text? {
   rule_against_put(:pending, 1, row(:done(Results { finished_at: Moment.epoch(), findings })))
 }
