@@ -1,7 +1,7 @@
 # Notes
 
 ## Open questions
-- **Can two rigs share a trigger source or an instrument?** They're taken to be separate, so different rigs are probed at the same time, even if they list the same endpoint. Their pulses then overlap. The alternative is to make such a rig wait.
+- **Should a restart wait for a pulse that it cut off?** It doesn't, since nothing saves which pulses were under way. The connection closes, as when a pulse times out, so a calibration that's asked for within 5 seconds could reach a slow instrument that still has that pulse in hand. The alternative is to fire nothing for 5 seconds after each start.
 
 ## Rules that must always hold
 1. Every delay is a whole number of ticks, and none is negative.
@@ -9,7 +9,7 @@
 3. With the delays applied, any two instruments see the trigger less than one tick apart.
 4. An instrument whose probes disagree by more than the tolerance is reported as unstable and gets no delay. It has no effect on the others' delays.
 5. A calibration that has ended, by canceling too, never changes or disappears, so it always matches the test report that it was attached to.
-6. Probes go only to the places that the operator has listed, and one rig is never probed for two calibrations at once.
+6. Probes go only to the places that the operator has listed, and one rig, or one endpoint, is never probed for two calibrations at once.
 7. A calibration uses the rig as it was when it was asked for, and its delays come from that setup and its own readings. Neither a rig nor a calibration can be deleted, and a rig's calibrations are numbered from 1 with no gap.
 8. Every calibration ends. None waits forever for its turn.
 
@@ -24,7 +24,8 @@
 - A pulse that gets no answer, or a 429, 502, 503 or 504, is tried three times in all. After that, or after any other bad reply, that instrument gets no more pulses in this calibration. Redirects aren't followed.
 - If a 429 or 503 has a `Retry-After` of 0 to 10 whole seconds, that pulse's next try waits at least that long, and the rig gets no other pulse meanwhile. A larger whole number ends the tries at once, with `bad_reply`. Any other form is ignored, such as a date, a fraction, a sign or the header twice. There's no wait after a third try.
 - A pulse that times out is tried again at once, and a session has no time limit.
-- Four rigs are probed at once, and the others wait as `pending`.
+- A calibration stays `pending`, and fires nothing, until every one asked for earlier that shares an endpoint with it has ended, even one that's itself waiting. The setups are compared as they were when asked for.
+- Four rigs are probed at once, and the others wait as `pending`. One that's waiting takes no place. A free place goes to the earliest calibration that can use it.
 - A pending calibration can be canceled, whether it's being probed or waiting. It keeps its number and none of its readings, and is otherwise shown as an interrupted one is. Its rig accepts a new calibration at once.
 - After the reply to a cancel, that calibration starts no pulse, not even another try. A pulse that's under way is answered or times out before that rig, or one that shares an endpoint with it, gets another.
 - A restart interrupts every pending calibration, and keeps none of its readings. It isn't resumed, since the rig may be in a real run by then.

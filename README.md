@@ -52,6 +52,8 @@ There are no accounts, so **anyone who can reach the service can use all of it.*
 
 A list takes a `limit` of up to 200. If there's more, pass its `next` back as `cursor`.
 
+Four rigs are probed at once. Rigs that list the same endpoint take turns, in the order that they were asked for.
+
 A calibration's `status` is `pending`, `done` or, if the service stopped first or ran out of memory, `interrupted`. Once it's done, each instrument has a `status` too:
 
 - `aligned`: it has an `arrival_ps`, which is the mean of its readings, and a delay in `delay_ticks` and `delay_ps`.

@@ -11,10 +11,10 @@ pub const answer_time = 100ms
 pub shared type Bench {
   pub readings: Map<Text, List<Int>> = Map(),
   pub answer_times: Map<Text, Duration> = Map(),  // where it isn't `answer_time`
-  pub rearm_times: Map<Text, Duration> = Map(),  // how long it answers 429 after each reading
-  pub always_busy: Map<Text, Text> = Map(),      // the Retry-After of one that only answers 503
-  pub pulses: List<Text> = [],                   // the instrument that each pulse went to
-  pub fired_at: List<Moment> = [],               // and when
+  pub rearm_times: Map<Text, Duration> = Map(),   // how long it answers 429 after each reading
+  pub always_busy: Map<Text, Text> = Map(),       // the Retry-After of one that only answers 503
+  pub pulses: List<Text> = [],                    // the instrument that each pulse went to
+  pub fired_at: List<Moment> = [],                // and when
   ready_at: Map<Text, Moment> = Map(),
 }
 
@@ -57,10 +57,7 @@ pub fn with_server(scene: fn()) {
 pub fn define(rig: Str, names: [Str], tick_ps: Int = 100, probes: Int = 3, scheme: Str = "http") {
   origin = peer_address("bench").replace("http:", "{scheme}:")
   instruments = names.map(name => {
-    json.object()
-      .put("name", name)
-      .put("endpoint", "{origin}/{name.percent_encode()}")
-      .finish()
+    json.object().put("name", name).put("endpoint", "{origin}/{name.percent_encode()}").finish()
   })
 
   body = "\{\"tick_ps\":{tick_ps},\"tolerance_ps\":20,\"probes\":{probes},\"instruments\":[{instruments.join(",")}]}"

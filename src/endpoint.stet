@@ -4,7 +4,7 @@ import url
 import ./rig { Instrument }
 
 // A URL as an instrument's server reads it. It has no fragment, since that's never sent.
-data Target {
+pub data Target {
   is_https: Bool,
   host: Text,
   port: Int,
@@ -19,7 +19,7 @@ fn one_spelling(host: Str) -> Text {
 }
 
 // Returns none if it isn't a URL, and then no pulse is ever sent to it.
-fn target(endpoint: Str) -> Target? {
+pub fn target(endpoint: Str) -> Target? {
   repaired = try url.repair(endpoint.cut('#').0)
   parts = try url.parse(repaired)
   is_https = parts.normalized_scheme() == "https"

@@ -10,46 +10,60 @@ import ./probe { Lab }
 import ./rig { Rig }
 import ./skew { Probed }
 import ./state { database }
-
-const worker_count = 4
+import ./turns { Line }
 
 shared port Sessions = work_queue.Queue<CalibrationId, ()>
+shared port Turns = Line { join, start_next, finish }
 
 // Runs until it's canceled. `leftovers` are the calibrations that an earlier process left pending.
 // They aren't resumed, since by now the rig may be in a real run, which pulses would spoil.
 pub fn run(leftovers: [CalibrationId]) {
   for id in leftovers { end(id, none) }
 
-  // The queue needs no limit, since it has at most one job for each rig.
-  with Sessions = work_queue.new(system.no_limit) {
+  // The queue needs no limit, since a calibration only enters it when it has a place.
+  with Sessions = work_queue.new(system.no_limit), Turns = Line() {
     _ = tasks.all(
-      feed_queue,
-      () => tasks.each_index(worker_count, _ => work_queue.worker(Sessions, run_session)),
+      feed_line,
+      () => tasks.each_index(turns.places, _ => work_queue.worker(Sessions, take_turn)),
     )
   }
 }
 
-// Queues each calibration once it has been saved. If the route did this, a request that was cut off
-// after its save would leave the rig pending, and a repeated request would be queued twice.
-fn feed_queue() {
-  var queued = Set<CalibrationId>()
+// Puts each calibration in line once it has been saved. If the route did this, a request that was
+// cut off after its save would leave the rig pending, and a repeated request would be added twice.
+fn feed_line() {
+  var seen = Set<CalibrationId>()
   loop {
     pending = database.state().pending_ids()
     for id in pending {
-      if not queued.has(id) { work_queue.add(Sessions, id) }
+      if not seen.has(id) { Turns.join(id, turns.needs_of(id.0, setup_of(id))) }
     }
 
-    queued = Set.of(pending)
+    start_sessions()
+    seen = Set.of(pending)
     news = database.watch(state => state.pending_ids() != pending)
     if not news.key.wait_until(test: () => news.is_due()) { return }
   }
 }
 
-fn run_session(id: CalibrationId) {
-  calibration = database.state().calibrations.get(id) else panic("no calibration is ever removed")
+fn setup_of(id: CalibrationId) -> Rig {
+  database.state().calibrations.get(id)?.setup else panic("no calibration is ever removed")
+}
 
+fn start_sessions() {
+  while Turns.start_next() is some(id) { work_queue.add(Sessions, id) }
+}
+
+fn take_turn(id: CalibrationId) {
+  run_session(id)
+  if tasks.is_canceled() { return }
+  Turns.finish(id)
+  start_sessions()
+}
+
+fn run_session(id: CalibrationId) {
   // Even a session that panics has to end, or its rig would stay busy.
-  is_done = tasks.isolated(() => measure(id, calibration.setup)) catch stop {
+  is_done = tasks.isolated(() => measure(id)) catch stop {
     Log.line("calibration {id.1} of {id.0} was stopped: {stop}")
     false
   }
@@ -58,8 +72,8 @@ fn run_session(id: CalibrationId) {
 }
 
 // Probes the rig and saves the results, or returns false if it's canceled first.
-fn measure(id: CalibrationId, setup: Rig) -> Bool {
-  probed = settings.Given<Lab>.get().probe(setup) else return false
+fn measure(id: CalibrationId) -> Bool {
+  probed = settings.Given<Lab>.get().probe(setup_of(id)) else return false
   end(id, probed)
   true
 }

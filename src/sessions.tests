@@ -131,7 +131,11 @@ test "four rigs are probed at once, and the rest wait for their turn" {
   with_server(() => {
     set_peer("bench", :slow(2s))
     rigs: List<Text> = ["a", "b", "c", "d", "e", "f"]
-    for rig in rigs { define(rig, ["pulser"]) }
+    for rig in rigs {
+      Peers.readings[rig] = [1980]
+      define(rig, [rig])
+    }
+
     since = checkpoint()
     for rig in rigs { _ = request(rig) }
     wait(1s)

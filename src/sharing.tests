@@ -42,6 +42,36 @@ test "rigs that share an instrument go in the order asked, and take no place whi
   })
 }
 
+test "a free place goes to the earliest calibration that can use it" {
+  with_server(() => {
+    for rig in ["b", "c", "d", "late"] {
+      Peers.readings[rig] = [1000]
+      define(rig, [rig], probes: 100)
+    }
+
+    define("a", ["digitizer"])
+    define("early", ["scope", "digitizer"])
+    for rig in ["a", "b", "c", "d", "early", "late"] { _ = request(rig) }
+    expect delays("early") == [4, 0]
+    expect fetch("b", 1).text_at("status") == "pending"
+  })
+}
+
+test "what's shared is decided by the setups as they were asked for" {
+  with_server(() => {
+    define("a", ["scope", "digitizer"])
+    define("b", ["digitizer", "pulser"])
+    for rig in ["a", "b"] { _ = request(rig) }
+    define("a", ["loose"])
+    define("b", ["absent"])
+    define("c", ["loose", "absent"])
+    _ = request("c")
+    expect delays("b") == [4, 0]
+    expect pulse_times("loose")[0] < pulse_times("digitizer")[0]
+    expect pulse_times("digitizer")[3] > pulse_times("scope")[2]
+  })
+}
+
 type RigNumber = Int where 0 <= it < 6
 type PauseMs = Int where 0 <= it <= 500
 type Common = scope | pulser | digitizer

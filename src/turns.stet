@@ -1,0 +1,51 @@
+// Decides when each calibration may be probed, so that none disturbs another.
+import ./calibration { CalibrationId }
+import ./endpoint { Target }
+import ./rig { Rig }
+
+// How many calibrations are probed at once.
+pub const places = 4
+
+// Something that only one calibration at a time may probe.
+pub type Need = rig(Text) | endpoint(Target)
+
+pub fn needs_of(name: Str, setup: Rig) -> Set<Need> {
+  var needs = Set<Need>()
+  needs.add(:rig(name))
+  for instrument in setup.instruments {
+    if endpoint.target(instrument.endpoint) is some(target) { needs.add(:endpoint(target)) }
+  }
+
+  needs
+}
+
+pub data Turn { id: CalibrationId, needs: Set<Need>, has_started: Bool = false }
+
+// The calibrations that are waiting or being probed, in the order that they were asked for.
+pub type Line { pub readonly turns: List<Turn> = [] }
+
+pub fn Line.new() -> Line { Line {} }
+
+pub fn Line.join(edit self, take id: CalibrationId, take needs: Set<Need>) {
+  @turns.push(Turn { id, needs })
+}
+
+// Starts the first that's waiting and shares nothing with one ahead of it, if there's a place. One
+// that's waiting counts as ahead too, or a stream of later ones could keep it out forever.
+pub fn Line.start_next(edit self) -> CalibrationId? {
+  if @turns.count(turn => turn.has_started) >= places { return none }
+  var needed_ahead = Set<Need>()
+  for edit turn in @turns {
+    if not turn.has_started and not needed_ahead.has_any(turn.needs) {
+      turn.has_started = true
+      return turn.id
+    }
+
+    needed_ahead.add_all(turn.needs)
+  }
+
+  none
+}
+
+// Call this once its session is over, and has no pulse under way.
+pub fn Line.finish(edit self, id: CalibrationId) { @turns.retain(turn => turn.id != id) }
