@@ -53,7 +53,7 @@ fn rearm_time(sent: web.SendResult) -> Duration {
 }
 
 // Fires one pulse. An extra pulse does no harm, so one that gets no answer is fired again.
-fn Lab.fire(self, endpoint: Str) -> Arrival {
+fn Lab.fire(self, endpoint: Str, go_on_after: fn(Duration) -> Bool) -> Arrival {
   claim before web.send_listed(allowed, to, request, _, _) {
     allowed == @origins and to == web.full_url(endpoint) and request.max_redirects == 0
   }
@@ -72,7 +72,7 @@ fn Lab.fire(self, endpoint: Str) -> Arrival {
   network = web.Network { reuse: :always }
   var pause = 0s
   sent = web.with_retries(pulse(:repeatable), retry, () => {
-    if pause > 0s and tasks.sleep(pause) is not :woke { return :canceled(none) }
+    if not go_on_after(pause) { return :canceled(none) }
     answer = web.send_listed(@origins, web.full_url(endpoint), one_try, network: network) catch _ {
       :not_sent(:denied)
     }
@@ -101,11 +101,15 @@ spec fn has_had(rounds: Int, instrument: Instrument, probed: Probed) -> Bool {
     and (probed.fault is none) == (probed.readings.size == rounds)
 }
 
-// Probes every instrument of the rig, or returns none if the task is canceled first.
+// Probes every instrument of the rig, or returns none if it's stopped first.
+//
+// `go_on_after` is asked before every try. It waits for the time that it's given and returns true,
+// or returns false as soon as the session should stop, and from then on. A pulse that's under way
+// is then still waited for, which it isn't if the task is canceled.
 //
 // The instruments share a trigger source, so one pulse is fired at a time. They take turns, so that
 // a drift during the session affects them all alike, and isn't taken for skew.
-pub fn Lab.probe(self, rig: Rig) -> List<Probed>? {
+pub fn Lab.probe(self, rig: Rig, go_on_after: fn(Duration) -> Bool) -> List<Probed>? {
   claim if result is some(probed) { are_probes_of(rig, probed) }
 
   var results = rig.instruments.map(instrument => Probed { name: instrument.name })
@@ -121,10 +125,12 @@ pub fn Lab.probe(self, rig: Rig) -> List<Probed>? {
 
         edit probed = results[i]
         if probed.fault is not none { continue }
-        probed.readings.push(@fire(instrument.endpoint)) catch fault { probed.fault = fault }
+        probed.readings.push(@fire(instrument.endpoint, go_on_after)) catch fault {
+          probed.fault = fault
+        }
 
         // A pulse that was canceled says nothing about the instrument.
-        if tasks.is_canceled() { return none }
+        if tasks.is_canceled() or not go_on_after(0s) { return none }
       }
     }
   }

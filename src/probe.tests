@@ -10,6 +10,8 @@ with fake_net, Http = client.new_pool()
 
 fn lab() -> Lab { Lab { origins: ["http://127.0.0.1:5025"] } }
 
+fn always_go_on(time: Duration) -> Bool { time == 0s or tasks.sleep(time) is :woke }
+
 fn reply(body: Str, status: Int = 200, headers: Str = "") -> Text {
   "HTTP/1.1 {status} X\r\n{headers}connection: close\r\ncontent-length: {body.size}\r\n\r\n{body}"
 }
@@ -27,7 +29,7 @@ fn rig_at(endpoint: Str) -> Rig {
 // up on those that no pulse asks for.
 fn probe_with(replies: [Text], endpoint: Str = "http://127.0.0.1:5025/probe") -> Probed {
   (results, _) = tasks.all(
-    () => lab().probe(rig_at(endpoint)),
+    () => lab().probe(rig_at(endpoint), always_go_on),
     () => tasks.limit_waits(1m, () => {
       for bytes in replies { _ = fakes.serve_once(5025, bytes) }
     }),
@@ -40,7 +42,7 @@ fn saw(arrival: Int) -> Text { reply("\{\"arrival_ps\":{arrival},\"model\":\"DS-
 
 test "a pulse is a POST to the endpoint" {
   (arrival, request) = tasks.all(
-    () => lab().fire("http://127.0.0.1:5025/probe?channel=2"),
+    () => lab().fire("http://127.0.0.1:5025/probe?channel=2", always_go_on),
     () => fakes.serve_once(5025, saw(4200)),
   )
 
@@ -143,7 +145,10 @@ fn check_tries(refusals: [Busy]) {
   replies = refusals.map(busy => busy.reply()) + [saw(4200)]
   ((outcome, ended_at), times) = tasks.all(
     () => {
-      arrival = "{lab().fire("http://127.0.0.1:5025/probe")}" catch fault { "{fault}" }
+      arrival = "{lab().fire("http://127.0.0.1:5025/probe", always_go_on)}" catch fault {
+        "{fault}"
+      }
+
       (arrival, Clock.monotonic())
     },
     () => tasks.limit_waits(1m, () => serve_and_time(replies)),
@@ -202,7 +207,7 @@ fn answer_once_and_hang_up() -> (Int, Int) {
 test "a hang-up on a connection that was kept open counts as one of the three tries" {
   ((hang_ups, connections), results) = tasks.all(
     () => tasks.limit_waits(1m, answer_once_and_hang_up),
-    () => lab().probe(rig_at("http://127.0.0.1:5025/probe")),
+    () => lab().probe(rig_at("http://127.0.0.1:5025/probe"), always_go_on),
   )
 
   expect results == [Probed { name: "scope", readings: [7], fault: :unreachable }]
@@ -253,7 +258,7 @@ fn serve(port: net.Port, habit: Habit, room: Int) -> Int {
 test "once a session is over, an instrument that takes one client is free for another" {
   (answer, _) = tasks.race(
     () => {
-      _ = lab().probe(rig_at("http://127.0.0.1:5025/7"))
+      _ = lab().probe(rig_at("http://127.0.0.1:5025/7"), always_go_on)
       tasks.limit_waits(1s, () => fakes.send_request(5025, "POST /8 HTTP/1.1\r\n\r\n", true, 0).0)
     },
     () => serve(5025, :keeps, 1),
@@ -266,7 +271,7 @@ test "connections that other rigs have left don't use up a pulse's tries" {
   (sessions, _) = tasks.race(
     () => tasks.map_index(4, i => {
       _ = tasks.sleep(40ms * i)
-      lab().probe(rig_at("http://127.0.0.1:5025/{i}"))
+      lab().probe(rig_at("http://127.0.0.1:5025/{i}"), always_go_on)
     }),
     () => serve(5025, :forgets, 8),
   )
@@ -298,7 +303,7 @@ fn check_session(number: Int, session: Session) {
 
   _ = tasks.sleep(Duration.from_ms(session.start_ms))
   both = Lab { origins: ["http://127.0.0.1:5025", "http://127.0.0.1:5026"] }
-  expect both.probe(Rig { tick_ps: 100, tolerance_ps: 20, probes: 2, instruments })
+  expect both.probe(Rig { tick_ps: 100, tolerance_ps: 20, probes: 2, instruments }, always_go_on)
     == arrivals.map(arrival => Probed { name: "{arrival}", readings: [arrival, arrival] })
 }
 
@@ -363,7 +368,7 @@ test "a reply without a whole number of picoseconds is never taken for a reading
 
 test "a host that isn't listed is never called" {
   (results, request) = tasks.all(
-    () => lab().probe(rig_at("http://127.0.0.1:5026/probe")),
+    () => lab().probe(rig_at("http://127.0.0.1:5026/probe"), always_go_on),
     () => tasks.limit_waits(1m, () => fakes.serve_once(5026, saw(4200))),
   )
 
@@ -384,5 +389,26 @@ test "whatever its characters, an endpoint that's allowed gets its pulse" {
 
 test "a session that's canceled has no results" {
   rig = rig_at("http://127.0.0.1:5025/probe")
-  expect tasks.cancel_when(() => lab().probe(rig), () => { _ = tasks.sleep(1ms) }) is none
+  expect tasks.cancel_when(() => lab().probe(rig, always_go_on), () => { _ = tasks.sleep(1ms) })
+    is none
+}
+
+test "a session that's told to stop has no results, and starts no other pulse or try" {
+  replies: List<Text> = [
+    reply("", 503),
+    "",
+    saw(4200),
+    reply("", 429, "retry-after: 2\r\n"),
+    saw(4201),
+  ]
+  tries = each(0..=5)  // It's told while the last of these is under way.
+  (results, times) = tasks.all(
+    () => lab().probe(
+      rig_at("http://127.0.0.1:5025/probe"),
+      time => always_go_on(time) and Http.send_listed.calls.size < tries,
+    ),
+    () => tasks.limit_waits(1m, () => serve_and_time(replies)),
+  )
+
+  expect results is none and times.size == tries
 }

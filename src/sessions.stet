@@ -73,7 +73,8 @@ fn run_session(id: CalibrationId) {
 
 // Probes the rig and saves the results, or returns false if it's canceled first.
 fn measure(id: CalibrationId) -> Bool {
-  probed = settings.Given<Lab>.get().probe(setup_of(id)) else return false
+  probed = settings.Given<Lab>.get().probe(setup_of(id), time => tasks.sleep(time) is :woke)
+    else return false
   end(id, probed)
   true
 }
