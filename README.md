@@ -43,6 +43,7 @@ There are no accounts, so **anyone who can reach the service can use all of it.*
 | `PUT /rigs/:name` | Creates or replaces a rig. It has up to 256 instruments, and each gets from 2 to 1,000 `probes`, or 10 by default |
 | `GET /rigs`, `GET /rigs/:name` | Lists the rigs, or shows one |
 | `POST /rigs/:name/calibrations` | Starts a calibration in the background. It answers 202 with its `number`, or 409 while the rig has one pending |
+| `POST /rigs/:name/calibrations/:number/cancel` | Ends one that's pending, and answers with its report. It starts no pulse after that. One that's done or interrupted gets 409 |
 | `GET /rigs/:name/calibrations/:number` | Shows one, with each instrument's readings and delay |
 | `GET /rigs/:name/calibrations` | Lists them, newest first, each with its largest delay and the instruments that got none |
 | `GET /rigs/:name/comparison?from=1&to=2` | Shows how each instrument's arrival and delay changed between two that are done |
@@ -54,7 +55,7 @@ A list takes a `limit` of up to 200. If there's more, pass its `next` back as `c
 
 Four rigs are probed at once. Rigs that list the same endpoint take turns, in the order that they were asked for.
 
-A calibration's `status` is `pending`, `done` or, if the service stopped first or ran out of memory, `interrupted`. Once it's done, each instrument has a `status` too:
+A calibration's `status` is `pending`, `done`, `canceled` or, if the service stopped first or ran out of memory, `interrupted`. Once it's done, each instrument has a `status` too:
 
 - `aligned`: it has an `arrival_ps`, which is the mean of its readings, and a delay in `delay_ticks` and `delay_ps`.
 - `unstable`: two of its readings differ by more than `tolerance_ps`. It has no delay.

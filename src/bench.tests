@@ -66,6 +66,10 @@ pub fn define(rig: Str, names: [Str], tick_ps: Int = 100, probes: Int = 3, schem
 
 pub fn request(rig: Str) -> Reply { anonymous().post("/rigs/{rig}/calibrations", "") }
 
+pub fn cancel(rig: Str, number: Int) -> Reply {
+  anonymous().post("/rigs/{rig}/calibrations/{number}/cancel", "")
+}
+
 pub fn fetch(rig: Str, number: Int) -> Reply {
   anonymous().get("/rigs/{rig}/calibrations/{number}")
 }

@@ -8,7 +8,7 @@ pub type CalibrationId = (Text, Int)
 // The findings are in the order of the rig's instruments.
 pub data Results { finished_at: Moment, findings: List<Finding> }
 
-pub type Progress = pending | done(Results) | interrupted
+pub type Progress = pending | done(Results) | interrupted | canceled
 
 // `setup` is the rig as it was at the request, so a later edit of the rig doesn't reach it.
 //

@@ -15,6 +15,7 @@ import ./state { Refusal, State, database }
 
 pub fn add_routes(edit router: http.Router<()>) {
   router.write("POST /rigs/:rig/calibrations", start)
+  router.write("POST /rigs/:rig/calibrations/:number/cancel", cancel)
   router.read("GET /rigs/:rig/calibrations", list)
   router.read("GET /rigs/:rig/calibrations/:number", show)
   router.read("GET /rigs/:rig/comparison", compare)
@@ -42,6 +43,21 @@ fn start(_: Anyone<NoLimit>, request: Request, rig: Str) -> Response {
   })
 }
 
+fn cancel(_: Anyone<NoLimit>, request: Request, rig: Str, number: Int) -> Response {
+  database.write(request, rules.no_caller(), (state, tx) => {
+    tx.allow_when_full()  // The pulses have to stop even if there's little room left.
+    state.cancel_calibration((rig, number)) catch refusal {
+      fail match refusal {
+        :no_such_calibration => error.not_found()
+        :not_pending => error.conflict("the calibration has already ended", code: "not_pending")
+      }
+    }
+
+    calibration = state.calibrations.get((rig, number)) else panic("it was just canceled")
+    http.json_of(200, report((rig, number), calibration))
+  })
+}
+
 data History is Json { calibrations: List<Summary>, next: Text? }
 
 // The newest comes first.
@@ -65,7 +81,7 @@ fn show(_: Anyone, request: Request, rig: Str, number: Int) -> Report {
 fn finished_report(state: State, id: CalibrationId) -> Report {
   calibration = error.found(state.calibrations.get(id))
   if calibration.progress is not :done(_) {
-    fail error.conflict("the calibration is pending or was interrupted", code: "not_done")
+    fail error.conflict("the calibration is pending, interrupted or canceled", code: "not_done")
   }
 
   report(id, calibration)

@@ -6,7 +6,7 @@ import ./rig { Instrument }
 import ./skew { Fault, Finding, disagree, is_last, is_nearest_to_mean }
 import ./units { Arrival }
 
-pub type Status = pending | done | interrupted
+pub type Status = pending | done | interrupted | canceled
 
 pub data Summary is Json {
   rig: Text,
@@ -87,6 +87,7 @@ pub fn summary(id: CalibrationId, calibration: Calibration) -> Summary {
       :pending => :pending
       :done(_) => :done
       :interrupted => :interrupted
+      :canceled => :canceled
     },
     requested_at: calibration.requested_at,
     finished_at: if calibration.progress is :done(results) { results.finished_at } else { none },

@@ -12,8 +12,10 @@ import ./skew { Probed }
 import ./state { database }
 import ./turns { Line }
 
+const pending_changed = tasks.Notify.new()
+
 shared port Sessions = work_queue.Queue<CalibrationId, ()>
-shared port Turns = Line { join, start_next, finish }
+shared port Turns = Line { join, start_next, withdraw, finish }
 
 // Runs until it's canceled. `leftovers` are the calibrations that an earlier process left pending.
 // They aren't resumed, since by now the rig may be in a real run, which pulses would spoil.
@@ -39,8 +41,11 @@ fn feed_line() {
       if not seen.has(id) { Turns.join(id, turns.needs_of(id.0, setup_of(id))) }
     }
 
+    still_pending = Set.of(pending)
+    for id in seen.difference(still_pending) { Turns.withdraw(id) }
+    seen = still_pending
+    pending_changed.wake_all()
     start_sessions()
-    seen = Set.of(pending)
     news = database.watch(state => state.pending_ids() != pending)
     if not news.key.wait_until(test: () => news.is_due()) { return }
   }
@@ -63,20 +68,30 @@ fn take_turn(id: CalibrationId) {
 
 fn run_session(id: CalibrationId) {
   // Even a session that panics has to end, or its rig would stay busy.
-  is_done = tasks.isolated(() => measure(id)) catch stop {
+  has_ended = tasks.isolated(() => measure(id)) catch stop {
     Log.line("calibration {id.1} of {id.0} was stopped: {stop}")
     false
   }
 
-  if not is_done and not tasks.is_canceled() { end(id, none) }
+  if not has_ended and not tasks.is_canceled() { end(id, none) }
 }
 
-// Probes the rig and saves the results, or returns false if it's canceled first.
+// Probes the rig and saves the results, unless the calibration is canceled. Returns false if this
+// task is canceled first.
 fn measure(id: CalibrationId) -> Bool {
-  probed = settings.Given<Lab>.get().probe(setup_of(id), time => tasks.sleep(time) is :woke)
-    else return false
-  end(id, probed)
-  true
+  lab = settings.Given<Lab>.get()
+  if lab.probe(setup_of(id), time => stays_pending(id, time)) is some(probed) { end(id, probed) }
+  not tasks.is_canceled()
+}
+
+// Waits for that long and returns true, or returns false as soon as the calibration has ended. It
+// asks the store itself, since a cancel's reply may be sent before `feed_line` hears of it.
+fn stays_pending(id: CalibrationId, time: Duration) -> Bool {
+  if time > 0s {
+    _ = pending_changed.wait_until(time, () => not database.state().is_pending(id))
+  }
+
+  database.state().is_pending(id) and not tasks.is_canceled()
 }
 
 // Saves a calibration as done, or as interrupted if `probed` is none. If the disk is full, this

@@ -33,6 +33,10 @@ pub fn State.pending_ids(self) -> List<CalibrationId> {
   @calibrations.all_by(it => it.pending_order).keys()
 }
 
+pub fn State.is_pending(self, id: CalibrationId) -> Bool {
+  @calibrations.read(id, calibration => calibration.progress is :pending) == true
+}
+
 pub type Refusal = no_such_rig | rig_busy | repeated_endpoint
 
 // Adds a pending calibration of the rig, and returns its number.
@@ -70,6 +74,21 @@ pub fn State.end_calibration(edit self, id: CalibrationId, probed: List<Probed>?
   }
 
   @calibrations.put(id, calibration)
+}
+
+pub type CancelRefusal = no_such_calibration | not_pending
+
+// Ends a pending calibration as canceled. Does nothing to one that's canceled already.
+pub fn State.cancel_calibration(edit self, id: CalibrationId) {
+  var calibration = @calibrations.get(id) else fail CancelRefusal.no_such_calibration
+  match calibration.progress {
+    :pending => {
+      calibration.progress = :canceled
+      @calibrations.put(id, calibration)
+    }
+    :canceled => {}
+    :done(_) | :interrupted => fail CancelRefusal.not_pending
+  }
 }
 
 fn results(setup: Rig, probed: [Probed], now: Moment) -> Results {

@@ -47,5 +47,11 @@ pub fn Line.start_next(edit self) -> CalibrationId? {
   none
 }
 
+// Takes out a calibration that has ended while it was waiting. One that has started stays until
+// `finish`, since it may still have a pulse under way.
+pub fn Line.withdraw(edit self, id: CalibrationId) {
+  @turns.retain(turn => turn.id != id or turn.has_started)
+}
+
 // Call this once its session is over, and has no pulse under way.
 pub fn Line.finish(edit self, id: CalibrationId) { @turns.retain(turn => turn.id != id) }
