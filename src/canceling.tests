@@ -1,5 +1,6 @@
 // What becomes of a calibration that's canceled, and of those that wait for it.
-import server/scenarios { Peers, Reply, anonymous, kill, power_loss, start, wait }
+import tasks
+import server/scenarios { Peers, Reply, anonymous, kill, power_loss, set_disk_fault, start, wait }
 import ./bench {
   calibrate, cancel, define, fetch, request, usual_bench, wait_until_ended, with_server,
 }
@@ -133,5 +134,52 @@ test "lists, spreadsheets and comparisons treat a canceled calibration as an int
     rows = history.lines().filter(row => row.starts_with("east,1,"))
     expect rows.size == 1 and rows[0].starts_with("east,1,canceled,")
     expect rows[0].ends_with(",,100,20,1000,,,,,,,,")
+  })
+}
+
+test "when cancels race with the last pulse, all of them hear the ending that's saved" {
+  with_server(() => {
+    define("east", ["scope"], probes: 2)
+    _ = request("east")
+    wait(190ms + 5ms * each(0..8))
+    statuses = simulate(only: [], () => tasks.map_index(3, _ => cancel("east", 1).status()))
+    ended = fetch("east", 1)
+    expect (ended.text_at("status"), statuses) is ("canceled", [200, 200, 200])
+      | ("done", [409, 409, 409])
+    wait(10s)
+    expect fetch("east", 1).body == ended.body
+  })
+}
+
+test "whatever fails, a cancel that's acknowledged holds, and the next in line ends" {
+  set_time_limit(120s)
+  with_server(() => {
+    define("east", ["scope", "digitizer"], probes: 1000)
+    define("west", ["digitizer", "pulser"], probes: 2)
+    for rig in ["east", "west"] { _ = request(rig) }
+    reply = simulate(() => {
+      first_try = cancel("east", 1)
+      wait(1s)
+      first_try
+    })
+
+    if reply.end is :status(200) { expect fetch("east", 1).text_at("status") == "canceled" }
+    _ = cancel("east", 1)
+    _ = wait_until_ended("west", 1)
+    fired = Peers.pulses.count(name => name == "scope")
+    expect calibrate("west").int_at("instruments.0.delay_ticks") == 4
+    expect Peers.pulses.count(name => name == "scope") == fired
+  })
+}
+
+test "a cancel that can't be saved is refused, and works once there's room" {
+  with_server(() => {
+    define("east", ["scope"], probes: 1000)
+    _ = request("east")
+    set_disk_fault(:full)
+    expect cancel("east", 1).status() == 507
+    expect fetch("east", 1).text_at("status") == "pending"
+    set_disk_fault(:ok)
+    expect cancel("east", 1).status() == 200
   })
 }

@@ -1,7 +1,9 @@
 // What happens when rigs list the same endpoint.
 import time
 import server/scenarios { Peers, wait }
-import ./bench { answer_time, define, fetch, request, usual_bench, wait_until_ended, with_server }
+import ./bench {
+  answer_time, cancel, define, fetch, request, usual_bench, wait_until_ended, with_server,
+}
 
 with scenarios, Peers = usual_bench()
 
@@ -79,12 +81,16 @@ type Common = scope | pulser | digitizer
 // The rig has one or two of the instruments that others may have too.
 data Wiring { rig: RigNumber, one: Common, other: Common, is_in_capitals: Bool }
 
-data Step { wiring: Wiring, pause_ms: PauseMs }
+// A request and a pause, and then perhaps a cancel of one of the last few that were accepted.
+data Step { wiring: Wiring, pause_ms: PauseMs, cancels: StepsBack? }
+
+type StepsBack = Int where 1 <= it <= 3
 
 type Steps = List<Step> where 4 <= it.size <= 10
 
 // A request that was accepted. Its first instrument is `own`, which no other calibration has.
-data Asked { wiring: Wiring, number: Int, own: Text }
+data Asked { wiring: Wiring, number: Int, own: Text, cancel: CancelCall? = none }
+data CancelCall { sent_at: Moment, answered_at: Moment }
 
 fn Wiring.name(self) -> Text { "rig-{@rig}" }
 
@@ -105,6 +111,13 @@ fn ask(edit accepted: List<Asked>, wiring: Wiring) {
   accepted.push(Asked { wiring, number: reply.int_at("number"), own })
 }
 
+fn try_to_cancel(edit asked: Asked) {
+  sent_at = Clock.now()
+  if cancel(asked.wiring.name(), asked.number).status() == 200 and asked.cancel is none {
+    asked.cancel = CancelCall { sent_at, answered_at: Clock.now() }
+  }
+}
+
 fn pulse_times(instrument: Str) -> List<Moment> {
   var times = List<Moment>()
   for i, name in Peers.pulses {
@@ -114,10 +127,28 @@ fn pulse_times(instrument: Str) -> List<Moment> {
   times
 }
 
+// The most that a pulse takes to arrive in a scene with no faults.
+const travel_time = 10ms
+
+// One that's canceled holds its turn until the cancel is sent, and while it has a pulse under way.
+fn end_of(asked: Asked) -> Moment {
+  if asked.cancel is some(call) {
+    last_pulse = pulse_times(asked.own).last() else return call.sent_at
+    return max(call.sent_at, last_pulse + answer_time)
+  }
+
+  finished_at = fetch(asked.wiring.name(), asked.number).text_at("finished_at")
+  time.parse(finished_at) else panic("it's a time")
+}
+
 fn check_turns(accepted: [Asked]) {
   for asked in accepted {
     ended = wait_until_ended(asked.wiring.name(), asked.number)
-    expect ended.text_at("status") == "done" and ended.int_at("without_delay.size") == 0
+    expect ended.text_at("status") == if asked.cancel is none { "done" } else { "canceled" }
+    expect ended.int_at("without_delay.size") == 0
+    if asked.cancel is some(call) {
+      expect pulse_times(asked.own).all(fired_at => fired_at < call.answered_at + travel_time)
+    }
   }
 
   // No instrument ever had two pulses in hand.
@@ -128,8 +159,7 @@ fn check_turns(accepted: [Asked]) {
 
   // None began until each earlier one with its rig or one of its instruments had ended.
   for i, earlier in accepted {
-    finished_at = fetch(earlier.wiring.name(), earlier.number).text_at("finished_at")
-    ended_at = time.parse(finished_at) else panic("it's a time")
+    ended_at = end_of(earlier)
     for later in accepted[i + 1..] {
       if later.wiring.overlaps(earlier.wiring) {
         expect pulse_times(later.own).all(fired_at => fired_at >= ended_at)
@@ -146,6 +176,9 @@ test "however rigs share instruments, each calibration gets its turn, alone and 
     for step in steps {
       ask(edit accepted, step.wiring)
       wait(Duration.from_ms(step.pause_ms))
+      if step.cancels is some(back) and back <= accepted.size {
+        try_to_cancel(edit accepted[accepted.size - back])
+      }
     }
 
     check_turns(accepted)

@@ -49,11 +49,15 @@ fn rule_against_put(from: Progress, number: Int, calibration: Calibration) -> Te
 }
 
 test "a pending calibration may end" {
-  expect rule_against_put(:pending, 1, row(each(done_after(1s), Progress.interrupted))) is none
+  expect rule_against_put(
+    :pending,
+    1,
+    row(each(done_after(1s), Progress.interrupted, Progress.canceled)),
+  ) is none
 }
 
 test "one that has ended can't be changed" {
-  ended = each(done_after(1s), Progress.interrupted)
+  ended = each(done_after(1s), Progress.interrupted, Progress.canceled)
   expect rule_against_put(ended, 1, row(each(done_after(2s), Progress.pending)))
     == "a calibration that has ended never changes"
 }
@@ -65,6 +69,14 @@ test "a calibration ends with the delays for its own setup, and a second ending 
   expect state.calibrations.get(first) == row(done_after(1s))
   state.end_calibration(first, none, Moment.epoch() + 2s)
   expect state.calibrations.get(first) == row(done_after(1s))
+}
+
+test "a session that ends after a cancel changes nothing" {
+  var state = with_calibration(:pending)
+  state.cancel_calibration(first)
+  probed: List<Probed>? = each(some([scope(), pulser()]), none)
+  state.end_calibration(first, probed, Moment.epoch() + 1s)
+  expect state.calibrations.get(first) == row(:canceled)
 }
 
 test "pending calibrations are listed in the order asked, whatever their names and times" {
@@ -115,7 +127,7 @@ test "a done calibration may have an instrument that stopped answering" {
 }
 
 test "no calibration can be removed, even while it's pending" {
-  progress = each(Progress.pending, done_after(1s), Progress.interrupted)
+  progress = each(Progress.pending, done_after(1s), Progress.interrupted, Progress.canceled)
   expect broken_rule(progress, state => state.calibrations.remove(first))
     == "a calibration is never removed"
 }
