@@ -13,6 +13,7 @@ import ./state { database }
 import ./turns { Line }
 
 const pending_changed = tasks.Notify.new()
+const turn_finished = tasks.Notify.new()
 
 shared port Sessions = work_queue.Queue<CalibrationId, ()>
 shared port Turns = Line { join, start_next, withdraw, finish }
@@ -31,23 +32,29 @@ pub fn run(leftovers: [CalibrationId]) {
   }
 }
 
-// Puts each calibration in line once it has been saved. If the route did this, a request that was
-// cut off after its save would leave the rig pending, and a repeated request would be added twice.
+// Puts each calibration in line once it has been saved, and queues it when its turn comes. If the
+// route did this, a request that was cut off after its save would leave the rig pending, and a
+// repeated request would be queued twice.
 fn feed_line() {
   var seen = Set<CalibrationId>()
   loop {
     pending = database.state().pending_ids()
     for id in pending {
-      if not seen.has(id) { Turns.join(id, turns.needs_of(id.0, setup_of(id))) }
+      if seen.has(id) { continue }
+      Turns.join(id, turns.needs_of(id.0, setup_of(id)))
+      if not tasks.yield_now() { return }
     }
 
     still_pending = Set.of(pending)
     for id in seen.difference(still_pending) { Turns.withdraw(id) }
     seen = still_pending
     pending_changed.wake_all()
-    start_sessions()
     news = database.watch(state => state.pending_ids() != pending)
-    if not news.key.wait_until(test: () => news.is_due()) { return }
+
+    // Nothing may wait between these two lines, or a turn could finish unnoticed.
+    while Turns.start_next() is some(id) { work_queue.add(Sessions, id) }
+    _ = tasks.cancel_on_wake(turn_finished, () => news.key.wait_until(test: () => news.is_due()))
+    if tasks.is_canceled() { return }
   }
 }
 
@@ -55,15 +62,10 @@ fn setup_of(id: CalibrationId) -> Rig {
   database.state().calibrations.get(id)?.setup else panic("no calibration is ever removed")
 }
 
-fn start_sessions() {
-  while Turns.start_next() is some(id) { work_queue.add(Sessions, id) }
-}
-
 fn take_turn(id: CalibrationId) {
   run_session(id)
-  if tasks.is_canceled() { return }
   Turns.finish(id)
-  start_sessions()
+  turn_finished.wake_all()
 }
 
 fn run_session(id: CalibrationId) {

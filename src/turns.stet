@@ -1,21 +1,20 @@
 // Decides when each calibration may be probed, so that none disturbs another.
+import sha256
 import ./calibration { CalibrationId }
-import ./endpoint { Target }
+import ./endpoint
 import ./rig { Rig }
 
 // How many calibrations are probed at once.
 pub const places = 4
 
-// Something that only one calibration at a time may probe.
-pub type Need = rig(Text) | endpoint(Target)
+// A rig or an endpoint, which only one calibration at a time may probe. It's a digest, since
+// `start_next` may go through those of a whole line, and a `Target` is slow to hash and copy.
+pub type Need = [u8; 32]
 
 pub fn needs_of(name: Str, setup: Rig) -> Set<Need> {
-  var needs = Set<Need>()
-  needs.add(:rig(name))
-  for instrument in setup.instruments {
-    if endpoint.target(instrument.endpoint) is some(target) { needs.add(:endpoint(target)) }
-  }
-
+  targets = setup.instruments.filter_map(instrument => endpoint.target(instrument.endpoint))
+  var needs = Set.of(targets.map(target => sha256.sha256("endpoint {target}")))
+  needs.add(sha256.sha256("rig {name}"))
   needs
 }
 
