@@ -74,6 +74,44 @@ test "what's shared is decided by the setups as they were asked for" {
   })
 }
 
+fn define_two_at_a_slow_instrument() {
+  Peers.answer_times["digitizer"] = 1s
+  for rig in ["a", "b"] { define(rig, ["digitizer"], probes: 2) }
+}
+
+fn ask_for_both() {
+  for rig in ["a", "b"] { _ = request(rig) }
+  wait(3s)
+}
+
+fn check_that_both_end_in_turn() {
+  for rig in ["a", "b"] {
+    if fetch(rig, 1).status() == 200 { _ = wait_until_ended(rig, 1) }
+  }
+
+  times = pulse_times("digitizer")
+  for i in 1..times.size { expect times[i] - times[i - 1] >= 1s }
+}
+
+test "a session that's stopped, as for memory, ends and passes its turn on" {
+  with_server(() => {
+    define_two_at_a_slow_instrument()
+    simulate(only: [:task_panic, :cancel], ask_for_both)
+    check_that_both_end_in_turn()
+  })
+}
+
+test "so it does if it's stopped again while its ending is saved" {
+  with_server(() => {
+    define_two_at_a_slow_instrument()
+    simulate(
+      replay: "cancel(Disk.sync_yielding, 1), cancel(Net.connect, 4), task_panic(Disk.sync_yielding, 4)",
+      ask_for_both,
+    )
+    check_that_both_end_in_turn()
+  })
+}
+
 type RigNumber = Int where 0 <= it < 6
 type PauseMs = Int where 0 <= it <= 500
 type Common = scope | pulser | digitizer
