@@ -34,9 +34,17 @@ data Reading is Json { arrival_ps: json.Number }
 
 fn Reading.arrival(self) -> Arrival? { Arrival.of(try decimal.read(@arrival_ps.source, places: 0)) }
 
+pub const answer_limit = 5s
+
 // With `truncate_body`, a 503 is tried again even if its body is too long or breaks off.
 fn pulse(effect: web.Effect) -> web.Request {
-  web.Request { method: "POST", effect, timeout: 5s, max_body: 65_536, truncate_body: true }
+  web.Request {
+    method: "POST",
+    effect,
+    timeout: answer_limit,
+    max_body: 65_536,
+    truncate_body: true,
+  }
 }
 
 const max_rearm_time = 10s

@@ -12,10 +12,12 @@ import ./skew { Probed }
 import ./state { database }
 import ./turns { Line }
 
-const pending_changed = tasks.Notify.new()
-const turn_finished = tasks.Notify.new()
+const places = 4
 
-shared port Sessions = work_queue.Queue<CalibrationId, ()>
+const pending_changed = tasks.Notify.new()
+const may_start = tasks.Notify.new()
+
+shared port Sessions = work_queue.Queue<CalibrationId, Bool>
 shared port Turns = Line { join, start_next, withdraw, finish }
 
 // Runs until it's canceled. `leftovers` are the calibrations that an earlier process left pending.
@@ -23,18 +25,18 @@ shared port Turns = Line { join, start_next, withdraw, finish }
 pub fn run(leftovers: [CalibrationId]) {
   for id in leftovers { end(id, none) }
 
-  // The queue needs no limit, since a calibration only enters it when it has a place.
+  // The queue needs no limit, since it has at most one job for each place.
   with Sessions = work_queue.new(system.no_limit), Turns = Line() {
     _ = tasks.all(
       feed_line,
-      () => tasks.each_index(turns.places, _ => work_queue.worker(Sessions, take_turn)),
+      () => tasks.each_index(places, _ => take_turns()),
+      () => tasks.each_index(places, _ => work_queue.worker(Sessions, measure)),
     )
   }
 }
 
-// Puts each calibration in line once it has been saved, and queues it when its turn comes. If the
-// route did this, a request that was cut off after its save would leave the rig pending, and a
-// repeated request would be queued twice.
+// Puts each calibration in line once it has been saved. If the route did this, a request that was
+// cut off after its save would leave the rig pending, and a repeated request would be added twice.
 fn feed_line() {
   var seen = Set<CalibrationId>()
   loop {
@@ -49,12 +51,9 @@ fn feed_line() {
     for id in seen.difference(still_pending) { Turns.withdraw(id) }
     seen = still_pending
     pending_changed.wake_all()
+    may_start.wake_one()
     news = database.watch(state => state.pending_ids() != pending)
-
-    // Nothing may wait between these two lines, or a turn could finish unnoticed.
-    while Turns.start_next() is some(id) { work_queue.add(Sessions, id) }
-    _ = tasks.cancel_on_wake(turn_finished, () => news.key.wait_until(test: () => news.is_due()))
-    if tasks.is_canceled() { return }
+    if not news.key.wait_until(test: () => news.is_due()) { return }
   }
 }
 
@@ -62,20 +61,26 @@ fn setup_of(id: CalibrationId) -> Rig {
   database.state().calibrations.get(id)?.setup else panic("no calibration is ever removed")
 }
 
-fn take_turn(id: CalibrationId) {
-  run_session(id)
-  Turns.finish(id)
-  turn_finished.wake_all()
+// Acts as one of the places, until it's canceled. Only the session is a job of the queue, since a
+// job can be stopped at any point, and whatever becomes of it the turn has to be passed on.
+fn take_turns() {
+  while may_start.wait_for_item(() => Turns.start_next()) is :ok(id) {
+    may_start.wake_one()  // Another may be able to start too.
+    run_session(id)
+    Turns.finish(id)
+  }
 }
 
 fn run_session(id: CalibrationId) {
   // Even a session that panics has to end, or its rig would stay busy.
-  has_ended = tasks.isolated(() => measure(id)) catch stop {
+  has_ended = work_queue.call(Sessions, id) catch stop {
     Log.line("calibration {id.1} of {id.0} was stopped: {stop}")
     false
   }
 
-  if not has_ended and not tasks.is_canceled() { end(id, none) }
+  if has_ended or tasks.is_canceled() { return }
+  end(id, none)
+  _ = tasks.sleep(probe.answer_limit)  // It may have left a pulse under way.
 }
 
 // Probes the rig and saves the results, unless the calibration is canceled. Returns false if this

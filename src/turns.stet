@@ -4,9 +4,6 @@ import ./calibration { CalibrationId }
 import ./endpoint
 import ./rig { Rig }
 
-// How many calibrations are probed at once.
-pub const places = 4
-
 // A rig or an endpoint, which only one calibration at a time may probe. It's a digest, since
 // `start_next` may go through those of a whole line, and a `Target` is slow to hash and copy.
 pub type Need = [u8; 32]
@@ -29,10 +26,9 @@ pub fn Line.join(edit self, take id: CalibrationId, take needs: Set<Need>) {
   @turns.push(Turn { id, needs })
 }
 
-// Starts the first that's waiting and shares nothing with one ahead of it, if there's a place. One
-// that's waiting counts as ahead too, or a stream of later ones could keep it out forever.
+// Starts the first that's waiting and shares nothing with one ahead of it. One that's waiting
+// counts as ahead too, or a stream of later ones could keep it out forever.
 pub fn Line.start_next(edit self) -> CalibrationId? {
-  if @turns.count(turn => turn.has_started) >= places { return none }
   var needed_ahead = Set<Need>()
   for edit turn in @turns {
     if not turn.has_started and not needed_ahead.has_any(turn.needs) {
