@@ -27,9 +27,10 @@
 - A calibration stays `pending`, and fires nothing, until every one asked for earlier that shares an endpoint with it has ended, even one that's itself waiting. The setups are compared as they were when asked for.
 - Four rigs are probed at once, and the others wait as `pending`. One that's waiting takes no place. A free place goes to the earliest calibration that can use it.
 - A pending calibration can be canceled, whether it's being probed or waiting. It keeps its number and none of its readings, and is otherwise shown as an interrupted one is. Its rig accepts a new calibration at once.
-- After the reply to a cancel, that calibration starts no pulse, not even another try. A pulse that's under way is answered or times out before that rig, or one that shares an endpoint with it, gets another.
+- After the reply to a cancel, that calibration starts no pulse, not even another try. A pulse that's under way is answered or times out before that rig, or one that shares an endpoint with it, gets another. Until then it keeps its place.
+- A session that's stopped, as when memory is short, keeps its turn for 5 more seconds, since it may have left a pulse under way.
 - A restart interrupts every pending calibration, and keeps none of its readings. It isn't resumed, since the rig may be in a real run by then.
-- If the disk is full, a calibration stays `pending` until its result can be saved.
+- If the disk is full, a calibration stays `pending` until its result can be saved, and those that wait for it go on waiting. A cancel that can't be saved gets 507, and stops nothing.
 - A request that repeats an `idempotency-key` header gets the first reply, and starts no second calibration. A key lasts for a day.
 - A rig's name is 1 to 64 ASCII letters, digits, `-` or `_`. An instrument's name is up to 100 bytes and its endpoint up to 500, and neither may be written twice in one rig.
 - An endpoint is refused if the HTTP client wouldn't send to it, as when its path has `..` or `%00`. In a rig that was saved with one, that instrument is `unreachable`.

@@ -74,7 +74,7 @@ An instrument that needs time to rearm can answer 429 or 503 with a `Retry-After
 ## Limits
 
 - **Memory.** All history stays in memory, which is over 2 MB for a calibration of the largest rig. When memory is nearly full, sessions end as `interrupted` and requests fail, until you raise `STET_MEMORY` and restart.
-- **A slow instrument.** A pulse that times out is tried again at once, so a slow instrument may still have it in hand when the next one comes.
+- **A slow instrument.** A pulse that times out is tried again at once, so a slow instrument may still have it in hand when the next one comes. The same goes for a pulse that a restart cuts off.
 - **One reply to each probe.** An adapter must send exactly one. A second, late reply can be taken for the answer to the next probe on that connection, even another instrument's.
 
 ## What's proved
@@ -99,9 +99,18 @@ These are about calls that return, and assume that Stet's libraries work as they
 - A rig has at most one calibration pending.
 - No calibration starts if the check for repeated endpoints finds one. That check is only tested.
 
-The step that adds a calibration is also proved to refuse only a rig that's missing, is busy or has a repeated endpoint. Rows that an earlier version saved aren't checked again.
+The step that adds a calibration is also proved to refuse only a rig that's missing, is busy or has a repeated endpoint. The step that cancels one is proved to leave it canceled, and to refuse just one that's missing, done or interrupted. Rows that an earlier version saved aren't checked again.
 
 **What's shown** (src/report.stet). The report of a calibration that was saved in that way has each instrument once, with its own name, endpoint and readings. The statuses, arrivals and delays in it keep the rules above, and `largest_delay_ps` is the largest of those delays. A calibration that isn't done shows no instruments. The proof stops at the report's fields, before they're written as JSON or CSV or compared.
+
+**Taking turns** (src/turns.stet). The line has each calibration that's waiting or being probed, with the rig and endpoints that it needs. For any such line:
+
+- No two calibrations that have started need the same rig or endpoint.
+- None starts while one ahead of it needs the same, even if that one is waiting too.
+- When a place asks for a calibration, it gets one unless all that are waiting are held up in that way. The one at the front is never held up.
+- Withdrawing a canceled calibration removes none that has started.
+
+Working out what a calibration needs, keeping the line in step with what's saved, and probing only during a turn are only tested.
 
 **Probing** (src/probe.stet). A session that finishes has an entry for each instrument, with every reading or else a fault. A pulse is handed to the HTTP client with the operator's list of origins, and with redirects turned off.
 
@@ -112,7 +121,9 @@ The step that adds a calibration is also proved to refuse only a rig that's miss
   - Which replies get a pulse tried again, how often, and after what wait.
   - That an endpoint which is accepted gets its pulses, and that a session leaves no connection open.
   - That two spellings of one endpoint are found. NOTES.md says which ones can't be.
-  - That a rig's next pulse waits until the last is answered or has timed out, and that every calibration ends, even after a crash, a power loss, a full disk or a lost reply.
+  - That the next pulse to a rig or an endpoint waits until the last is answered or has timed out, and that rigs take their turns in the order asked, four at a time.
+  - That a canceled calibration starts no pulse after the reply.
+  - That every calibration ends, even after a crash, a power loss, a full disk, a lost reply or a session that's stopped.
   - The routes, their JSON, a report's other fields, comparisons and spreadsheets. A script runs the largest rig through the built program.
 - **Checked at run time, and tested:** that probes go only to `INSTRUMENT_ORIGINS`.
 - **Checked at run time:** that the readings which a worker hands in fit the stored setup. If they didn't, the calibration would end as `interrupted`.

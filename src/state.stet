@@ -80,6 +80,9 @@ pub type CancelRefusal = no_such_calibration | not_pending
 
 // Ends a pending calibration as canceled. Does nothing to one that's canceled already.
 pub fn State.cancel_calibration(edit self, id: CalibrationId) {
+  claim succeeds == ((old @calibrations).row(id)?.progress is some(:pending | :canceled))
+  claim if succeeds { @calibrations.row(id)?.progress == :canceled }
+
   var calibration = @calibrations.get(id) else fail CancelRefusal.no_such_calibration
   match calibration.progress {
     :pending => {

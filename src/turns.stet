@@ -19,23 +19,66 @@ pub data Turn { id: CalibrationId, needs: Set<Need>, has_started: Bool = false }
 
 // The calibrations that are waiting or being probed, in the order that they were asked for.
 pub type Line { pub readonly turns: List<Turn> = [] }
+  // One that's being probed has nothing in common with any that was asked for earlier.
+  claim every i in 0..@turns.size {
+    if @turns[i].has_started { not is_held_up(@turns, i) }
+  }
+
+spec fn is_held_up(turns: [Turn], at: Int) -> Bool {
+  any ahead in 0..at { turns[ahead].needs.has_any(turns[at].needs) }
+}
+
+spec fn can_start(turns: [Turn], at: Int) -> Bool {
+  not turns[at].has_started and not is_held_up(turns, at)
+}
+
+pub proof fn nothing_is_probed_for_two_at_once(line: Line, one: Int, other: Int, need: Need) {
+  require 0 <= one < line.turns.size and 0 <= other < line.turns.size
+  require line.turns[one].has_started and line.turns[one].needs.has(need)
+  require line.turns[other].has_started and line.turns[other].needs.has(need)
+
+  claim one == other
+}
 
 pub fn Line.new() -> Line { Line {} }
 
 pub fn Line.join(edit self, take id: CalibrationId, take needs: Set<Need>) {
+  claim identical(@turns, old @turns + [Turn { id: old id, needs: old needs }])
+
   @turns.push(Turn { id, needs })
 }
 
 // Starts the first that's waiting and shares nothing with one ahead of it. One that's waiting
 // counts as ahead too, or a stream of later ones could keep it out forever.
 pub fn Line.start_next(edit self) -> CalibrationId? {
+  claim match result {
+    some(id) => any at in 0..@turns.size {
+      @turns[at].id == id and @turns[at].has_started and can_start(old @turns, at)
+    }
+    none => every at in 0..@turns.size { not can_start(@turns, at) }
+  }
+
+  // The line is never stuck, since whichever is at its front is being probed or starts now.
+  claim if @turns.size > 0 { @turns[0].has_started }
+
+  at = try first_that_can_start(@turns)
+  @turns[at].has_started = true
+  @turns[at].id
+}
+
+fn first_that_can_start(turns: [Turn]) -> Int? {
+  claim if result is some(at) { 0 <= at < turns.size and can_start(turns, at) }
+  claim every at in 0..(result else turns.size) { not can_start(turns, at) }
+
   var needed_ahead = Set<Need>()
-  for edit turn in @turns {
-    if not turn.has_started and not needed_ahead.has_any(turn.needs) {
-      turn.has_started = true
-      return turn.id
+  for at, turn in turns {
+    invariant every need: Need {
+      needed_ahead.has(need) == any ahead in 0..at { turns[ahead].needs.has(need) }
     }
 
+    invariant every earlier in 0..at { not can_start(turns, earlier) }
+
+    if not turn.has_started and not needed_ahead.has_any(turn.needs) { return at }
     needed_ahead.add_all(turn.needs)
   }
 
@@ -45,6 +88,10 @@ pub fn Line.start_next(edit self) -> CalibrationId? {
 // Takes out a calibration that has ended while it was waiting. One that has started stays until
 // `finish`, since it may still have a pulse under way.
 pub fn Line.withdraw(edit self, id: CalibrationId) {
+  claim every turn in old @turns {
+    if turn.has_started { @turns.has(turn) }
+  }
+
   @turns.retain(turn => turn.id != id or turn.has_started)
 }
 
