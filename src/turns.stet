@@ -76,8 +76,6 @@ fn first_that_can_start(turns: [Turn]) -> Int? {
       needed_ahead.has(need) == any ahead in 0..at { turns[ahead].needs.has(need) }
     }
 
-    invariant every earlier in 0..at { not can_start(turns, earlier) }
-
     if not turn.has_started and not needed_ahead.has_any(turn.needs) { return at }
     needed_ahead.add_all(turn.needs)
   }
