@@ -27,7 +27,7 @@
 - A calibration stays `pending`, and fires nothing, until every one asked for earlier that shares an endpoint with it has ended, even one that's itself waiting. The setups are compared as they were when asked for.
 - Four rigs are probed at once, and the others wait as `pending`. One that's waiting takes no place. A free place goes to the earliest calibration that can use it.
 - A pending calibration can be canceled, whether it's being probed or waiting. It keeps its number and none of its readings, and is otherwise shown as an interrupted one is. Its rig accepts a new calibration at once.
-- After the reply to a cancel, that calibration starts no pulse, not even another try. A pulse that's under way is answered or times out before that rig, or one that shares an endpoint with it, gets another. Until then it keeps its place.
+- After the reply to a cancel, that calibration starts no pulse, not even another try. A pulse that's under way is answered or times out before that rig, or one that shares an endpoint with it, gets another. Until then it keeps its place. A pulse is under way from when the service starts to connect.
 - A session that's stopped, as when memory is short, keeps its turn for 5 more seconds, since it may have left a pulse under way.
 - A restart interrupts every pending calibration, and keeps none of its readings. It isn't resumed, since the rig may be in a real run by then.
 - If the disk is full, a calibration stays `pending` until its result can be saved, and those that wait for it go on waiting. A cancel that can't be saved gets 507, and stops nothing.

@@ -1,5 +1,6 @@
 #!/usr/bin/env python3
-"""Calibrates the largest rig with the built programs, and reads it back after a crash."""
+"""Calibrates the largest rig with the built programs, once a twin ahead of it is canceled, and
+reads it back after a crash."""
 import csv
 import io
 import json
@@ -44,8 +45,11 @@ def instrument(i):
 def calibrate():
     instruments = [instrument(i) for i in range(INSTRUMENTS)]
     rig = {"tick_ps": TICK, "tolerance_ps": TOLERANCE, "probes": PROBES, "instruments": instruments}
-    call("/rigs/big", "PUT", rig)
-    call("/rigs/big/calibrations", "POST")
+    for name in ["twin", "big"]:
+        call(f"/rigs/{name}", "PUT", rig)
+        call(f"/rigs/{name}/calibrations", "POST")
+    time.sleep(0.2)
+    assert json.loads(call("/rigs/twin/calibrations/1/cancel", "POST"))["status"] == "canceled"
     deadline = time.monotonic() + 240
     while json.loads(call("/rigs/big/calibrations"))["calibrations"][0]["status"] == "pending":
         assert time.monotonic() < deadline, "the calibration didn't end"
@@ -81,6 +85,7 @@ try:
     server.wait()
     server = start_server()
     assert json.loads(call("/rigs/big/calibrations/1")) == report
+    assert json.loads(call("/rigs/twin/calibrations/1"))["status"] == "canceled"
 
     delays = [str(result.get("delay_ticks", "")) for result in report["instruments"]]
     for path in ["/rigs/big/history.csv", "/rigs/big/calibrations/1/sheet.csv"]:
