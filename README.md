@@ -73,7 +73,7 @@ An instrument that needs time to rearm can answer 429 or 503 with a `Retry-After
 
 ## Limits
 
-- **Memory.** All history stays in memory, which is over 2 MB for a calibration of the largest rig. When memory is nearly full, sessions end as `interrupted` and requests fail, until you raise `STET_MEMORY` and restart.
+- **Memory.** All history stays in memory, which is over 2 MB for a calibration of the largest rig. When memory is nearly full, requests that add data get 507, other requests may fail, and a session may end as `interrupted`, until you raise `STET_MEMORY` and restart.
 - **A slow instrument.** A pulse that times out is tried again at once, so a slow instrument may still have it in hand when the next one comes. The same goes for a pulse that a restart cuts off.
 - **One reply to each probe.** An adapter must send exactly one. A second, late reply can be taken for the answer to the next probe on that connection, even another instrument's.
 
