@@ -1,7 +1,7 @@
 # Notes
 
 ## Open questions
-- **Should a restart wait for a pulse that it cut off?** It doesn't, since nothing saves which pulses were under way. The connection closes, as when a pulse times out, so a calibration that's asked for within 5 seconds could reach a slow instrument that still has that pulse in hand. The alternative is to fire nothing for 5 seconds after each start.
+- **May a calibration that lists one endpoint under two names be applied?** Only an early version could save one. The ticket says that any which fits may be applied, but that instrument could be sent the other name's delay, against rule 10. So it gets 409 (`repeated_endpoint`), after the other refusals.
 
 ## Rules that must always hold
 1. Every delay is a whole number of ticks, and none is negative.
@@ -9,9 +9,12 @@
 3. With the delays applied, any two instruments see the trigger less than one tick apart.
 4. An instrument whose probes disagree by more than the tolerance is reported as unstable and gets no delay. It has no effect on the others' delays.
 5. A calibration that has ended, by canceling too, never changes or disappears, so it always matches the test report that it was attached to.
-6. Probes go only to the places that the operator has listed, and one rig, or one endpoint, is never probed for two calibrations at once.
+6. Probes and delays go only to the places that the operator has listed, and one rig, or one endpoint, is never probed for two calibrations at once.
 7. A calibration uses the rig as it was when it was asked for, and its delays come from that setup and its own readings. Neither a rig nor a calibration can be deleted, and a rig's calibrations are numbered from 1 with no gap.
-8. Every calibration ends. None waits forever for its turn.
+8. Every calibration and application ends. None waits forever for its turn.
+9. A calibration is shown as in force only if every aligned instrument confirmed its delay, and the service has sent none of them another since.
+10. An instrument is only ever sent its own delay from the calibration applied, and never while another application or calibration is using its rig or endpoint.
+11. An application that has ended never changes or disappears. A rig's applications are numbered from 1 with no gap, apart from its calibrations.
 
 ## Other rules
 - Instruments speak the probe protocol in README.md, through an adapter if they need one. There are no accounts.
@@ -25,13 +28,19 @@
 - If a 429 or 503 has a `Retry-After` of 0 to 10 whole seconds, that pulse's next try waits at least that long, and the rig gets no other pulse meanwhile. A larger whole number ends the tries at once, with `bad_reply`. Any other form is ignored, such as a date, a fraction, a sign or the header twice. There's no wait after a third try.
 - A pulse that times out is tried again at once, and a session has no time limit.
 - A calibration stays `pending`, and fires nothing, until every one asked for earlier that shares an endpoint with it has ended, even one that's itself waiting. The setups are compared as they were when asked for.
-- Four rigs are probed at once, and the others wait as `pending`. One that's waiting takes no place. A free place goes to the earliest calibration that can use it.
+- Four calibrations or applications run at once, and the others wait as `pending`. One that's waiting takes no place. A free place goes to the earliest that can use it.
 - A pending calibration can be canceled, whether it's being probed or waiting. It keeps its number and none of its readings, and is otherwise shown as an interrupted one is. Its rig accepts a new calibration at once.
 - After the reply to a cancel, that calibration starts no pulse, not even another try. A pulse that's under way is answered or times out before that rig, or one that shares an endpoint with it, gets another. Until then it keeps its place. A pulse is under way from when the service starts to connect.
 - A session that's stopped, as when memory is short, keeps its turn for 5 more seconds, since it may have left a pulse under way.
-- A restart interrupts every pending calibration, and keeps none of its readings. It isn't resumed, since the rig may be in a real run by then.
+- A restart interrupts every pending calibration, and keeps none of its readings. It isn't resumed, since the rig may be in a real run by then. A restart doesn't wait for a pulse or a delay that it cut off.
 - If the disk is full, a calibration stays `pending` until its result can be saved, and those that wait for it go on waiting. A cancel that can't be saved gets 507, and stops nothing.
-- A request that repeats an `idempotency-key` header gets the first reply, and starts no second calibration. A key lasts for a day.
+- A request that repeats an `idempotency-key` header gets the first reply, and starts no second calibration or application. A key lasts for a day.
+- The rules above for tries, waits, turns, cancels, restarts and a full disk hold for an application too, with a delay in place of a pulse. The two kinds share one line, and a rig with either pending refuses both.
+- An application takes its turn with every endpoint of its calibration, even those that it skips. It sends to them as the calibration spelled them, even if the rig has been defined again since the request.
+- An application's turn begins once that has been saved, and it sends nothing before then. So while the disk is full, it waits, and what was in force stays so.
+- A calibration fits even if the rig's tolerance, its probes or the spelling of an endpoint has changed. One that's in force is hidden while it doesn't fit, and is shown again when it does.
+- A whole number that an instrument reads back is a mismatch however large it is, and even if it's negative. A fraction is a `bad_reply`.
+- An application that's pending, canceled or interrupted has an empty list of `instruments`, even if it had set some.
 - A rig's name is 1 to 64 ASCII letters, digits, `-` or `_`. An instrument's name is up to 100 bytes and its endpoint up to 500, and neither may be written twice in one rig.
 - An endpoint is refused if the HTTP client wouldn't send to it, as when its path has `..` or `%00`. In a rig that was saved with one, that instrument is `unreachable`.
 - Endpoints are compared by URL alone, so `localhost` and `127.0.0.1` pass as different instruments. List each machine under one name in `INSTRUMENT_ORIGINS`.
