@@ -5,7 +5,7 @@ import settings
 import server/auth
 import server/http { Anyone }
 import server/verbs { Verbs }
-import ../units { Arrival, Tolerance }
+import ../units { Arrival, Tick, Tolerance }
 
 // A reading is up to `jitter_ps` before or after `arrival_ps`.
 data Cable is http.Query { arrival_ps: Arrival, jitter_ps: Tolerance = 0 }
@@ -17,7 +17,16 @@ fn probe(_: Anyone, cable: Cable) -> Reading {
   Reading { arrival_ps: cable.arrival_ps + noise }
 }
 
-fn add_routes(edit router: http.Router<()>) { router.read("POST /probe", probe) }
+data Setting is Json { delay_ticks: Size, tick_ps: Tick }
+data Held is Json { delay_ticks: Int }
+
+// A reading never includes the delay, so there's nothing to remember.
+fn set_delay(_: Anyone, setting: Setting) -> Held { Held { delay_ticks: setting.delay_ticks } }
+
+fn add_routes(edit router: http.Router<()>) {
+  router.read("POST /probe", probe)
+  router.read("PUT /probe", set_delay)
+}
 
 fn main() {
   port = settings.port("PORT") else 5025
