@@ -1,4 +1,4 @@
-// Fires probe pulses through the instruments' endpoints. README.md describes the protocol.
+// Sends probe pulses and delays to the instruments' endpoints. README.md describes the protocol.
 import client
 import decimal
 import json { Json }
@@ -6,10 +6,11 @@ import net
 import settings
 import tasks
 import web
+import ./application { Delay, Outcome }
 import ./calibration { are_probes_of }
 import ./rig { Instrument, Rig }
 import ./skew { Fault, Probed }
-import ./units { Arrival }
+import ./units { Arrival, Tick }
 
 // The origins that the operator lets instruments be at. No other is ever called.
 pub data Lab { origins: List<Url> }
@@ -37,14 +38,8 @@ fn Reading.arrival(self) -> Arrival? { Arrival.of(try decimal.read(@arrival_ps.s
 pub const answer_limit = 5s
 
 // With `truncate_body`, a 503 is tried again even if its body is too long or breaks off.
-fn pulse(effect: web.Effect) -> web.Request {
-  web.Request {
-    method: "POST",
-    effect,
-    timeout: answer_limit,
-    max_body: 65_536,
-    truncate_body: true,
-  }
+fn request_with(method: Str, body: web.Body, effect: web.Effect) -> web.Request {
+  web.Request { method, body, effect, timeout: answer_limit, max_body: 65_536, truncate_body: true }
 }
 
 const max_rearm_time = 10s
@@ -60,8 +55,15 @@ fn rearm_time(sent: web.SendResult) -> Duration {
   Duration.from_seconds(seconds)
 }
 
-// Fires one pulse. An extra pulse does no harm, so one that gets no answer is fired again.
-fn Lab.fire(self, endpoint: Str, go_on_after: fn(Duration) -> Bool) -> Arrival {
+// Sends one pulse or delay, and returns the reply if it's a whole one with a 2xx status. Neither
+// does any harm if it's repeated, so one that gets no answer is sent again.
+fn Lab.send(
+  self,
+  method: Str,
+  endpoint: Str,
+  body: web.Body,
+  go_on_after: fn(Duration) -> Bool,
+) -> web.Response {
   claim before web.send_listed(allowed, to, request, _, _) {
     allowed == @origins and to == web.full_url(endpoint) and request.max_redirects == 0
   }
@@ -76,10 +78,10 @@ fn Lab.fire(self, endpoint: Str, go_on_after: fn(Duration) -> Bool) -> Arrival {
 
   // Given a repeatable request, the pool would add a try of its own when a connection closes.
   // Any other gets a new connection unless `reuse` is set, and that makes a session twice as slow.
-  one_try = pulse(:once)
+  one_try = request_with(method, body, :once)
   network = web.Network { reuse: :always }
   var pause = 0s
-  sent = web.with_retries(pulse(:repeatable), retry, () => {
+  sent = web.with_retries(request_with(method, body, :repeatable), retry, () => {
     if not go_on_after(pause) { return :canceled(none) }
     answer = web.send_listed(@origins, web.full_url(endpoint), one_try, network: network) catch _ {
       :not_sent(:denied)
@@ -94,12 +96,17 @@ fn Lab.fire(self, endpoint: Str, go_on_after: fn(Duration) -> Bool) -> Arrival {
   match sent {
     :response(response) => {
       if not response.ok() or response.truncated { fail Fault.bad_reply }
-      reading = response.parse_json<Reading>() catch _ { fail Fault.bad_reply }
-      reading.arrival() else fail Fault.bad_reply
+      response
     }
     :too_large(_, _) | :truncated(_, _) => fail Fault.bad_reply
     :not_sent(_) | :invalid(_) | :lost(_) | :timed_out | :canceled(_) => fail Fault.unreachable
   }
+}
+
+fn Lab.fire(self, endpoint: Str, go_on_after: fn(Duration) -> Bool) -> Arrival {
+  response = @send("POST", endpoint, :empty, go_on_after)
+  reading = response.parse_json<Reading>() catch _ { fail Fault.bad_reply }
+  reading.arrival() else fail Fault.bad_reply
 }
 
 // Whether `probed` is what this instrument could have after that many rounds of probes.
@@ -144,4 +151,68 @@ pub fn Lab.probe(self, rig: Rig, go_on_after: fn(Duration) -> Bool) -> List<Prob
   }
 
   results
+}
+
+data Setting is Json { delay_ticks: Int, tick_ps: Int }
+
+// The count that an instrument's hardware holds.
+data Held is Json { delay_ticks: json.Number }
+
+fn Held.outcome(self, sent: Int) -> Outcome {
+  if decimal.read(@delay_ticks.source, places: 0) is some(count) {
+    return if count == sent { :set } else { :failed(:mismatch(json.Number.from_int(count))) }
+  }
+
+  if is_whole_past_int(@delay_ticks) {
+    :failed(:mismatch(@delay_ticks))
+  } else {
+    :failed(:bad_reply)
+  }
+}
+
+fn is_whole_past_int(number: json.Number) -> Bool {
+  exact = decimal.Unbounded.read(number.source) else return false
+  (_, places) = exact.size()
+  places == 0 and exact.int() is none
+}
+
+fn Lab.set_delay(
+  self,
+  endpoint: Str,
+  setting: Setting,
+  go_on_after: fn(Duration) -> Bool,
+) -> Outcome {
+  response = @send("PUT", endpoint, :json(json.encode(setting)), go_on_after) catch fault {
+    return match fault {
+      :unreachable => :failed(:unreachable)
+      :bad_reply => :failed(:bad_reply)
+    }
+  }
+
+  held = response.parse_json<Held>() catch _ { return :failed(:bad_reply) }
+  held.outcome(setting.delay_ticks)
+}
+
+// Sends the delays one at a time, or returns none if it's stopped first. It uses `go_on_after` and
+// connections as `probe` does.
+pub fn Lab.program(
+  self,
+  delays: [Delay],
+  tick_ps: Tick,
+  go_on_after: fn(Duration) -> Bool,
+) -> List<Outcome>? {
+  var outcomes = List<Outcome>()
+  with Http = client.new_pool() {
+    for delay in delays {
+      outcomes.push(match delay.ticks {
+        some(delay_ticks) =>
+          @set_delay(delay.endpoint, Setting { delay_ticks, tick_ps }, go_on_after)
+        none => :skipped
+      })
+
+      if tasks.is_canceled() or not go_on_after(0s) { return none }
+    }
+  }
+
+  outcomes
 }

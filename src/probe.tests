@@ -412,3 +412,82 @@ test "a session that's told to stop has no results, and starts no other pulse or
 
   expect results is none and times.size == tries
 }
+
+fn holds(count: Str) -> Text { reply("\{\"delay_ticks\":{count},\"model\":\"DS-4\"}") }
+
+fn delay(name: Str, ticks: Int?) -> Delay {
+  Delay { name, endpoint: "http://127.0.0.1:5025/{name}", ticks }
+}
+
+// Sends the delays to instruments that give these replies in turn. Returns the requests too.
+fn program_with(delays: [Delay], replies: [Text]) -> (List<Outcome>, List<Text>) {
+  (outcomes, requests) = tasks.all(
+    () => lab().program(delays, 100, always_go_on),
+    () => tasks.limit_waits(1m, () => replies.map(bytes => fakes.serve_once(5025, bytes))),
+  )
+
+  (outcomes else panic("nothing canceled it"), requests.filter(request => request != ""))
+}
+
+// Returns what comes of sending a delay of 9, and how many requests that took.
+fn set_nine_with(replies: [Text]) -> (Outcome, Int) {
+  (outcomes, requests) = program_with([delay("scope", 9)], replies)
+  (outcomes[0], requests.size)
+}
+
+test "each delay is a PUT to its own endpoint, even zero, and even after one has failed" {
+  delays = [delay("scope", 9), delay("loose", none), delay("pulser", 0)]
+  (outcomes, requests) = program_with(delays, [reply("", 500), holds("0"), holds("0")])
+  expect outcomes == [:failed(:bad_reply), :skipped, :set] and requests.size == 2
+  expect requests[0].starts_with("PUT /scope ") and requests[1].starts_with("PUT /pulser ")
+  expect requests[0].ends_with(`{"delay_ticks":9,"tick_ps":100}`)
+  expect requests[1].ends_with(`{"delay_ticks":0,"tick_ps":100}`)
+  expect requests[0].lower_ascii().contains("content-type: application/json")
+}
+
+test "the count that was sent confirms a delay, however it's written" {
+  expect set_nine_with([holds(each("9", "9.0", "0.9e1", "9.000000E+00", "90e-1"))]) == (:set, 1)
+}
+
+test "any other whole number is a mismatch, and isn't tried again" {
+  (written, shown) = each(
+    ("7", "7"),
+    ("0", "0"),
+    ("-9", "-9"),
+    ("9.0E+02", "900"),
+    ("18446744073709551625", "18446744073709551625"),
+    ("9.9E+37", "9.9E+37"),
+    ("1e999999999", "1e999999999"),
+  )
+
+  (outcome, tries) = set_nine_with([holds(written), holds("9")])
+  expect outcome is :failed(:mismatch(count)) and count.source == shown and tries == 1
+}
+
+test "a reply without a whole number of ticks confirms nothing, and isn't tried again" {
+  bad = each(
+    saw(9),
+    holds("null"),
+    holds(`"9"`),
+    holds("9.5"),
+    holds("9.0000000000000000000001"),
+    holds("18446744073709551625.5"),
+    holds(`9,"delay_ticks":7`),
+    reply("9"),
+    reply("", 204),
+    reply(`{"delay_ticks":9}`, 500),
+    reply(`{"delay_ticks":9}`, 307, "location: /other\r\n"),
+    reply(`{"delay_ticks":9}` + " ".repeat(70_000)),
+  )
+
+  expect set_nine_with([bad, holds("9")]) == (:failed(:bad_reply), 1)
+}
+
+test "a delay has three tries, as a pulse does" {
+  failure = busy()
+  expect set_nine_with([failure, failure, holds("9")]) == (:set, 3)
+  last: Outcome = if failure == "" { :failed(:unreachable) } else { :failed(:bad_reply) }
+  expect set_nine_with([failure, failure, failure, holds("9")]) == (last, 3)
+  expect set_nine_with([reply("", 429, "retry-after: 11\r\n"), holds("9")])
+    == (:failed(:bad_reply), 1)
+}
