@@ -1,4 +1,5 @@
 // One run of probes over a rig, as it's stored.
+import ./endpoint
 import ./rig { Rig }
 import ./skew { Finding, Probed }
 
@@ -25,6 +26,19 @@ pub data Calibration {
 pub fn Calibration.findings(self) -> [Finding] {
   :done(results) = @progress else return []
   results.findings
+}
+
+// Whether the rig has the same tick, and the same names at the same endpoints, in any order.
+pub fn Calibration.fits(self, rig: Rig) -> Bool {
+  if @setup.tick_ps != rig.tick_ps or @setup.instruments.size != rig.instruments.size {
+    return false
+  }
+
+  endpoints = Map.of(rig.instruments, instrument => (instrument.name[..], instrument.endpoint[..]))
+  @setup.instruments.all(instrument => {
+    endpoints.get(instrument.name) is some(now)
+      and endpoint.reach_one_place(instrument.endpoint, now)
+  })
 }
 
 // Whether these could be the probes of this rig. Each instrument has its own entry, in order, and

@@ -42,6 +42,10 @@ pub fn target(endpoint: Str) -> Target? {
   }
 }
 
+pub fn reach_one_place(one: Str, other: Str) -> Bool {
+  one == other or (target(one) is some(reached) and target(other) == reached)
+}
+
 // Returns the position of the first instrument whose endpoint reaches the same place as an earlier
 // one's.
 pub fn find_repeat(instruments: [Instrument]) -> Int? {
