@@ -1,6 +1,9 @@
-// The programming of one calibration's delays into its instruments.
+// The programming of one calibration's delays into its instruments, as it's stored.
 import json
 import ./rig { Endpoint }
+
+// A rig's name, and the application's number among that rig's, which starts at 1.
+pub type ApplicationId = (Text, Int)
 
 // What an instrument is to be sent. `ticks` is none if it isn't aligned.
 pub data Delay { name: Text, endpoint: Endpoint, ticks: Int? }
@@ -10,10 +13,22 @@ pub type Fault = unreachable | bad_reply | mismatch(json.Number)
 
 pub type Outcome = set | failed(Fault) | skipped
 
+// The outcomes are in the order of the calibration's instruments.
+pub data Ending { finished_at: Moment, outcomes: List<Outcome> }
+
+pub type Progress = pending | finished(Ending) | interrupted | canceled
+
+// `calibration` is the number of one of the same rig's, and `sequence` is as it is there.
+pub data Application {
+  requested_at: Moment,
+  calibration: Int,
+  sequence: Int,
+  progress: Progress = :pending,
+}
+
 // Whether these could be the outcomes of sending these delays. Each instrument has its own, in
 // order, and just those with no delay are skipped.
 pub fn are_outcomes_of(delays: [Delay], outcomes: [Outcome]) -> Bool {
-  outcomes.size == delays.size and every i in 0..outcomes.size {
-    (outcomes[i] is :skipped) == (delays[i].ticks is none)
-  }
+  outcomes.size == delays.size
+    and every i in 0..outcomes.size { (outcomes[i] is :skipped) == (delays[i].ticks is none) }
 }

@@ -1,4 +1,5 @@
 // One run of probes over a rig, as it's stored.
+import ./application { Delay }
 import ./endpoint
 import ./rig { Rig }
 import ./skew { Finding, Probed }
@@ -13,8 +14,9 @@ pub type Progress = pending | done(Results) | interrupted | canceled
 
 // `setup` is the rig as it was at the request, so a later edit of the rig doesn't reach it.
 //
-// `sequence` is how many calibrations, of all rigs, were asked for before it. Times can't give that
-// order, since two may be equal and the clock may be set back. It's 0 in rows that predate it.
+// `sequence` is how many calibrations and applications, of all rigs, were asked for before it.
+// Times can't give that order, since two may be equal and the clock may be set back. It's 0 in rows
+// that predate it.
 pub data Calibration {
   requested_at: Moment,
   setup: Rig,
@@ -26,6 +28,20 @@ pub data Calibration {
 pub fn Calibration.findings(self) -> [Finding] {
   :done(results) = @progress else return []
   results.findings
+}
+
+pub fn Calibration.has_delays(self) -> Bool {
+  @findings().any(finding => finding.alignment() is not none)
+}
+
+// Has an entry for each instrument, in order, if it's done.
+pub fn Calibration.delays(self) -> List<Delay> {
+  findings = @findings()
+  List.filled_by(findings.size, i => Delay {
+    name: @setup.instruments[i].name,
+    endpoint: @setup.instruments[i].endpoint,
+    ticks: findings[i].alignment()?.delay_ticks,
+  })
 }
 
 // Whether the rig has the same tick, and the same names at the same endpoints, in any order.

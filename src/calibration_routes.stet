@@ -9,9 +9,10 @@ import server/verbs { Verbs }
 import ./calibration { CalibrationId }
 import ./comparison { Comparison }
 import ./paging { Paging }
+import ./refusals { explain }
 import ./report { Report, Summary, report, summary }
 import ./spreadsheet
-import ./state { Refusal, State, database }
+import ./state { State, database }
 
 pub fn add_routes(edit router: http.Router<()>) {
   router.write("POST /rigs/:rig/calibrations", start)
@@ -21,17 +22,6 @@ pub fn add_routes(edit router: http.Router<()>) {
   router.read("GET /rigs/:rig/comparison", compare)
   router.read("GET /rigs/:rig/calibrations/:number/sheet.csv", download_one)
   router.read("GET /rigs/:rig/history.csv", download_history)
-}
-
-fn explain(refusal: Refusal) -> error.Error {
-  match refusal {
-    :no_such_rig => error.not_found()
-    :rig_busy => error.conflict("the rig's last calibration is still pending", code: "rig_busy")
-    :repeated_endpoint => error.conflict(
-      "two of the rig's endpoints reach the same place, so define it again",
-      code: "repeated_endpoint",
-    )
-  }
 }
 
 fn start(_: Anyone<NoLimit>, request: Request, rig: Str) -> Response {
@@ -80,10 +70,7 @@ fn show(_: Anyone, request: Request, rig: Str, number: Int) -> Report {
 
 fn finished_report(state: State, id: CalibrationId) -> Report {
   calibration = error.found(state.calibrations.get(id))
-  if calibration.progress is not :done(_) {
-    fail error.conflict("the calibration is pending, interrupted or canceled", code: "not_done")
-  }
-
+  if calibration.progress is not :done(_) { fail explain(:not_done) }
   report(id, calibration)
 }
 

@@ -1,6 +1,9 @@
 // The stored data, and the rules that every change to it has to pass.
+part state_applications
+
 import server/saved_state { Tx }
 import server/store
+import ./application { Application, ApplicationId, Ending, Outcome, are_outcomes_of }
 import ./calibration { Calibration, CalibrationId, Results, are_probes_of }
 import ./endpoint
 import ./rig { Rig }
@@ -9,6 +12,8 @@ import ./skew { Probed }
 pub type State {
   pub rigs: store.Table<Text, Rig> = store.Table(),  // by name
   pub calibrations: store.Table<CalibrationId, Calibration, store.InMemory, CalibrationIndexes> =
+    store.Table(),
+  pub applications: store.Table<ApplicationId, Application, store.InMemory, ApplicationIndexes> =
     store.Table(),
 }
 
@@ -37,7 +42,22 @@ pub fn State.is_pending(self, id: CalibrationId) -> Bool {
   @calibrations.read(id, calibration => calibration.progress is :pending) == true
 }
 
-pub type Refusal = no_such_rig | rig_busy | repeated_endpoint
+fn State.pending_count(self, rig: Str) -> Int {
+  @calibrations.count_by(it => it.pending, rig) + @applications.count_by(it => it.pending, rig)
+}
+
+fn State.is_busy(self, rig: Str) -> Bool { @pending_count(rig) > 0 }
+
+fn State.next_sequence(self) -> Int { @calibrations.size() + @applications.size() }
+
+pub type Refusal =
+  | no_such_rig
+  | no_such_calibration
+  | not_done
+  | no_delays
+  | setup_changed
+  | rig_busy
+  | repeated_endpoint
 
 // Adds a pending calibration of the rig, and returns its number.
 pub fn State.begin_calibration(edit self, rig: Str, now: Moment) -> Int {
@@ -45,17 +65,18 @@ pub fn State.begin_calibration(edit self, rig: Str, now: Moment) -> Int {
   claim succeeds
     == ((old @rigs).row(rig) is some(setup)
       and (old @calibrations).count_by(it => it.pending, rig) == 0
+      and (old @applications).count_by(it => it.pending, rig) == 0
       and endpoint.find_repeat(setup.instruments) is none)
   claim if succeeds { @calibrations.row((rig, result))?.progress == :pending }
 
   setup = @rigs.get(rig) else fail Refusal.no_such_rig
-  if @calibrations.find(it => it.pending, rig) is not none { fail Refusal.rig_busy }
+  if @is_busy(rig) { fail Refusal.rig_busy }
 
   // Only a rig that was saved before its route checked this can have one.
   if endpoint.find_repeat(setup.instruments) is not none { fail Refusal.repeated_endpoint }
 
   number = @calibrations.count_under(rig) + 1
-  sequence = @calibrations.size()
+  sequence = @next_sequence()
   @calibrations.insert((rig, number), Calibration { requested_at: now, setup, sequence })
   number
 }
@@ -100,12 +121,15 @@ fn results(setup: Rig, probed: [Probed], now: Moment) -> Results {
   Results { finished_at: now, findings: skew.calibrate(probed, setup.tick_ps, setup.tolerance_ps) }
 }
 
-// While this holds, the number that `begin_calibration` picks is free. `State.rules` has every
-// change keep it true.
+// While this holds, the number that a new calibration or application gets is free. `State.rules`
+// has every change keep it true.
 spec fn State.has_no_number_past_count(self) -> Bool {
   every id: CalibrationId {
     if @calibrations.row(id) is not none { 1 <= id.1 <= @calibrations.count_in(:under(id.0)) }
   }
+    and every id: ApplicationId {
+      if @applications.row(id) is not none { 1 <= id.1 <= @applications.count_in(:under(id.0)) }
+    }
 }
 
 pub proof fn a_new_store_has_no_number_past_count() { claim State {}.has_no_number_past_count() }
@@ -113,7 +137,7 @@ pub proof fn a_new_store_has_no_number_past_count() { claim State {}.has_no_numb
 pub State is saved_state.Stored {
   fn rules(before: State, after: State, edit tx: Tx) {
     // A new table won't compile until it's listed here.
-    State { rigs, calibrations } = after
+    State { rigs, calibrations, applications: _ } = after
 
     rigs_stay = rigs.all_changes(before.rigs, (_, _, rig) => rig is not none)
     kept_rigs = tx.keeps_rule("a rig is never removed", rigs_stay)
@@ -174,6 +198,8 @@ pub State is saved_state.Stored {
 
     kept_one_pending = tx.keeps_rule("a rig has at most one calibration pending", one_pending)
     proved require kept_one_pending
+
+    application_rules(before, after, edit tx)
 
     if not tx.skips_proof {
       proved require if before.has_no_number_past_count() { after.has_no_number_past_count() }

@@ -1,4 +1,5 @@
 // These tests break the rules in `State.rules` on purpose, to show that each refuses a bad change.
+import ./application as applying
 import ./calibration { Progress }
 import ./rig { Instrument }
 import ./skew { Alignment, Finding }
@@ -35,13 +36,16 @@ fn with_calibration(progress: Progress) -> State {
   state
 }
 
-// Returns the rule that refuses a change, on a rig whose only calibration has got as far as `from`.
-fn broken_rule(from: Progress, change: fn(edit State)) -> Text? {
-  before = with_calibration(from)
+fn rule_broken_by(before: State, change: fn(edit State)) -> Text? {
   var after = copy before, tx = saved_state.fake_tx("", Moment.epoch())
   change(edit after)
   saved_state.run_rules(before, after, edit tx)
   tx.broken_rule.map(name => "{name}")
+}
+
+// Returns the rule that refuses a change, on a rig whose only calibration has got as far as `from`.
+fn broken_rule(from: Progress, change: fn(edit State)) -> Text? {
+  rule_broken_by(with_calibration(from), change)
 }
 
 fn rule_against_put(from: Progress, number: Int, calibration: Calibration) -> Text? {
@@ -180,4 +184,100 @@ test "a rig that was saved with one endpoint in two spellings can't be calibrate
   })
 
   expect broken == "a new calibration has no endpoint twice"
+}
+
+fn application_row(take progress: applying.Progress) -> Application {
+  Application { requested_at: Moment.epoch(), calibration: 1, sequence: 1, progress }
+}
+
+fn finished_with(outcomes: [Outcome]) -> applying.Progress {
+  :finished(Ending { finished_at: Moment.epoch(), outcomes })
+}
+
+// The rig has one calibration, which is done, and one application of it.
+fn with_application(progress: applying.Progress) -> State {
+  var state = with_calibration(done_after(1s))
+  state.applications.insert(first, application_row(progress))
+  state
+}
+
+fn rule_against_application(
+  from: applying.Progress,
+  number: Int,
+  application: Application,
+) -> Text? {
+  rule_broken_by(
+    with_application(from),
+    state => state.applications.put(("bench", number), application),
+  )
+}
+
+test "an application may end once, and keeps its request" {
+  ended = each(
+    finished_with([:set, :failed(:bad_reply)]),
+    applying.Progress.interrupted,
+    applying.Progress.canceled,
+  )
+  expect rule_against_application(:pending, 1, application_row(ended)) is none
+  expect rule_against_application(ended, 1, application_row(finished_with([:set, :set])))
+    == "an application that has ended never changes"
+  expect rule_broken_by(with_application(ended), state => state.applications.remove(first))
+    == "an application is never removed"
+
+  edited = each(
+    Application { ..application_row(:pending), calibration: 2 },
+    Application { ..application_row(:pending), requested_at: Moment.epoch() + 1s },
+  )
+
+  expect rule_against_application(:pending, 1, edited)
+    == "an application keeps its calibration and its date"
+}
+
+test "an application can't finish without an outcome for each delay" {
+  outcomes: List<Outcome> = each([], [:set], [:set, :skipped], [:set, :set, :skipped])
+  expect rule_against_application(:pending, 1, application_row(finished_with(outcomes)))
+    == "just the instruments with no delay are skipped"
+}
+
+test "a new application is pending, has the next number, and is of a calibration that fits" {
+  rule = "an application starts pending, with delays that fit"
+  new = application_row(:pending)
+  expect rule_against_application(:canceled, 2, new) is none
+  expect rule_against_application(:canceled, each(0, 3), new)
+    == "a rig's applications are numbered from 1, with no gap"
+  expect rule_against_application(:canceled, 2, application_row(finished_with([:set, :set])))
+    == rule
+  expect rule_against_application(:canceled, 2, Application { ..new, calibration: 2 }) == rule
+  expect broken_rule(:canceled, state => state.applications.put(first, new)) == rule
+
+  broken = broken_rule(done_after(1s), state => {
+    state.rigs.put("bench", Rig { ..setup(), tick_ps: 7 })
+    state.applications.put(first, new)
+  })
+
+  expect broken == rule
+}
+
+test "nothing else can start on a rig that has an application pending" {
+  rule = "nothing starts on a rig that's busy"
+  expect rule_against_application(:pending, 2, application_row(:pending)) == rule
+  expect rule_broken_by(
+    with_application(:pending),
+    state => state.calibrations.put(("bench", 2), row(:pending)),
+  ) == rule
+
+  var state = with_application(:pending)
+  expect state.begin_calibration("bench", Moment.epoch()) fails :rig_busy
+  expect state.begin_application(first, Moment.epoch()) fails :rig_busy
+}
+
+test "a calibration that was saved with one endpoint in two spellings can't be applied" {
+  alias = Instrument { name: "pulser", endpoint: "HTTP://lab.test/a#x" }
+  rig = Rig { ..setup(), instruments: [setup().instruments[0], alias] }
+  var state = State {}
+  state.rigs.put("bench", rig)
+  state.calibrations.insert(first, Calibration { ..row(done_after(1s)), setup: rig })
+  expect state.begin_application(first, Moment.epoch()) fails :repeated_endpoint
+  expect rule_broken_by(state, after => after.applications.put(first, application_row(:pending)))
+    == "an application starts pending, with delays that fit"
 }

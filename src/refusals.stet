@@ -1,0 +1,22 @@
+// What a caller is told when the stored data rules a request out.
+import error
+import ./state { Refusal }
+
+pub fn explain(refusal: Refusal) -> error.Error {
+  match refusal {
+    :no_such_rig | :no_such_calibration => error.not_found()
+    :not_done =>
+      error.conflict("the calibration is pending, interrupted or canceled", code: "not_done")
+    :no_delays => error.conflict("the calibration aligned no instrument", code: "no_delays")
+    :setup_changed => error.conflict(
+      "the rig's tick or instruments aren't those of the calibration",
+      code: "setup_changed",
+    )
+    :rig_busy =>
+      error.conflict("the rig has a calibration or an application pending", code: "rig_busy")
+    :repeated_endpoint => error.conflict(
+      "two of the rig's endpoints reach the same place, so define it again",
+      code: "repeated_endpoint",
+    )
+  }
+}

@@ -1,0 +1,116 @@
+// The changes that applications make to the stored data, and their rules.
+part of state
+
+pub data ApplicationIndexes { pub pending: store.Index<Text> }
+
+ApplicationIndexes is store.Indexes<ApplicationId, Application> {
+  fn add_keys(edit self, id: ApplicationId, application: Application) {
+    if application.progress is :pending { @pending.add_unique(id.0) }
+  }
+}
+
+// Returns the calibration that an application applies.
+pub fn State.calibration_for(self, id: ApplicationId) -> Calibration {
+  application = @applications.get(id) else panic("no application is ever removed")
+  @calibrations.get((id.0, application.calibration)) else panic("no calibration is ever removed")
+}
+
+// Adds a pending application of the calibration, and returns its number.
+pub fn State.begin_application(edit self, id: CalibrationId, now: Moment) -> Int {
+  rig = id.0
+  setup = @rigs.get(rig) else fail Refusal.no_such_rig
+  calibration = @calibrations.get(id) else fail Refusal.no_such_calibration
+  if calibration.progress is not :done(_) { fail Refusal.not_done }
+  if not calibration.has_delays() { fail Refusal.no_delays }
+  if not calibration.fits(setup) { fail Refusal.setup_changed }
+  if @is_busy(rig) { fail Refusal.rig_busy }
+
+  // An early version could save one, and that instrument would be sent the other name's delay.
+  if endpoint.find_repeat(calibration.setup.instruments) is not none {
+    fail Refusal.repeated_endpoint
+  }
+
+  number = @applications.count_under(rig) + 1
+  application = Application { requested_at: now, calibration: id.1, sequence: @next_sequence() }
+  @applications.insert((rig, number), application)
+  number
+}
+
+// Ends an application with these outcomes, or as interrupted if there are none. As with
+// `end_calibration`, it's safe to repeat.
+pub fn State.end_application(edit self, id: ApplicationId, outcomes: List<Outcome>?, now: Moment) {
+  var application = @applications.get(id) else panic("no application is ever removed")
+  if application.progress is not :pending { return }
+  application.progress = match outcomes {
+    some(sent) => :finished(ending(@calibration_for(id), sent, now))
+    none => :interrupted
+  }
+
+  @applications.put(id, application)
+}
+
+fn ending(calibration: Calibration, outcomes: [Outcome], now: Moment) -> Ending {
+  require are_outcomes_of(calibration.delays(), outcomes)
+
+  Ending { finished_at: now, outcomes }
+}
+
+inline fn application_rules(before: State, after: State, edit tx: Tx) {
+  State { rigs, calibrations, applications } = after
+
+  rows_stay = applications.all_changes(before.applications, (_, _, row) => row is not none)
+  kept_rows = tx.keeps_rule("an application is never removed", rows_stay)
+  proved require kept_rows
+
+  only_pending = applications.all_old_rows(before.applications, row => row.progress is :pending)
+  kept_history = tx.keeps_rule("an application that has ended never changes", only_pending)
+  proved require kept_history
+
+  same_request = applications.all_changes(before.applications, (_, was, now) => {
+    (some(old_row), some(row)) = (was, now) else return true
+    row.calibration == old_row.calibration and row.requested_at == old_row.requested_at
+  })
+
+  kept_request = tx.keeps_rule("an application keeps its calibration and its date", same_request)
+  proved require kept_request
+
+  starts_fitting = applications.all_changes(before.applications, (id, was, now) => {
+    (none, some(row)) = (was, now) else return true
+    calibration = calibrations.get((id.0, row.calibration)) else return false
+    rig = rigs.get(id.0) else return false
+    row.progress is :pending
+      and calibration.has_delays()
+      and calibration.fits(rig)
+      and endpoint.find_repeat(calibration.setup.instruments) is none
+  })
+
+  kept_start = tx.keeps_rule("an application starts pending, with delays that fit", starts_fitting)
+  proved require kept_start
+
+  right_outcomes = applications.all_changes(before.applications, (id, _, now) => {
+    row = now else return true
+    :finished(ending) = row.progress else return true
+    calibration = calibrations.get((id.0, row.calibration)) else return false
+    are_outcomes_of(calibration.delays(), ending.outcomes)
+  })
+
+  kept_outcomes = tx.keeps_rule("just the instruments with no delay are skipped", right_outcomes)
+  proved require kept_outcomes
+
+  no_gap = applications.all_changes(before.applications, (id, was, _) => {
+    was is not none or 1 <= id.1 <= applications.count_under(id.0)
+  })
+
+  kept_numbers = tx.keeps_rule("a rig's applications are numbered from 1, with no gap", no_gap)
+  proved require kept_numbers
+
+  one_pending = applications.all_changes(before.applications, (id, was, _) => {
+    was is not none or after.pending_count(id.0) <= 1
+  })
+    and calibrations.all_changes(before.calibrations, (id, was, _) => {
+      was is not none or after.pending_count(id.0) <= 1
+    })
+
+  kept_one_pending = tx.keeps_rule("nothing starts on a rig that's busy", one_pending)
+  proved require kept_one_pending
+}
