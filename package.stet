@@ -8,7 +8,7 @@ limits src/main.stet
   // `including` lets an operator link a subfolder to another disk, which they name in MORE_DATA.
   may edit ($DATA or data) including $MORE_DATA
   only src/probe may use web.send_listed
-  only src/sessions may use src/probe.Lab.probe
+  only src/sessions may use src/probe.Lab.probe, src/probe.Lab.program
   nobody may use saved_state.Tx.skip_proof
 
 limits src/fake_instruments/main.stet

@@ -26,6 +26,16 @@ pub data Application {
   progress: Progress = :pending,
 }
 
+// There are none unless it has finished.
+pub fn Application.outcomes(self) -> [Outcome] {
+  :finished(ending) = @progress else return []
+  ending.outcomes
+}
+
+pub fn Application.is_applied(self) -> Bool {
+  @progress is :finished(ending) and ending.outcomes.all(outcome => outcome is not :failed(_))
+}
+
 // Whether these could be the outcomes of sending these delays. Each instrument has its own, in
 // order, and just those with no delay are skipped.
 pub fn are_outcomes_of(delays: [Delay], outcomes: [Outcome]) -> Bool {

@@ -7,6 +7,8 @@ import ./main
 
 pub const answer_time = 100ms
 
+pub data SentDelay { name: Text, ticks: Int, tick_ps: Int, at: Moment }
+
 // Each instrument is at /NAME. It sends its readings in turn, and then starts them again.
 pub shared type Bench {
   pub readings: Map<Text, List<Int>> = Map(),
@@ -15,15 +17,32 @@ pub shared type Bench {
   pub always_busy: Map<Text, Text> = Map(),       // the Retry-After of one that only answers 503
   pub pulses: List<Text> = [],                    // the instrument that each pulse went to
   pub fired_at: List<Moment> = [],                // and when
+  pub delays: List<SentDelay> = [],
+  pub delay_replies: Map<Text, List<FakeResponse>> = Map(),  // sent before any that confirms
   ready_at: Map<Text, Moment> = Map(),
 }
 
-fn busy(status: Int, retry_after: Str) -> FakeResponse {
+pub fn busy(status: Int, retry_after: Str) -> FakeResponse {
   FakeResponse { status, headers: [("Retry-After", retry_after)] }
 }
 
+fn Bench.take_delay(edit self, name: Str, call: PeerRequest) -> FakeResponse {
+  ticks = call.int_at("delay_ticks")
+  @delays.push(SentDelay { name, ticks, tick_ps: call.int_at("tick_ps"), at: call.at })
+  if edit @delay_replies.get(name) is some(replies) and not replies.is_empty() {
+    return replies.remove(0)
+  }
+
+  body = json.object().put("delay_ticks", ticks).finish()
+  FakeResponse { body, delay_ms: (@answer_times.get(name) else answer_time).ms() }
+}
+
+// Lists the delays that have been sent, as in "scope=9 pulser=0".
+pub fn Bench.delays_sent(self) -> Text { @delays.map(sent => "{sent.name}={sent.ticks}").join(" ") }
+
 pub Bench is Peers {
   fn respond(edit self, call: PeerRequest) -> FakeResponse {
+    if call.route is ["PUT", name] { return @take_delay(name, call) }
     ["POST", name] = call.route else return FakeResponse { status: 404 }
     turn = @pulses.count(earlier => earlier == name)
     @pulses.push(name)
@@ -80,3 +99,41 @@ pub fn wait_until_ended(rig: Str, number: Int) -> Reply {
 }
 
 pub fn calibrate(rig: Str) -> Reply { wait_until_ended(rig, request(rig).int_at("number")) }
+
+pub fn request_apply(rig: Str, calibration: Int) -> Reply {
+  anonymous().post("/rigs/{rig}/calibrations/{calibration}/apply", "")
+}
+
+pub fn fetch_application(rig: Str, number: Int) -> Reply {
+  anonymous().get("/rigs/{rig}/applications/{number}")
+}
+
+pub fn wait_for_application(rig: Str, number: Int) -> Reply {
+  expect becomes_true(2m, () => fetch_application(rig, number).text_at("status") != "pending")
+  fetch_application(rig, number)
+}
+
+pub fn apply(rig: Str, calibration: Int) -> Reply {
+  wait_for_application(rig, request_apply(rig, calibration).int_at("number"))
+}
+
+// The scope's delay comes to 9 ticks beside the pulser, and to 18 beside "far".
+pub fn delay_bench() -> Bench {
+  Bench {
+    readings: Map.of_pairs([
+      ("scope", [4200]),
+      ("pulser", [5150]),
+      ("loose", [7000, 7400]),
+      ("far", [6000]),
+    ]),
+  }
+}
+
+// Runs a scene in which calibration 1 of the rig "a" is done.
+pub fn with_calibrated_rig(scene: fn()) {
+  with_server(() => {
+    define("a", ["scope", "pulser", "loose"], probes: 2)
+    expect calibrate("a").text_at("status") == "done"
+    scene()
+  })
+}

@@ -1,5 +1,5 @@
-// A service that measures the trigger skew of a rig's instruments, and computes the delays that
-// line them up. NOTES.md lists the rules that must always hold.
+// A service that measures the trigger skew of a rig's instruments, computes the delays that line
+// them up, and programs those. NOTES.md lists the rules that must always hold.
 
 import cores
 import settings
@@ -8,16 +8,18 @@ import server/auth
 import server/config
 import server/http
 import server/saved_state
-import ./calibration { CalibrationId }
+import ./application_routes
 import ./calibration_routes
+import ./job { Job }
 import ./probe { Lab }
 import ./rig_routes
 import ./sessions
 import ./state { database }
 
-fn add_routes(edit router: http.Router<()>, leftovers: [CalibrationId]) {
+fn add_routes(edit router: http.Router<()>, leftovers: [Job]) {
   rig_routes.add_routes(edit router)
   calibration_routes.add_routes(edit router)
+  application_routes.add_routes(edit router)
   router.background(() => sessions.run(leftovers))
   router.health("/healthz", () => true)
 }
@@ -33,7 +35,7 @@ pub fn main() {
   // Check the settings first, since opening the data may upgrade it, and that can't be undone.
   http_config.validate(host)
   with saved_state.Store = database.open(), settings.Given = settings.give(lab) {
-    leftovers = database.state().pending_ids()
+    leftovers = database.state().pending_jobs()
     cores.each(config.core_count(port), _ => {
       http.serve(
         host,

@@ -1,15 +1,16 @@
-// Runs the pending calibrations in the background, a few at a time.
+// Runs the pending calibrations and applications in the background, a few at a time.
 import backoff
 import settings
 import system
 import tasks
 import server/rules
+import server/saved_state
 import server/work_queue
+import ./application { ApplicationId }
 import ./calibration { CalibrationId }
+import ./job { Job }
 import ./probe { Lab }
-import ./rig { Rig }
-import ./skew { Probed }
-import ./state { database }
+import ./state { State, database }
 import ./turns { Line }
 
 const places = 4
@@ -17,96 +18,127 @@ const places = 4
 const pending_changed = tasks.Notify.new()
 const may_start = tasks.Notify.new()
 
-shared port Sessions = work_queue.Queue<CalibrationId, Bool>
+shared port Sessions = work_queue.Queue<Job, Bool>
 shared port Turns = Line { join, start_next, withdraw, finish }
 
-// Runs until it's canceled. `leftovers` are the calibrations that an earlier process left pending.
-// They aren't resumed, since by now the rig may be in a real run, which pulses would spoil.
-pub fn run(leftovers: [CalibrationId]) {
-  for id in leftovers { end(id, none) }
+// Runs until it's canceled. `leftovers` are the jobs that an earlier process left pending. They
+// aren't resumed, since by now the rig may be in a real run, which pulses or new delays would
+// spoil.
+pub fn run(leftovers: [Job]) {
+  for job in leftovers { interrupt(job) }
 
   // The queue needs no limit, since it has at most one job for each place.
   with Sessions = work_queue.new(system.no_limit), Turns = Line() {
     _ = tasks.all(
       feed_line,
       () => tasks.each_index(places, _ => take_turns()),
-      () => tasks.each_index(places, _ => work_queue.worker(Sessions, measure)),
+      () => tasks.each_index(places, _ => work_queue.worker(Sessions, carry_out)),
     )
   }
 }
 
-// Puts each calibration in line once it has been saved. If the route did this, a request that was
-// cut off after its save would leave the rig pending, and a repeated request would be added twice.
+// Puts each job in line once it has been saved. If the route did this, a request that was cut off
+// after its save would leave the rig pending, and a repeated request would be added twice.
 fn feed_line() {
-  var seen = Set<CalibrationId>()
+  var seen = Set<Job>()
   loop {
-    pending = database.state().pending_ids()
-    for id in pending {
-      if seen.has(id) { continue }
-      Turns.join(id, turns.needs_of(id.0, setup_of(id)))
+    pending = database.state().pending_jobs()
+    for job in pending {
+      if seen.has(job) { continue }
+      Turns.join(job, turns.needs_of(job.rig(), database.state().setup_of(job)))
       if not tasks.yield_now() { return }
     }
 
     still_pending = Set.of(pending)
-    for id in seen.difference(still_pending) { Turns.withdraw(id) }
+    for job in seen.difference(still_pending) { Turns.withdraw(job) }
     seen = still_pending
     pending_changed.wake_all()
     may_start.wake_one()
-    news = database.watch(state => state.pending_ids() != pending)
+    news = database.watch(state => state.pending_jobs() != pending)
     if not news.key.wait_until(test: () => news.is_due()) { return }
   }
 }
 
-fn setup_of(id: CalibrationId) -> Rig {
-  database.state().calibrations.get(id)?.setup else panic("no calibration is ever removed")
-}
-
-// Acts as one of the places, until it's canceled. Only the session is a job of the queue, since a
-// job can be stopped at any point, and whatever becomes of it the turn has to be passed on.
+// Acts as one of the places, until it's canceled. Only the session goes through the queue, since it
+// can be stopped at any point there, and whatever becomes of it the turn has to be passed on.
 fn take_turns() {
-  while may_start.wait_for_item(() => Turns.start_next()) is :ok(id) {
+  while may_start.wait_for_item(() => Turns.start_next()) is :ok(job) {
     may_start.wake_one()  // Another may be able to start too.
-    run_session(id)
-    Turns.finish(id)
+    run_session(job)
+    Turns.finish(job)
   }
 }
 
-fn run_session(id: CalibrationId) {
+fn run_session(job: Job) {
   // Even a session that panics has to end, or its rig would stay busy.
-  has_ended = work_queue.call(Sessions, id) catch stop {
-    Log.line("calibration {id.1} of {id.0} was stopped: {stop}")
+  has_ended = work_queue.call(Sessions, job) catch stop {
+    match job {
+      :calibration(id) => Log.line("calibration {id.1} of {id.0} was stopped: {stop}")
+      :application(id) => Log.line("application {id.1} of {id.0} was stopped: {stop}")
+    }
+
     false
   }
 
   if has_ended or tasks.is_canceled() { return }
-  end(id, none)
-  _ = tasks.sleep(probe.answer_limit)  // It may have left a pulse under way.
+  interrupt(job)
+  _ = tasks.sleep(probe.answer_limit)  // It may have left a request under way.
 }
 
-// Probes the rig and saves the results, unless the calibration is canceled. Returns false if this
-// task is canceled first.
-fn measure(id: CalibrationId) -> Bool {
-  lab = settings.Given<Lab>.get()
-  if lab.probe(setup_of(id), time => stays_pending(id, time)) is some(probed) { end(id, probed) }
+// Does the job and saves the results, unless the job is canceled. Returns false if this task is
+// canceled first.
+fn carry_out(job: Job) -> Bool {
+  match job {
+    :calibration(id) => measure(id)
+    :application(id) => apply(id)
+  }
+
   not tasks.is_canceled()
 }
 
-// Waits for that long and returns true, or returns false as soon as the calibration has ended. It
-// asks the store itself, since a cancel's reply may be sent before `feed_line` hears of it.
-fn stays_pending(id: CalibrationId, time: Duration) -> Bool {
-  if time > 0s {
-    _ = pending_changed.wait_until(time, () => not database.state().is_pending(id))
-  }
-
-  database.state().is_pending(id) and not tasks.is_canceled()
+fn measure(id: CalibrationId) {
+  lab = settings.Given<Lab>.get()
+  job = Job.calibration(id)
+  setup = database.state().setup_of(job)
+  probed = lab.probe(setup, time => stays_pending(job, time)) else return
+  now = Clock.now()
+  save((state, _) => state.end_calibration(id, probed, now))
 }
 
-// Saves a calibration as done, or as interrupted if `probed` is none. If the disk is full, this
-// waits until there's room.
-fn end(id: CalibrationId, probed: List<Probed>?) {
+fn apply(id: ApplicationId) {
+  lab = settings.Given<Lab>.get()
+  job = Job.application(id)
+  calibration = database.state().calibration_for(id)
+  outcomes = lab.program(
+    calibration.delays(),
+    calibration.setup.tick_ps,
+    time => stays_pending(job, time),
+  ) else return
   now = Clock.now()
+  save((state, _) => state.end_application(id, outcomes, now))
+}
+
+fn interrupt(job: Job) {
+  save((state, tx) => match job {
+    :calibration(id) => state.end_calibration(id, none, tx.now)
+    :application(id) => state.end_application(id, none, tx.now)
+  })
+}
+
+// Waits for that long and returns true, or returns false as soon as the job has ended. It asks the
+// store itself, since a cancel's reply may be sent before `feed_line` hears of it.
+fn stays_pending(job: Job, time: Duration) -> Bool {
+  if time > 0s {
+    _ = pending_changed.wait_until(time, () => not database.state().is_pending(job))
+  }
+
+  database.state().is_pending(job) and not tasks.is_canceled()
+}
+
+// Makes a change that's safe to repeat. If the disk is full, this waits until there's room.
+inline fn save(change: saved_state.Edit<State, ()>) {
   backoff.retry_any_failure(
-    () => database.change(rules.no_caller(), (state, _) => state.end_calibration(id, probed, now)),
+    () => database.change(rules.no_caller(), change),
     max_attempts: system.no_limit,
     max_delay: 10s,
   )

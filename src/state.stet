@@ -6,6 +6,7 @@ import server/store
 import ./application { Application, ApplicationId, Ending, Outcome, are_outcomes_of }
 import ./calibration { Calibration, CalibrationId, Results, are_probes_of }
 import ./endpoint
+import ./job { Job }
 import ./rig { Rig }
 import ./skew { Probed }
 
@@ -34,12 +35,31 @@ CalibrationIndexes is store.Indexes<CalibrationId, Calibration> {
 }
 
 // In the order that they were asked for.
-pub fn State.pending_ids(self) -> List<CalibrationId> {
-  @calibrations.all_by(it => it.pending_order).keys()
+pub fn State.pending_jobs(self) -> List<Job> {
+  calibrations = @calibrations
+    .all_by(it => it.pending_order)
+    .map(row => (row.walk_key(), Job.calibration(row.key())))
+  applications = @applications
+    .all_by(it => it.pending_order)
+    .map(row => (row.walk_key(), Job.application(row.key())))
+  var jobs = calibrations + applications
+  jobs.sort_by_int(((sequence, _)) => sequence)
+  jobs.map(((_, job)) => job)
 }
 
-pub fn State.is_pending(self, id: CalibrationId) -> Bool {
-  @calibrations.read(id, calibration => calibration.progress is :pending) == true
+pub fn State.is_pending(self, job: Job) -> Bool {
+  match job {
+    :calibration(id) => @calibrations.read(id, row => row.progress is :pending) == true
+    :application(id) => @applications.read(id, row => row.progress is :pending) == true
+  }
+}
+
+// Returns the rig as it was when the job's calibration was asked for.
+pub fn State.setup_of(self, job: Job) -> Rig {
+  match job {
+    :calibration(id) => @calibrations.get(id)?.setup else panic("no calibration is ever removed")
+    :application(id) => @calibration_for(id).setup
+  }
 }
 
 fn State.pending_count(self, rig: Str) -> Int {

@@ -91,7 +91,8 @@ test "pending calibrations are listed in the order asked, whatever their names a
     _ = state.begin_calibration(rig, Moment.epoch() + step * i)
   }
 
-  expect state.pending_ids() == [("west", 1), ("bench", 2), ("east", 1)]
+  expect state.pending_jobs()
+    == [:calibration(("west", 1)), :calibration(("bench", 2)), :calibration(("east", 1))]
 }
 
 fn rule_against_findings(findings: List<Finding>) -> Text? {
@@ -280,4 +281,14 @@ test "a calibration that was saved with one endpoint in two spellings can't be a
   expect state.begin_application(first, Moment.epoch()) fails :repeated_endpoint
   expect rule_broken_by(state, after => after.applications.put(first, application_row(:pending)))
     == "an application starts pending, with delays that fit"
+}
+
+test "applications and calibrations are listed together, in the order asked" {
+  var state = with_application(:canceled)
+  for rig in ["west", "east"] { state.rigs.put(rig, setup()) }
+  _ = state.begin_calibration("west", Moment.epoch())
+  _ = state.begin_application(first, Moment.epoch())
+  _ = state.begin_calibration("east", Moment.epoch())
+  expect state.pending_jobs()
+    == [:calibration(("west", 1)), :application(("bench", 2)), :calibration(("east", 1))]
 }

@@ -1,11 +1,13 @@
 // The changes that applications make to the stored data, and their rules.
 part of state
 
-pub data ApplicationIndexes { pub pending: store.Index<Text> }
+pub data ApplicationIndexes { pub pending: store.Index<Text>, pub pending_order: store.Index<Int> }
 
 ApplicationIndexes is store.Indexes<ApplicationId, Application> {
   fn add_keys(edit self, id: ApplicationId, application: Application) {
-    if application.progress is :pending { @pending.add_unique(id.0) }
+    if application.progress is not :pending { return }
+    @pending.add_unique(id.0)
+    @pending_order.add(application.sequence)
   }
 }
 

@@ -1,10 +1,10 @@
-// Decides when each calibration may be probed, so that none disturbs another.
+// Decides when each job may use its instruments, so that none disturbs another.
 import sha256
-import ./calibration { CalibrationId }
 import ./endpoint
+import ./job { Job }
 import ./rig { Rig }
 
-// A rig or an endpoint, which only one calibration at a time may probe. It's a digest, since
+// A rig or an endpoint, which only one job at a time may use. It's a digest, since
 // `start_next` may go through those of a whole line, and a `Target` is slow to hash and copy.
 pub type Need = [u8; 32]
 
@@ -15,11 +15,11 @@ pub fn needs_of(name: Str, setup: Rig) -> Set<Need> {
   needs
 }
 
-pub data Turn { id: CalibrationId, needs: Set<Need>, has_started: Bool = false }
+pub data Turn { job: Job, needs: Set<Need>, has_started: Bool = false }
 
-// The calibrations that are waiting or being probed, in the order that they were asked for.
+// The jobs that are waiting or running, in the order that they were asked for.
 pub type Line { pub readonly turns: List<Turn> = [] }
-  // One that's being probed has nothing in common with any that was asked for earlier.
+  // One that's running has nothing in common with any that was asked for earlier.
   claim every i in 0..@turns.size {
     if @turns[i].has_started { not is_held_up(@turns, i) }
   }
@@ -42,28 +42,28 @@ pub proof fn nothing_is_probed_for_two_at_once(line: Line, one: Int, other: Int,
 
 pub fn Line.new() -> Line { Line {} }
 
-pub fn Line.join(edit self, take id: CalibrationId, take needs: Set<Need>) {
-  claim identical(@turns, old @turns + [Turn { id: old id, needs: old needs }])
+pub fn Line.join(edit self, take job: Job, take needs: Set<Need>) {
+  claim identical(@turns, old @turns + [Turn { job: old job, needs: old needs }])
 
-  @turns.push(Turn { id, needs })
+  @turns.push(Turn { job, needs })
 }
 
 // Starts the first that's waiting and shares nothing with one ahead of it. One that's waiting
 // counts as ahead too, or a stream of later ones could keep it out forever.
-pub fn Line.start_next(edit self) -> CalibrationId? {
+pub fn Line.start_next(edit self) -> Job? {
   claim match result {
-    some(id) => any at in 0..@turns.size {
-      @turns[at].id == id and @turns[at].has_started and can_start(old @turns, at)
+    some(job) => any at in 0..@turns.size {
+      @turns[at].job == job and @turns[at].has_started and can_start(old @turns, at)
     }
     none => every at in 0..@turns.size { not can_start(@turns, at) }
   }
 
-  // The line is never stuck, since whichever is at its front is being probed or starts now.
+  // The line is never stuck, since whichever is at its front is running or starts now.
   claim if @turns.size > 0 { @turns[0].has_started }
 
   at = try first_that_can_start(@turns)
   @turns[at].has_started = true
-  @turns[at].id
+  @turns[at].job
 }
 
 fn first_that_can_start(turns: [Turn]) -> Int? {
@@ -83,15 +83,15 @@ fn first_that_can_start(turns: [Turn]) -> Int? {
   none
 }
 
-// Takes out a calibration that has ended while it was waiting. One that has started stays until
-// `finish`, since it may still have a pulse under way.
-pub fn Line.withdraw(edit self, id: CalibrationId) {
+// Takes out a job that has ended while it was waiting. One that has started stays until
+// `finish`, since it may still have a request under way.
+pub fn Line.withdraw(edit self, job: Job) {
   claim every turn in old @turns {
     if turn.has_started { @turns.has(turn) }
   }
 
-  @turns.retain(turn => turn.id != id or turn.has_started)
+  @turns.retain(turn => turn.job != job or turn.has_started)
 }
 
-// Call this once its session is over, and has no pulse under way.
-pub fn Line.finish(edit self, id: CalibrationId) { @turns.retain(turn => turn.id != id) }
+// Call this once its session is over, and has no request under way.
+pub fn Line.finish(edit self, job: Job) { @turns.retain(turn => turn.job != job) }

@@ -1,0 +1,157 @@
+// What an application sends and reports, and when one is refused.
+import tasks
+import server/scenarios {
+  FakeResponse, Peers, Reply, anonymous, checkpoint, kill, set_peer, start, wait,
+}
+import ./bench {
+  answer_time, apply, busy, calibrate, cancel, define, delay_bench, fetch, fetch_application,
+  request, request_apply, wait_for_application, wait_until_ended, with_calibrated_rig,
+}
+
+with scenarios, Peers = delay_bench()
+
+fn is_refused(reply: Reply, code: Str) -> Bool { reply.status() == 409 and reply.contains(code) }
+
+test "each aligned instrument gets its delay in turn, and the calibration stays as it was" {
+  with_calibrated_rig(() => {
+    paths = ["calibrations/1", "calibrations/1/sheet.csv", "calibrations", "history.csv"]
+    before = paths.map(path => anonymous().get("/rigs/a/{path}").body)
+    accepted = request_apply("a", 1)
+    expect accepted.status() == 202 and accepted.text_at("status") == "pending"
+    expect accepted.text_at("rig") == "a" and accepted.int_at("calibration") == 1
+    expect accepted.int_at("number") == 1
+      and accepted.header("location") == "/rigs/a/applications/1"
+    expect accepted.int_at("instruments.size") == 0 and not accepted.contains("finished_at")
+
+    ended = wait_for_application("a", 1)
+    expect ended.text_at("status") == "applied"
+    expect ended.text_at("requested_at") == accepted.text_at("requested_at")
+    expect ended.text_at("finished_at") > ended.text_at("requested_at")
+    expect ended.json_at("instruments.0") == `{"name":"scope","delay_ticks":9,"status":"set"}`
+    expect ended.json_at("instruments.1") == `{"name":"pulser","delay_ticks":0,"status":"set"}`
+    expect ended.json_at("instruments.2") == `{"name":"loose","status":"skipped"}`
+    expect Peers.delays_sent() == "scope=9 pulser=0"
+      and Peers.delays.all(sent => sent.tick_ps == 100)
+    expect Peers.delays[1].at - Peers.delays[0].at >= answer_time
+    expect paths.map(path => anonymous().get("/rigs/a/{path}").body) == before
+  })
+}
+
+test "an instrument that fails is reported, and the rest still get their delays" {
+  (body, fault) = each(
+    (`{"delay_ticks": 7}`, `"mismatch","read_back_ticks":7`),
+    (`{"delay_ticks": 9.9E+37}`, `"mismatch","read_back_ticks":9.9E+37`),
+    (`{"arrival_ps": 4200}`, `"bad_reply"`),
+  )
+
+  with_calibrated_rig(() => {
+    Peers.delay_replies["scope"] = [FakeResponse { body }]
+    ended = apply("a", 1)
+    expect ended.text_at("status") == "failed" and ended.contains("finished_at")
+    expect ended.body.contains(
+      `{"name":"scope","delay_ticks":9,"status":"failed","fault":` + "{fault}\}"
+    )
+    expect ended.text_at("instruments.1.status") == "set"
+    expect Peers.delays_sent() == "scope=9 pulser=0"
+
+    kill()
+    start([])
+    expect fetch_application("a", 1).body == ended.body
+  })
+}
+
+test "a busy instrument is waited for, and no other gets its delay meanwhile" {
+  with_calibrated_rig(() => {
+    Peers.delay_replies["scope"] = [busy(429, "1")]
+    expect apply("a", 1).text_at("status") == "applied"
+    expect Peers.delays_sent() == "scope=9 scope=9 pulser=0"
+    expect Peers.delays[1].at - Peers.delays[0].at >= 1s
+  })
+}
+
+test "a delay that gets no answer within five seconds is sent three times" {
+  with_calibrated_rig(() => {
+    set_peer("bench", :slow(4800ms))
+    expect apply("a", 1).text_at("status") == "applied"
+    set_peer("bench", each(:slow(5100ms), :stall, :drop))
+    since = checkpoint()
+    expect apply("a", 1).text_at("instruments.0.fault") == "unreachable"
+    expect since.outgoing_calls("PUT").size == 6
+  })
+}
+
+test "a host that's taken off the list gets no delay" {
+  with_calibrated_rig(() => {
+    kill()
+    start(["INSTRUMENT_ORIGINS=http://elsewhere.test"])
+    expect apply("a", 1).text_at("instruments.0.fault") == "unreachable"
+    expect Peers.delays.is_empty()
+  })
+}
+
+test "refusals come in order, and take no number" {
+  with_calibrated_rig(() => {
+    define("a", ["loose"], probes: 2)
+    _ = calibrate("a")
+    define("a", ["far"], probes: 1000)
+    _ = request("a")
+    _ = cancel("a", 3)
+    _ = request("a")
+
+    // The rig is busy, and only calibrations 3 and 4 fit it.
+    for number in [-1, 0, 9] { expect request_apply("a", number).status() == 404 }
+    expect request_apply("b", 1).status() == 404
+    for number in [3, 4] { expect is_refused(request_apply("a", number), "not_done") }
+    expect is_refused(request_apply("a", 2), "no_delays")
+    expect is_refused(request_apply("a", 1), "setup_changed")
+    define("a", ["scope", "pulser", "loose"], probes: 2)
+    expect is_refused(request_apply("a", 3), "not_done")
+    expect is_refused(request_apply("a", 1), "rig_busy")
+    expect fetch_application("a", 1).status() == 404 and fetch_application("b", 1).status() == 404
+
+    _ = cancel("a", 4)
+    expect request_apply("a", 1).int_at("number") == 1
+    expect is_refused(request_apply("a", 1), "rig_busy") and is_refused(request("a"), "rig_busy")
+    _ = wait_for_application("a", 1)
+    expect request("a").int_at("number") == 5
+  })
+}
+
+test "when engineers ask to apply and to calibrate at once, only one is accepted" {
+  with_calibrated_rig(() => {
+    set_peer("bench", :slow(4s), optional: true)
+    statuses = simulate(only: [], () => tasks.map_index(3, i => {
+      (if i == 1 { request("a") } else { request_apply("a", 1) }).status()
+    }))
+
+    expect statuses.sorted() == [202, 409, 409]
+  })
+}
+
+test "applications and calibrations share the four places" {
+  with_calibrated_rig(() => {
+    for rig in ["b", "c", "d", "e"] {
+      Peers.readings[rig] = [1000]
+      define(rig, [rig], probes: 20)
+      _ = request(rig)
+    }
+
+    _ = request_apply("a", 1)
+    wait(1s)
+    expect Peers.delays.is_empty()
+    expect wait_for_application("a", 1).text_at("status") == "applied"
+  })
+}
+
+test "an application waits for an instrument that it skips, and ignores a later edit of its rig" {
+  with_calibrated_rig(() => {
+    define("b", ["loose"], probes: 20)
+    _ = request("b")
+    _ = request_apply("a", 1)
+    define("a", ["far", "pulser"], tick_ps: 50)
+    wait(1s)
+    expect Peers.delays.is_empty()
+    expect wait_for_application("a", 1).text_at("status") == "applied"
+    expect Peers.delays_sent() == "scope=9 pulser=0" and Peers.delays[0].tick_ps == 100
+  })
+}
