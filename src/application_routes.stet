@@ -1,15 +1,19 @@
 // The routes that apply a calibration's delays and show what came of it.
 import error
+import json { Json }
 import server/http { Anyone, NoLimit, Request, Response }
 import server/rules
 import server/verbs { Verbs }
 import ./application { ApplicationId }
-import ./application_report { Report, report }
+import ./application_report { Report, Summary, report, summary }
+import ./paging { Paging }
 import ./refusals { explain }
 import ./state { State, database }
 
 pub fn add_routes(edit router: http.Router<()>) {
   router.write("POST /rigs/:rig/calibrations/:calibration/apply", start)
+  router.write("POST /rigs/:rig/applications/:number/cancel", cancel)
+  router.read("GET /rigs/:rig/applications", list)
   router.read("GET /rigs/:rig/applications/:number", show)
 }
 
@@ -26,6 +30,34 @@ fn start(_: Anyone<NoLimit>, request: Request, rig: Str, calibration: Int) -> Re
 
     http.json_of(202, report_of(state, (rig, number)))
       .header("location", "/rigs/{rig}/applications/{number}")
+  })
+}
+
+fn cancel(_: Anyone<NoLimit>, request: Request, rig: Str, number: Int) -> Response {
+  database.write(request, rules.no_caller(), (state, tx) => {
+    tx.allow_when_full()  // The delays have to stop even if there's little room left.
+    state.cancel_application((rig, number)) catch refusal {
+      fail match refusal {
+        :no_such_job => error.not_found()
+        :not_pending => error.conflict("the application has already ended", code: "not_pending")
+      }
+    }
+
+    http.json_of(200, report_of(state, (rig, number)))
+  })
+}
+
+data History is Json { applications: List<Summary>, next: Text? }
+
+// The newest comes first.
+fn list(_: Anyone, request: Request, rig: Str, paging: Paging) -> History {
+  database.read(request, state => {
+    if not state.rigs.has(rig) { fail error.not_found() }
+    page = state.applications.all()
+      .under(rig)
+      .reversed()
+      .page(paging.cursor, paging.limit, (id, application) => summary(id, application))
+    History { applications: page.items, next: page.next }
   })
 }
 

@@ -4,8 +4,9 @@ import server/scenarios {
   FakeResponse, Peers, Reply, anonymous, checkpoint, kill, set_peer, start, wait,
 }
 import ./bench {
-  answer_time, apply, busy, calibrate, cancel, define, delay_bench, fetch, fetch_application,
-  request, request_apply, wait_for_application, wait_until_ended, with_calibrated_rig,
+  answer_time, apply, busy, calibrate, cancel, cancel_application, define, delay_bench, fetch,
+  fetch_application, request, request_apply, wait_for_application, wait_until_ended,
+  with_calibrated_rig,
 }
 
 with scenarios, Peers = delay_bench()
@@ -153,5 +154,80 @@ test "an application waits for an instrument that it skips, and ignores a later 
     expect Peers.delays.is_empty()
     expect wait_for_application("a", 1).text_at("status") == "applied"
     expect Peers.delays_sent() == "scope=9 pulser=0" and Peers.delays[0].tick_ps == 100
+  })
+}
+
+test "a rig's list has only its own applications, newest first and without instruments" {
+  with_calibrated_rig(() => {
+    define("a-2", ["far"])
+    _ = calibrate("a-2")
+    expect anonymous().get("/rigs/a-2/applications").body == `{"applications":[]}`
+    expect apply("a-2", 1).int_at("number") == 1
+    expect anonymous().get("/rigs/b/applications").status() == 404
+
+    _ = apply("a", 1)
+    Peers.delay_replies["pulser"] = [FakeResponse { status: 500 }]
+    _ = apply("a", 1)
+    _ = request_apply("a", 1)
+    first = anonymous().get("/rigs/a/applications?limit=2")
+    expect [0, 1].map(i => first.int_at("applications.{i}.number")) == [3, 2]
+    expect [0, 1].map(i => first.text_at("applications.{i}.status")) == ["pending", "failed"]
+    expect not first.contains("instruments")
+
+    second = anonymous().get("/rigs/a/applications?cursor={first.text_at("next")}")
+    expect second.int_at("applications.size") == 1
+    expect second.text_at("applications.0.status") == "applied"
+  })
+}
+
+test "a canceled application sends nothing more, and its request under way is waited for" {
+  with_calibrated_rig(() => {
+    Peers.answer_times["scope"] = 2s
+    _ = request_apply("a", 1)
+    wait(1s)
+    canceled = cancel_application("a", 1)
+    expect canceled.status() == 200 and canceled.text_at("status") == "canceled"
+    expect canceled.int_at("instruments.size") == 0 and not canceled.contains("finished_at")
+
+    pulses = Peers.pulses.size
+    expect calibrate("a").text_at("status") == "done"
+    expect Peers.fired_at[pulses] - Peers.delays[0].at >= 2s
+    expect Peers.delays_sent() == "scope=9"
+    expect cancel_application("a", 1).body == canceled.body
+  })
+}
+
+test "a cancel ends a wait for a busy instrument, and that delay isn't tried again" {
+  with_calibrated_rig(() => {
+    Peers.delay_replies["scope"] = [busy(503, "10")]
+    _ = request_apply("a", 1)
+    wait(1s)
+    _ = cancel_application("a", 1)
+    _ = request("a")
+    wait(1s)
+    expect fetch("a", 2).text_at("status") == "done"
+    wait(30s)
+    expect Peers.delays_sent() == "scope=9"
+  })
+}
+
+test "only a pending application can be canceled, and not as a calibration" {
+  with_calibrated_rig(() => {
+    _ = request_apply("a", 1)
+    expect is_refused(cancel("a", 1), "not_pending")
+    expect wait_for_application("a", 1).text_at("status") == "applied"
+    Peers.delay_replies["scope"] = [FakeResponse { status: 500 }]
+    expect apply("a", 1).text_at("status") == "failed"
+    _ = request_apply("a", 1)
+    kill()
+    start([])
+    expect wait_for_application("a", 3).text_at("status") == "interrupted"
+
+    for number in 1..=3 {
+      expect is_refused(cancel_application("a", number), "not_pending")
+    }
+
+    for number in [-1, 0, 4] { expect cancel_application("a", number).status() == 404 }
+    expect cancel_application("b", 1).status() == 404
   })
 }

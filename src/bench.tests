@@ -104,6 +104,10 @@ pub fn request_apply(rig: Str, calibration: Int) -> Reply {
   anonymous().post("/rigs/{rig}/calibrations/{calibration}/apply", "")
 }
 
+pub fn cancel_application(rig: Str, number: Int) -> Reply {
+  anonymous().post("/rigs/{rig}/applications/{number}/cancel", "")
+}
+
 pub fn fetch_application(rig: Str, number: Int) -> Reply {
   anonymous().get("/rigs/{rig}/applications/{number}")
 }

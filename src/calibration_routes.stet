@@ -38,7 +38,7 @@ fn cancel(_: Anyone<NoLimit>, request: Request, rig: Str, number: Int) -> Respon
     tx.allow_when_full()  // The pulses have to stop even if there's little room left.
     state.cancel_calibration((rig, number)) catch refusal {
       fail match refusal {
-        :no_such_calibration => error.not_found()
+        :no_such_job => error.not_found()
         :not_pending => error.conflict("the calibration has already ended", code: "not_pending")
       }
     }

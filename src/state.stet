@@ -117,14 +117,14 @@ pub fn State.end_calibration(edit self, id: CalibrationId, probed: List<Probed>?
   @calibrations.put(id, calibration)
 }
 
-pub type CancelRefusal = no_such_calibration | not_pending
+pub type CancelRefusal = no_such_job | not_pending
 
 // Ends a pending calibration as canceled. Does nothing to one that's canceled already.
 pub fn State.cancel_calibration(edit self, id: CalibrationId) {
   claim succeeds == ((old @calibrations).row(id)?.progress is some(:pending | :canceled))
   claim if succeeds { @calibrations.row(id)?.progress == :canceled }
 
-  var calibration = @calibrations.get(id) else fail CancelRefusal.no_such_calibration
+  var calibration = @calibrations.get(id) else fail CancelRefusal.no_such_job
   match calibration.progress {
     :pending => {
       calibration.progress = :canceled

@@ -51,6 +51,19 @@ pub fn State.end_application(edit self, id: ApplicationId, outcomes: List<Outcom
   @applications.put(id, application)
 }
 
+// Ends a pending application as canceled. Does nothing to one that's canceled already.
+pub fn State.cancel_application(edit self, id: ApplicationId) {
+  var application = @applications.get(id) else fail CancelRefusal.no_such_job
+  match application.progress {
+    :pending => {
+      application.progress = :canceled
+      @applications.put(id, application)
+    }
+    :canceled => {}
+    :finished(_) | :interrupted => fail CancelRefusal.not_pending
+  }
+}
+
 fn ending(calibration: Calibration, outcomes: [Outcome], now: Moment) -> Ending {
   require are_outcomes_of(calibration.delays(), outcomes)
 
