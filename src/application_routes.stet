@@ -6,6 +6,7 @@ import server/rules
 import server/verbs { Verbs }
 import ./application { ApplicationId }
 import ./application_report { Report, Summary, report, summary }
+import ./in_force { InForce }
 import ./paging { Paging }
 import ./refusals { explain }
 import ./state { State, database }
@@ -15,6 +16,7 @@ pub fn add_routes(edit router: http.Router<()>) {
   router.write("POST /rigs/:rig/applications/:number/cancel", cancel)
   router.read("GET /rigs/:rig/applications", list)
   router.read("GET /rigs/:rig/applications/:number", show)
+  router.read("GET /rigs/:rig/in-force", show_in_force)
 }
 
 fn report_of(state: State, id: ApplicationId) -> Report {
@@ -63,4 +65,8 @@ fn list(_: Anyone, request: Request, rig: Str, paging: Paging) -> History {
 
 fn show(_: Anyone, request: Request, rig: Str, number: Int) -> Report {
   database.read(request, state => report_of(state, (rig, number)))
+}
+
+fn show_in_force(_: Anyone, request: Request, rig: Str) -> InForce {
+  database.read(request, state => error.found(in_force.of(state, rig)))
 }

@@ -121,6 +121,8 @@ pub fn apply(rig: Str, calibration: Int) -> Reply {
   wait_for_application(rig, request_apply(rig, calibration).int_at("number"))
 }
 
+pub fn fetch_in_force(rig: Str) -> Reply { anonymous().get("/rigs/{rig}/in-force") }
+
 // The scope's delay comes to 9 ticks beside the pulser, and to 18 beside "far".
 pub fn delay_bench() -> Bench {
   Bench {

@@ -108,6 +108,7 @@ fn measure(id: CalibrationId) {
 fn apply(id: ApplicationId) {
   lab = settings.Given<Lab>.get()
   job = Job.application(id)
+  save((state, _) => state.begin_turn(id))
   calibration = database.state().calibration_for(id)
   outcomes = lab.program(
     calibration.delays(),

@@ -9,6 +9,7 @@ import ./endpoint
 import ./job { Job }
 import ./rig { Rig }
 import ./skew { Probed }
+import ./turns { Need }
 
 pub type State {
   pub rigs: store.Table<Text, Rig> = store.Table(),  // by name
@@ -16,6 +17,9 @@ pub type State {
     store.Table(),
   pub applications: store.Table<ApplicationId, Application, store.InMemory, ApplicationIndexes> =
     store.Table(),
+
+  // For each rig, and each endpoint, the last application with delays for it that began its turn.
+  pub last_begun: store.Table<Need, ApplicationId> = store.Table(),
 }
 
 pub State is store.Tables
@@ -157,7 +161,7 @@ pub proof fn a_new_store_has_no_number_past_count() { claim State {}.has_no_numb
 pub State is saved_state.Stored {
   fn rules(before: State, after: State, edit tx: Tx) {
     // A new table won't compile until it's listed here.
-    State { rigs, calibrations, applications: _ } = after
+    State { rigs, calibrations, applications: _, last_begun: _ } = after
 
     rigs_stay = rigs.all_changes(before.rigs, (_, _, rig) => rig is not none)
     kept_rigs = tx.keeps_rule("a rig is never removed", rigs_stay)

@@ -292,3 +292,15 @@ test "applications and calibrations are listed together, in the order asked" {
   expect state.pending_jobs()
     == [:calibration(("west", 1)), :application(("bench", 2)), :calibration(("east", 1))]
 }
+
+test "an application that has ended can't take anything over, and nothing is given back" {
+  rule = "only a pending application takes anything over"
+  need = turns.rig_need("bench")
+  ended = with_application(each(finished_with([:set, :set]), applying.Progress.canceled))
+  expect rule_broken_by(ended, state => state.last_begun.put(need, first)) == rule
+  expect rule_broken_by(ended, state => state.begin_turn(first)) is none
+
+  var begun = with_application(:pending)
+  begun.begin_turn(first)
+  expect rule_broken_by(begun, state => state.last_begun.remove(need)) == rule
+}

@@ -38,6 +38,31 @@ pub fn State.begin_application(edit self, id: CalibrationId, now: Moment) -> Int
   number
 }
 
+// Returns what an application of this calibration takes over: its rig, and each endpoint that it
+// has a delay for.
+fn taken_over(rig: Str, calibration: Calibration) -> List<Need> {
+  aligned = calibration.delays().filter(delay => delay.ticks is not none)
+  [turns.rig_need(rig)] + aligned.map(delay => turns.endpoint_need(delay.endpoint))
+}
+
+// Records that an application's turn has begun, which takes any that it replaces out of force. This
+// has to be saved before it sends anything. Does nothing if it has ended, and is safe to repeat.
+pub fn State.begin_turn(edit self, id: ApplicationId) {
+  if not @is_pending(:application(id)) { return }
+  for need in taken_over(id.0, @calibration_for(id)) { @last_begun.put(need, id) }
+}
+
+// Returns the number of the rig's application that was applied, and that no other has replaced. Its
+// calibration is in force while it fits.
+pub fn State.standing_application(self, rig: Str) -> Int? {
+  (_, number) = try @last_begun.get(turns.rig_need(rig))
+  id: ApplicationId = (rig, number)
+  application = @applications.get(id) else panic("no application is ever removed")
+  if not application.is_applied() { return none }
+  needs = taken_over(rig, @calibration_for(id))
+  if needs.all(need => @last_begun.get(need) == id) { number } else { none }
+}
+
 // Ends an application with these outcomes, or as interrupted if there are none. As with
 // `end_calibration`, it's safe to repeat.
 pub fn State.end_application(edit self, id: ApplicationId, outcomes: List<Outcome>?, now: Moment) {
@@ -71,7 +96,7 @@ fn ending(calibration: Calibration, outcomes: [Outcome], now: Moment) -> Ending 
 }
 
 inline fn application_rules(before: State, after: State, edit tx: Tx) {
-  State { rigs, calibrations, applications } = after
+  State { rigs, calibrations, applications, last_begun } = after
 
   rows_stay = applications.all_changes(before.applications, (_, _, row) => row is not none)
   kept_rows = tx.keeps_rule("an application is never removed", rows_stay)
@@ -128,4 +153,12 @@ inline fn application_rules(before: State, after: State, edit tx: Tx) {
 
   kept_one_pending = tx.keeps_rule("nothing starts on a rig that's busy", one_pending)
   proved require kept_one_pending
+
+  // An application that has ended is never pending again, so what it loses is lost for good.
+  to_pending = last_begun.all_changes(before.last_begun, (_, _, now) => {
+    now is some(id) and applications.get(id)?.progress == :pending
+  })
+
+  kept_takeovers = tx.keeps_rule("only a pending application takes anything over", to_pending)
+  proved require kept_takeovers
 }

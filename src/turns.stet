@@ -6,12 +6,21 @@ import ./rig { Rig }
 
 // A rig or an endpoint, which only one job at a time may use. It's a digest, since
 // `start_next` may go through those of a whole line, and a `Target` is slow to hash and copy.
+//
+// These are saved in `State.last_begun`. If they were made another way, no calibration would be in
+// force until it was applied again.
 pub type Need = [u8; 32]
 
+pub fn rig_need(name: Str) -> Need { sha256.sha256("rig {name}") }
+
+pub fn endpoint_need(url: Str) -> Need {
+  target = endpoint.target(url) else return sha256.sha256("text {url}")
+  sha256.sha256("endpoint {target}")
+}
+
 pub fn needs_of(name: Str, setup: Rig) -> Set<Need> {
-  targets = setup.instruments.filter_map(instrument => endpoint.target(instrument.endpoint))
-  var needs = Set.of(targets.map(target => sha256.sha256("endpoint {target}")))
-  needs.add(sha256.sha256("rig {name}"))
+  var needs = Set.of(setup.instruments.map(instrument => endpoint_need(instrument.endpoint)))
+  needs.add(rig_need(name))
   needs
 }
 

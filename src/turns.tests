@@ -1,3 +1,4 @@
+import codec
 import ./rig { Instrument }
 
 fn needs_at(name: Str, endpoint: Str) -> Set<Need> {
@@ -33,4 +34,11 @@ test "two rigs share a need just when one rig couldn't list both of their endpoi
       expect needs_at("east", one).has_any(needs_at("east", other))
     }
   }
+}
+
+test "needs are made as the saved ones were" {
+  expect codec.hex(rig_need("east"))
+    == "d7a9d429ed2ea5d73e4a0cd6c1f3e3de38243191a3842bb7a08bfab92ee7fc5c"
+  expect codec.hex(endpoint_need("http://lab.test/a?b=c"))
+    == "0490e33891236280925a1bb790d3f6d4f7bb25420cfabf3a553d63e121242be1"
 }

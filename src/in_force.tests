@@ -1,0 +1,224 @@
+import server/scenarios {
+  FakeResponse, Peers, anonymous, kill, power_loss, send_sigterm, set_disk_fault, start, wait,
+}
+import ./bench {
+  apply, busy, calibrate, cancel, cancel_application, define, delay_bench, fetch_application,
+  fetch_in_force, request, request_apply, wait_for_application, wait_until_ended,
+  with_calibrated_rig,
+}
+
+with scenarios, Peers = delay_bench()
+
+const nothing = `{"in_force":false}`
+const first_in_force = `{"in_force":true,"calibration":1,"application":1,"without_delay":["loose"],"checked_by":1,"skew_ps":50,"within_tick":true}`
+
+fn shown(rig: Str = "a") -> Text { fetch_in_force(rig).body }
+
+fn crash() {
+  if each(true, false) { kill() } else { power_loss() }
+}
+
+test "a calibration is in force once it's applied, also after a restart" {
+  with_calibrated_rig(() => {
+    expect fetch_in_force("a").status() == 200 and shown() == nothing
+    expect fetch_in_force("b").status() == 404
+    _ = request_apply("a", 1)
+    expect shown() == nothing
+    _ = wait_for_application("a", 1)
+    expect shown() == first_in_force
+    if each(true, false) { crash() } else { send_sigterm() }
+    start([])
+    expect shown() == first_in_force
+  })
+}
+
+// Calibrates "a" with these readings, and returns what's then shown of the check.
+fn check_with(scope: [Int], pulser: Int) -> Text {
+  Peers.readings["scope"] = scope
+  Peers.readings["pulser"] = [pulser]
+  _ = calibrate("a")
+  shown().trim_prefix(`{"in_force":true,"calibration":1,"application":1,"without_delay":["loose"],`)
+}
+
+test "the delays in force are checked against the newest calibration" {
+  with_calibrated_rig(() => {
+    _ = apply("a", 1)
+    expect check_with([4500], 5450) == `"checked_by":2,"skew_ps":50,"within_tick":true}`
+    expect check_with([4200], 5200) == `"checked_by":3,"skew_ps":100,"within_tick":false}`
+    expect check_with([4200, 4300], 5150) == `"checked_by":4}`
+
+    _ = apply("a", 3)
+    expect Peers.delays_sent() == "scope=9 pulser=0 scope=10 pulser=0"
+    expect shown()
+      == `{"in_force":true,"calibration":3,"application":2,"without_delay":["loose"],"checked_by":4}`
+  })
+}
+
+test "the check matches by name, and leaves out skipped instruments and other calibrations" {
+  with_calibrated_rig(() => {
+    _ = apply("a", 1)
+    Peers.readings["loose"] = [9000]
+    define("a", ["loose", "pulser", "scope"], probes: 2)
+    expect check_with([4349], 5150) == `"checked_by":2,"skew_ps":99,"within_tick":true}`
+
+    // One doesn't fit, and the next is pending.
+    checked = shown()
+    define("a", ["scope", "pulser"], probes: 2)
+    _ = calibrate("a")
+    define("a", ["scope", "pulser", "loose"], probes: 1000)
+    _ = request("a")
+    expect shown() == checked
+  })
+}
+
+test "an application that fails leaves nothing in force, until another succeeds" {
+  with_calibrated_rig(() => {
+    _ = apply("a", 1)
+    for body in [`{"delay_ticks": 7}`, `{"arrival_ps": 4200}`] {
+      Peers.delay_replies["scope"] = [FakeResponse { body }]
+      expect apply("a", 1).text_at("status") == "failed" and shown() == nothing
+    }
+
+    Peers.delay_replies["scope"] = [busy(429, "1")]
+    _ = apply("a", 1)
+    expect shown() == first_in_force.replace(`"application":1`, `"application":4`)
+    list = anonymous().get("/rigs/a/applications")
+    expect [0, 1, 2, 3].map(i => list.int_at("applications.{i}.number")) == [4, 3, 2, 1]
+  })
+}
+
+test "a calibration is in force only while it fits" {
+  with_calibrated_rig(() => {
+    _ = apply("a", 1)
+    rig = anonymous().get("/rigs/a").body
+    swapped =
+      rig.replace("/scope", "/other").replace("/pulser", "/scope").replace("/other", "/pulser")
+    match each(0..3) {
+      0 => define("a", ["scope", "pulser", "loose"], tick_ps: 50)
+      1 => expect anonymous().put("/rigs/a", swapped).status() == 200
+      else => define("a", ["scope", "pulser", "loose", "far"])
+    }
+
+    refusal = request_apply("a", 1)
+    expect shown() == nothing and refusal.status() == 409 and refusal.contains("setup_changed")
+    define("a", ["loose", "pulser", "scope"], probes: 5, scheme: each("http", "HTTP"))
+    expect shown() == first_in_force
+    expect apply("a", 1).int_at("number") == 2
+    expect Peers.delays_sent() == "scope=9 pulser=0 scope=9 pulser=0"
+  })
+}
+
+test "another application of the rig ends it for good, even with other instruments" {
+  with_calibrated_rig(() => {
+    _ = apply("a", 1)
+    define("a", ["far"])
+    _ = calibrate("a")
+    _ = apply("a", 2)
+    define("a", ["scope", "pulser", "loose"])
+    expect shown() == nothing
+  })
+}
+
+fn calibrate_b() {
+  define("b", ["far", "scope"], probes: 2, scheme: each("http", "HTTP"))
+  _ = calibrate("b")
+}
+
+test "another rig's delay for one of its instruments ends it" {
+  with_calibrated_rig(() => {
+    calibrate_b()
+    _ = apply("a", 1)
+    _ = apply("b", 1)
+    expect Peers.delays_sent() == "scope=9 pulser=0 far=0 scope=18"
+    expect fetch_in_force("b").int_at("calibration") == 1 and shown() == nothing
+  })
+}
+
+test "an instrument that either rig skips ends nothing" {
+  with_calibrated_rig(() => {
+    Peers.readings["scope"] = [4200, 4300]
+    Peers.readings["loose"] = [6000]
+    define("b", ["far", "scope", "loose"], probes: 2)
+    _ = calibrate("b")
+    _ = apply("a", 1)
+    _ = apply("b", 1)
+    expect Peers.delays_sent() == "scope=9 pulser=0 far=0 loose=0"
+    expect fetch_in_force("b").int_at("calibration") == 1 and shown() == first_in_force
+  })
+}
+
+test "an application that ends while it waits changes nothing" {
+  with_calibrated_rig(() => {
+    _ = apply("a", 1)
+    calibrate_b()
+    define("c", ["far"], probes: 100)
+    _ = request("c")
+    _ = request_apply("b", 1)
+    wait(1s)
+    expect fetch_application("b", 1).text_at("status") == "pending" and shown() == first_in_force
+    expect request("b").contains("rig_busy")
+    if each(true, false) {
+      expect cancel_application("b", 1).text_at("status") == "canceled"
+    } else {
+      kill()
+      start([])
+      expect wait_for_application("b", 1).text_at("status") == "interrupted"
+    }
+
+    _ = wait_until_ended("c", 1)
+    wait(1s)
+    expect Peers.delays_sent() == "scope=9 pulser=0" and shown() == first_in_force
+  })
+}
+
+test "one that's cut off in its turn leaves nothing in force" {
+  with_calibrated_rig(() => {
+    _ = apply("a", 1)
+    Peers.answer_times["scope"] = 2s
+    _ = request_apply("a", 1)
+    wait(1s)
+    expect shown() == nothing
+    ending = each("canceled", "interrupted")
+    if ending == "canceled" {
+      _ = cancel_application("a", 2)
+    } else {
+      crash()
+      start([])
+    }
+
+    wait(10s)
+    expect fetch_application("a", 2).text_at("status") == ending and shown() == nothing
+    expect Peers.delays_sent() == "scope=9 pulser=0 scope=9"
+  })
+}
+
+// A shutdown waits for the request under way, and cuts the session off a moment later.
+test "so does one that a shutdown cuts off" {
+  with_calibrated_rig(() => {
+    _ = apply("a", 1)
+    for name in ["scope", "pulser"] { Peers.answer_times[name] = 2s }
+    _ = request_apply("a", 1)
+    wait(1s)
+    send_sigterm()
+    start([])
+    expect wait_for_application("a", 2).text_at("status") == "interrupted" and shown() == nothing
+  })
+}
+
+test "on a full disk, nothing is sent until the turn can be saved" {
+  with_calibrated_rig(() => {
+    _ = apply("a", 1)
+    define("b", ["loose"], probes: 20)
+    _ = request("b")
+    _ = request_apply("a", 1)
+    Peers.answer_times["loose"] = 2s
+    wait(500ms)
+    _ = cancel("b", 1)
+    set_disk_fault(:full)
+    wait(1m)
+    expect Peers.delays.size == 2 and shown() == first_in_force
+    set_disk_fault(:ok)
+    expect wait_for_application("a", 2).text_at("status") == "applied"
+    expect fetch_in_force("a").int_at("application") == 2
+  })
+}
