@@ -1,0 +1,164 @@
+// What must hold of applications however they overlap, and whatever fails. It's judged by what the
+// instruments were sent.
+import tasks
+import time
+import server/scenarios { Peers, anonymous, power_loss, start, wait }
+import ./bench {
+  answer_time, apply, calibrate, cancel, cancel_application, define, delay_bench, fetch,
+  fetch_application, fetch_in_force, request, request_apply, wait_for_application, with_server,
+}
+
+with scenarios, Peers = delay_bench()
+
+// Each rig has its own tick, which tells whose a delay is. The first three share instruments.
+table Rig | tick_ps: Int | delays: List<(Text, Int)> {
+  a       | 100          | [("scope", 9), ("pulser", 0)]
+  b       | 50           | [("far", 0), ("scope", 36)]
+  c       | 25           | [("pulser", 34), ("far", 0)]
+  d       | 10           | [("spare", 0)]
+}
+
+fn set_up(rigs: [Rig]) {
+  Peers.readings["spare"] = [1000]
+  for rig in rigs {
+    define(rig.name, rig.delays.map(delay => delay.0[..]), rig.tick_ps, probes: 2)
+    _ = calibrate(rig.name)
+  }
+}
+
+// If the rig has a calibration in force, each of its instruments' last delay came from there.
+fn check_in_force(rig: Rig) {
+  asked_at = Clock.now()
+  shown = fetch_in_force(rig.name)
+  if shown.json_at("in_force") == "false" { return }
+  ended = fetch_application(rig.name, shown.int_at("application"))
+  expect ended.text_at("status") == "applied"
+  finished_at = time.parse(ended.text_at("finished_at")) else panic("it's a time")
+
+  // A later delay may have been sent after the reply was made.
+  known = Peers.delays.filter(delay => delay.at <= max(asked_at, finished_at))
+  for (name, _) in rig.delays {
+    last = known.last_where(delay => delay.name == name) else panic("it was never sent one")
+    expect last.tick_ps == rig.tick_ps and last.at <= finished_at
+  }
+}
+
+fn check_each_got_its_own() {
+  for sent in Peers.delays {
+    expect Rig.all.any(
+      rig => rig.tick_ps == sent.tick_ps and rig.delays.has((sent.name, sent.ticks))
+    )
+  }
+}
+
+fn check_none_had_two_in_hand() {
+  var requests = Peers.delays.map(sent => (sent.name, sent.at))
+  for i, name in Peers.pulses { requests.push((name, Peers.fired_at[i])) }
+  requests.sort()
+  for i in 1..requests.size {
+    if requests[i].0 == requests[i - 1].0 {
+      expect requests[i].1 - requests[i - 1].1 >= answer_time
+    }
+  }
+}
+
+type PauseMs = Int where 0 <= it <= 250
+type Action = apply | calibrate | cancel
+data Step { rig: Rig, action: Action, pause_ms: PauseMs }
+type Steps = List<Step> where 6 <= it.size <= 14
+
+// Where each job that was accepted is shown, in the order asked.
+data Accepted { rig: Rig, path: Text }
+
+fn take_step(edit accepted: List<Accepted>, step: Step) {
+  if step.action is :cancel {
+    last = accepted.last_where(job => job.rig == step.rig) else return
+    expect anonymous().post("{last.path}/cancel", "").status() is 200 | 409
+    return
+  }
+
+  reply = if step.action is :apply {
+    request_apply(step.rig.name, 1)
+  } else {
+    request(step.rig.name)
+  }
+
+  if reply.contains("rig_busy") { return }
+  accepted.push(Accepted { rig: step.rig, path: reply.header("location") })
+}
+
+test "however jobs overlap, they take turns in order, and what's in force is what was sent last" (
+  steps: Steps,
+) {
+  with_server(() => {
+    set_up(Rig.all)
+    var accepted = List<Accepted>()
+    for step in steps {
+      take_step(edit accepted, step)
+      wait(Duration.from_ms(step.pause_ms))
+      for rig in Rig.all { check_in_force(rig) }
+    }
+
+    wait(10s)
+    for rig in Rig.all { check_in_force(rig) }
+    check_each_got_its_own()
+    check_none_had_two_in_hand()
+
+    var endings = List<Moment>()
+    for job in accepted {
+      ended = anonymous().get(job.path)
+      expect ended.text_at("status") is "done" | "applied" | "canceled"
+      if ended.contains("finished_at") and job.rig is not :d {
+        endings.push(time.parse(ended.text_at("finished_at")) else panic("it's a time"))
+      }
+    }
+
+    expect endings.is_sorted()
+  })
+}
+
+test "whatever fails, an application ends, and nothing that it replaced is shown as in force" {
+  set_time_limit(120s)
+  with_server(() => {
+    set_up([:a, :b])
+    _ = apply("a", 1)
+    engineer = anonymous().with_header("idempotency-key", "k")
+    simulate(() => {
+      _ = engineer.post("/rigs/b/calibrations/1/apply", "")
+      wait(1s)
+    })
+
+    for rig in [Rig.a, Rig.b] { check_in_force(rig) }
+    power_loss()
+    start([])
+    for rig in [Rig.a, Rig.b] { check_in_force(rig) }
+
+    expect engineer.post("/rigs/b/calibrations/1/apply", "").int_at("number") == 1
+    is_applied = wait_for_application("b", 1).text_at("status") == "applied"
+    expect fetch_in_force("b").json_at("in_force") == "{is_applied}"
+    expect apply("b", 1).int_at("number") == 2 and fetch_in_force("b").int_at("application") == 2
+    expect fetch_in_force("a").json_at("in_force") == "false"
+    check_each_got_its_own()
+  })
+}
+
+test "when a cancel races with the start of a turn, nothing is sent behind what's in force" {
+  with_server(() => {
+    set_up([:a, :b])
+    _ = apply("a", 1)
+    pause = 2ms * each(0..8)
+    simulate(only: [], () => {
+      _ = tasks.all(
+        () => request_apply("b", 1),
+        () => {
+          wait(pause)
+          cancel_application("b", 1)
+        },
+      )
+    })
+
+    wait(1s)
+    if Peers.delays.size > 2 { expect fetch_in_force("a").json_at("in_force") == "false" }
+    check_in_force(:b)
+  })
+}
