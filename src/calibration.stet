@@ -36,6 +36,13 @@ pub fn Calibration.has_delays(self) -> Bool {
 
 // Has an entry for each instrument, in order, if it's done.
 pub fn Calibration.delays(self) -> List<Delay> {
+  claim result.size == @findings().size
+  claim every i, delay in result {
+    delay.name == @setup.instruments[i].name
+      and delay.endpoint == @setup.instruments[i].endpoint
+      and delay.ticks == @findings()[i].alignment()?.delay_ticks
+  }
+
   findings = @findings()
   List.filled_by(findings.size, i => Delay {
     name: @setup.instruments[i].name,

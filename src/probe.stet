@@ -6,7 +6,7 @@ import net
 import settings
 import tasks
 import web
-import ./application { Delay, Outcome }
+import ./application { Delay, Outcome, are_outcomes_of }
 import ./calibration { are_probes_of }
 import ./rig { Instrument, Rig }
 import ./skew { Fault, Probed }
@@ -159,6 +159,8 @@ data Setting is Json { delay_ticks: Int, tick_ps: Int }
 data Held is Json { delay_ticks: json.Number }
 
 fn Held.outcome(self, sent: Int) -> Outcome {
+  claim (result is :set) == (decimal.read(@delay_ticks.source, places: 0) == sent)
+
   if decimal.read(@delay_ticks.source, places: 0) is some(count) {
     return if count == sent { :set } else { :failed(:mismatch(json.Number.from_int(count))) }
   }
@@ -182,6 +184,13 @@ fn Lab.set_delay(
   setting: Setting,
   go_on_after: fn(Duration) -> Bool,
 ) -> Outcome {
+  claim before Lab.send(_, method, to, body, _) {
+    method == "PUT" and to == endpoint and body is :json(text) and text == json.encode(setting)
+  }
+
+  claim result is not :skipped
+  claim if result is :set { Held.outcome(sent: setting.delay_ticks) returned :set }
+
   response = @send("PUT", endpoint, :json(json.encode(setting)), go_on_after) catch fault {
     return match fault {
       :unreachable => :failed(:unreachable)
@@ -201,6 +210,28 @@ pub fn Lab.program(
   tick_ps: Tick,
   go_on_after: fn(Duration) -> Bool,
 ) -> List<Outcome>? {
+  // An endpoint is only sent a delay that's listed for it.
+  claim before Lab.set_delay(_, endpoint, setting, _) {
+    setting.tick_ps == tick_ps and any delay in delays {
+      delay.endpoint == endpoint and delay.ticks == setting.delay_ticks
+    }
+  }
+
+  claim if result is some(outcomes) { are_outcomes_of(delays, outcomes) }
+
+  // Each that's reported as set has confirmed its own.
+  claim if result is some(outcomes) {
+    every i, outcome in outcomes {
+      if outcome is :set {
+        any Lab.set_delay(_, endpoint, setting, _) returned answer {
+          answer is :set
+            and endpoint == delays[i].endpoint
+            and delays[i].ticks == setting.delay_ticks
+        }
+      }
+    }
+  }
+
   var outcomes = List<Outcome>()
   with Http = client.new_pool() {
     for delay in delays {

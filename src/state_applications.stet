@@ -19,6 +19,21 @@ pub fn State.calibration_for(self, id: ApplicationId) -> Calibration {
 
 // Adds a pending application of the calibration, and returns its number.
 pub fn State.begin_application(edit self, id: CalibrationId, now: Moment) -> Int {
+  // A request is refused only for one of these reasons.
+  claim succeeds
+    == ((old @rigs).row(id.0) is some(setup)
+      and (old @calibrations).row(id) is some(calibration)
+      and calibration.has_delays()
+      and calibration.fits(setup)
+      and (old @calibrations).count_by(it => it.pending, id.0) == 0
+      and (old @applications).count_by(it => it.pending, id.0) == 0
+      and endpoint.find_repeat(calibration.setup.instruments) is none)
+  claim if succeeds {
+    @applications.row((id.0, result)) is some(added)
+      and added.progress is :pending
+      and added.calibration == id.1
+  }
+
   rig = id.0
   setup = @rigs.get(rig) else fail Refusal.no_such_rig
   calibration = @calibrations.get(id) else fail Refusal.no_such_calibration
@@ -41,20 +56,58 @@ pub fn State.begin_application(edit self, id: CalibrationId, now: Moment) -> Int
 // Returns what an application of this calibration takes over: its rig, and each endpoint that it
 // has a delay for.
 fn taken_over(rig: Str, calibration: Calibration) -> List<Need> {
+  claim every need: Need { result.has(need) == takes_over(rig, calibration, need) }
+
   aligned = calibration.delays().filter(delay => delay.ticks is not none)
   [turns.rig_need(rig)] + aligned.map(delay => turns.endpoint_need(delay.endpoint))
+}
+
+pub spec fn takes_over(rig: Str, calibration: Calibration, need: Need) -> Bool {
+  need == turns.rig_need(rig) or any i in 0..calibration.findings().size {
+    calibration.findings()[i].outcome is :aligned(_)
+      and i < calibration.setup.instruments.size
+      and need == turns.endpoint_need(calibration.setup.instruments[i].endpoint)
+  }
 }
 
 // Records that an application's turn has begun, which takes any that it replaces out of force. This
 // has to be saved before it sends anything. Does nothing if it has ended, and is safe to repeat.
 pub fn State.begin_turn(edit self, id: ApplicationId) {
+  claim every need: Need {
+    if @applications.row(id) is some(application)
+        and application.progress is :pending
+        and @calibrations.row((id.0, application.calibration)) is some(calibration)
+        and takes_over(id.0, calibration, need) {
+      @last_begun.row(need) == id
+    } else {
+      @last_begun.row(need) == (old @last_begun).row(need)
+    }
+  }
+
   if not @is_pending(:application(id)) { return }
   for need in taken_over(id.0, @calibration_for(id)) { @last_begun.put(need, id) }
+}
+
+// Whether no instrument failed in the application, and it's still the last to have begun with its
+// rig or with a delay for any endpoint that it set.
+pub spec fn State.stands(self, id: ApplicationId) -> Bool {
+  @applications.row(id) is some(application)
+    and application.progress is :finished(ending)
+    and (every outcome in ending.outcomes { outcome is :set | :skipped })
+    and @calibrations.row((id.0, application.calibration)) is some(calibration)
+    and every need: Need {
+      if takes_over(id.0, calibration, need) { @last_begun.row(need) == id }
+    }
 }
 
 // Returns the number of the rig's application that was applied, and that no other has replaced. Its
 // calibration is in force while it fits.
 pub fn State.standing_application(self, rig: Str) -> Int? {
+  claim if result is some(number) { @stands((rig, number)) }
+  claim every number: Int {
+    if @stands((rig, number)) { result == number }
+  }
+
   (_, number) = try @last_begun.get(turns.rig_need(rig))
   id: ApplicationId = (rig, number)
   application = @applications.get(id) else panic("no application is ever removed")
@@ -78,6 +131,9 @@ pub fn State.end_application(edit self, id: ApplicationId, outcomes: List<Outcom
 
 // Ends a pending application as canceled. Does nothing to one that's canceled already.
 pub fn State.cancel_application(edit self, id: ApplicationId) {
+  claim succeeds == ((old @applications).row(id)?.progress is some(:pending | :canceled))
+  claim if succeeds { @applications.row(id)?.progress == :canceled }
+
   var application = @applications.get(id) else fail CancelRefusal.no_such_job
   match application.progress {
     :pending => {
