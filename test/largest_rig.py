@@ -1,6 +1,6 @@
 #!/usr/bin/env python3
-"""Calibrates the largest rig with the built programs, once a twin ahead of it is canceled, and
-reads it back after a crash."""
+"""Calibrates the largest rig with the built programs, once a twin ahead of it is canceled,
+applies its delays, and reads it all back after a crash."""
 import csv
 import io
 import json
@@ -75,17 +75,51 @@ def check_rules(results):
     assert max(effective) <= aligned[-1]["arrival_ps"]
 
 
+def apply(results):
+    """Applies the calibration, and returns the application's report."""
+    call("/rigs/big/calibrations/1/apply", "POST")
+    deadline = time.monotonic() + 60
+    while json.loads(call("/rigs/big/applications"))["applications"][0]["status"] == "pending":
+        assert time.monotonic() < deadline, "the application didn't end"
+        time.sleep(0.05)
+    application = json.loads(call("/rigs/big/applications/1"))
+    assert application["status"] == "applied"
+    assert application["instruments"] == [
+        {"name": result["name"], "delay_ticks": result["delay_ticks"], "status": "set"}
+        if result["status"] == "aligned"
+        else {"name": result["name"], "status": "skipped"}
+        for result in results
+    ]
+    return application
+
+
+def check_in_force(results):
+    sums = [result["arrival_ps"] + result["delay_ps"] for result in results if "delay_ps" in result]
+    assert json.loads(call("/rigs/big/in-force")) == {
+        "in_force": True,
+        "calibration": 1,
+        "application": 1,
+        "without_delay": [result["name"] for result in results if "delay_ps" not in result],
+        "checked_by": 1,
+        "skew_ps": max(sums) - min(sums),
+        "within_tick": True,
+    }
+
+
 try:
     start(os.path.join(os.environ["BIN"], "fake_instruments"), PORT=str(FAKES_PORT))
     server = start_server()
     report = calibrate()
     check_rules(report["instruments"])
+    application = apply(report["instruments"])
 
     server.kill()
     server.wait()
     server = start_server()
     assert json.loads(call("/rigs/big/calibrations/1")) == report
     assert json.loads(call("/rigs/twin/calibrations/1"))["status"] == "canceled"
+    assert json.loads(call("/rigs/big/applications/1")) == application
+    check_in_force(report["instruments"])
 
     delays = [str(result.get("delay_ticks", "")) for result in report["instruments"]]
     for path in ["/rigs/big/history.csv", "/rigs/big/calibrations/1/sheet.csv"]:
