@@ -1,6 +1,6 @@
 # Instrument trigger skew compensator
 
-An HTTP service that probes a rig's instruments to measure their cable skew, and computes the trigger delay to program into each one. It keeps every calibration, so that you can compare them and download them as spreadsheets. Times are in whole picoseconds.
+An HTTP service that probes a rig's instruments to measure their cable skew, computes the trigger delay for each one, and programs it in. It keeps every calibration, so that you can compare them, download them as spreadsheets and see which is in force. Times are in whole picoseconds.
 
 ## Try it
 
@@ -25,11 +25,16 @@ Define a rig, calibrate it, and read the results:
     curl 127.0.0.1:8080/rigs/bench/calibrations/1
     curl 127.0.0.1:8080/rigs/bench/history.csv
 
-The pulser arrives last of the stable two, so its delay is 0, and the scope's is 9 ticks. The third is unstable, and has none.
+The pulser arrives last of the stable two, so its delay is 0, and the scope's is 9 ticks. The third is unstable, and has none. Now send the instruments those delays:
+
+    curl -X POST 127.0.0.1:8080/rigs/bench/calibrations/1/apply
+    sleep 1
+    curl 127.0.0.1:8080/rigs/bench/applications/1
+    curl 127.0.0.1:8080/rigs/bench/in-force
 
 | Setting | What it's for |
 |-|-|
-| `INSTRUMENT_ORIGINS` | Required. The places that may be probed, as in `http://10.0.0.5:5025,http://10.0.0.6:5025` |
+| `INSTRUMENT_ORIGINS` | Required. The places that may be sent pulses and delays, as in `http://10.0.0.5:5025,http://10.0.0.6:5025` |
 | `HOST`, `PORT` | Where to listen, by default 127.0.0.1 and 8080 |
 | `HOSTS` | The names that other machines call the service by |
 | `DATA` | The folder for its data, by default `data` |
@@ -42,24 +47,46 @@ There are no accounts, so **anyone who can reach the service can use all of it.*
 |-|-|
 | `PUT /rigs/:name` | Creates or replaces a rig. It has up to 256 instruments, and each gets from 2 to 1,000 `probes`, or 10 by default |
 | `GET /rigs`, `GET /rigs/:name` | Lists the rigs, or shows one |
-| `POST /rigs/:name/calibrations` | Starts a calibration in the background. It answers 202 with its `number`, or 409 while the rig has one pending |
+| `POST /rigs/:name/calibrations` | Starts a calibration in the background. It answers 202 with its `number`, or 409 while the rig has a calibration or an application pending |
 | `POST /rigs/:name/calibrations/:number/cancel` | Ends one that's pending, and answers with its report. It starts no pulse after that. One that's done or interrupted gets 409 |
 | `GET /rigs/:name/calibrations/:number` | Shows one, with each instrument's readings and delay |
 | `GET /rigs/:name/calibrations` | Lists them, newest first, each with its largest delay and the instruments that got none |
 | `GET /rigs/:name/comparison?from=1&to=2` | Shows how each instrument's arrival and delay changed between two that are done |
 | `GET /rigs/:name/calibrations/:number/sheet.csv` | Downloads one that's done |
 | `GET /rigs/:name/history.csv` | Downloads them all, or with `?from=2027-01-01&to=2027-01-31`, those asked for on those days in UTC |
+| `POST /rigs/:name/calibrations/:number/apply` | Starts an *application* in the background, which sends that calibration's delays. It answers 202 with its report |
+| `POST /rigs/:name/applications/:number/cancel` | Ends one that's pending, as for a calibration. Delays that it has sent stay set |
+| `GET /rigs/:name/applications/:number` | Shows one, with what came of each instrument's delay |
+| `GET /rigs/:name/applications` | Lists them, newest first, without instruments |
+| `GET /rigs/:name/in-force` | Says which calibration the rig runs on, and whether it still lines up |
 | `GET /healthz` | Says whether the service is ready |
 
 A list takes a `limit` of up to 200. If there's more, pass its `next` back as `cursor`.
 
-Four rigs are probed at once. Rigs that list the same endpoint take turns, in the order that they were asked for.
+Four calibrations or applications run at once. Those that list the same endpoint take turns, in the order that they were asked for.
 
 A calibration's `status` is `pending`, `done`, `canceled` or, if the service stopped first or ran out of memory, `interrupted`. Once it's done, each instrument has a `status` too:
 
 - `aligned`: it has an `arrival_ps`, which is the mean of its readings, and a delay in `delay_ticks` and `delay_ps`.
 - `unstable`: two of its readings differ by more than `tolerance_ps`. It has no delay.
 - `unmeasured`: a probe got no reading, and `fault` is `unreachable` or `bad_reply`. It has no delay.
+
+## Applying delays
+
+A calibration *fits* while the rig has the same tick, and the same names at the same endpoints, in any order. Any that fits may be applied, however old. Otherwise the reply is the first that holds of 404, and 409 with `not_done`, `no_delays` (nothing is aligned), `setup_changed` or `rig_busy`.
+
+The aligned instruments get their delays one at a time, in the calibration's order. An application's `status` is `pending`, and then `applied` if no instrument failed, or else `failed`. It may be `canceled` or `interrupted` instead. Once it's applied or failed, each instrument has a `status` too:
+
+- `set`: it answered with the count that it was sent.
+- `failed`: `fault` is `unreachable`, `bad_reply` or `mismatch`. A mismatch shows the other count in `read_back_ticks`, and isn't tried again. The rest still get their delays, and nothing is undone.
+- `skipped`: it has no delay, and was sent nothing.
+
+A calibration comes into force when its application ends as `applied`. That's over for good once another application begins its turn, if it's of this rig or has a delay for an endpoint that this one set, however that one ends. `in-force` answers `{"in_force": false}` if none is in force or it doesn't fit now, and otherwise:
+
+    {"in_force": true, "calibration": 1, "application": 1, "without_delay": ["loose"],
+     "checked_by": 2, "skew_ps": 50, "within_tick": true}
+
+`checked_by` is the rig's newest done calibration that fits. `skew_ps` is how far apart its arrivals are with the delays in force added, among the instruments that were set, and `within_tick` says whether that's less than a tick. Both are left out if one of those instruments isn't aligned there.
 
 ## What an instrument has to do
 
@@ -71,8 +98,11 @@ That has to be a whole number, within one second of zero, and may be written as 
 
 An instrument that needs time to rearm can answer 429 or 503 with a `Retry-After` of up to 10 whole seconds. The pulse is then tried again after that long, for three tries in all.
 
+A delay is a `PUT` to the same endpoint, with `{"delay_ticks": 9, "tick_ps": 100}`. The instrument answers with the count that its hardware now holds, as in `{"delay_ticks": 9}`. The time limit, the tries and the ways to write a number are as for a pulse. A probe's reading must never include the delay.
+
 ## Limits
 
+- **Delays that change unseen.** The service can't see a delay that's changed by hand, lost at power-off, or set late by a request that timed out or was cut off. A restart doesn't wait for such a request. So "in force" says what the instruments last confirmed, and calibrating again checks only the cables.
 - **Memory.** All history stays in memory, which is over 2 MB for a calibration of the largest rig. When memory is nearly full, requests that add data get 507, other requests may fail, and a session may end as `interrupted`, until you raise `STET_MEMORY` and restart.
 - **A slow instrument.** A pulse that times out is tried again at once, so a slow instrument may still have it in hand when the next one comes. The same goes for a pulse that a restart cuts off.
 - **One reply to each probe.** An adapter must send exactly one. A second, late reply can be taken for the answer to the next probe on that connection, even another instrument's.
@@ -96,34 +126,48 @@ These are about calls that return, and assume that Stet's libraries work as they
 - A calibration that's saved as done has an entry for each instrument of its setup, in order, with a reading for every probe or else a fault. Its results are just what the computation above makes of those readings, with that setup's tick and tolerance.
 - A calibration starts as pending, with its rig's setup at that time. Its setup and the time of its request never change, and once it has ended nothing in it does.
 - No rig or calibration is removed, and a rig's next number is never one that's in use.
-- A rig has at most one calibration pending.
+- A rig has at most one calibration pending, and neither a calibration nor an application starts while it has either pending.
 - No calibration starts if the check for repeated endpoints finds one. That check is only tested.
+- An application starts as pending, for a calibration that has a delay, and passes the checks that it fits and has no repeated endpoint. Those checks are only tested.
+- No application is removed, its calibration and the time of its request never change, and once it has ended nothing in it does. A rig's next application number is never one that's in use.
+- One that's saved as applied or failed has an outcome for each instrument, and just those with no delay are skipped.
 
-The step that adds a calibration is also proved to refuse only a rig that's missing, is busy or has a repeated endpoint. The step that cancels one is proved to leave it canceled, and to refuse just one that's missing, done or interrupted. Rows that an earlier version saved aren't checked again.
+The step that adds a calibration is also proved to refuse only a rig that's missing, is busy or has a repeated endpoint, and the one that adds an application to refuse only for the reasons above or a repeated endpoint. The steps that cancel either are proved to leave it canceled, and to refuse just one that's missing or has ended in another way. Rows that an earlier version saved aren't checked again.
 
 **What's shown** (src/report.stet). The report of a calibration that was saved in that way has each instrument once, with its own name, endpoint and readings. The statuses, arrivals and delays in it keep the rules above, and `largest_delay_ps` is the largest of those delays. A calibration that isn't done shows no instruments. The proof stops at the report's fields, before they're written as JSON or CSV or compared.
 
-**Taking turns** (src/turns.stet). The line has each calibration that's waiting or being probed, with the rig and endpoints that it needs. For any such line:
+**What's in force** (src/in_force.stet, src/state_applications.stet).
 
-- No two calibrations that have started need the same rig or endpoint.
+- A calibration is shown as in force exactly when it passes the check that it fits, no instrument failed in its application, and no other application's turn has since been recorded for its rig or for an endpoint that it set.
+- Recording a pending application's turn takes over its rig and each endpoint that it has a delay for, and nothing else. An application that has ended takes nothing over, and never gets anything back.
+
+That the turn is saved before anything is sent, and that two spellings count as one endpoint, are only tested.
+
+**Taking turns** (src/turns.stet). The line has each calibration and application that's waiting or running, with the rig and endpoints that it needs. For any such line:
+
+- No two that have started need the same rig or endpoint.
 - None starts while one ahead of it needs the same, even if that one is waiting too.
-- When a place asks for a calibration, it gets one unless all that are waiting are held up in that way. The one at the front is never held up.
-- Withdrawing a canceled calibration removes none that has started.
+- When a place asks for one, it gets one unless all that are waiting are held up in that way. The one at the front is never held up.
+- Withdrawing a canceled one removes none that has started.
 
-Working out what a calibration needs, keeping the line in step with what's saved, and probing only during a turn are only tested.
+Working out what each needs, keeping the line in step with what's saved, and sending only during a turn are only tested.
 
-**Probing** (src/probe.stet). A session that finishes has an entry for each instrument, with every reading or else a fault. A pulse is handed to the HTTP client with the operator's list of origins, and with redirects turned off.
+**Probing** (src/probe.stet). A session that finishes has an entry for each instrument, with every reading or else a fault. A pulse or a delay is handed to the HTTP client with the operator's list of origins, and with redirects turned off.
+
+**Sending delays** (src/probe.stet, src/calibration.stet). A calibration's list of delays pairs each instrument's endpoint with its own delay. Given such a list, a session sends an endpoint only a delay that's listed for it, and reports an instrument as set only if the count that it read from the reply is the one sent. That a session is given its application's list and tick is only tested.
 
 ## What's only tested or checked at run time
 
 - **Tested:**
   - That an instrument which answers gets its readings, that they're what it sent, and that they're saved. The proofs alone would let every instrument be unmeasured, or every calibration be interrupted.
-  - Which replies get a pulse tried again, how often, and after what wait.
+  - That every aligned instrument is sent its delay, in order, and which fault a failed one gets.
+  - `checked_by`, `skew_ps`, `within_tick` and `without_delay`, against a plain model.
+  - Which replies get a pulse or a delay tried again, how often, and after what wait.
   - That an endpoint which is accepted gets its pulses, and that a session leaves no connection open.
   - That two spellings of one endpoint are found. NOTES.md says which ones can't be.
-  - That the next pulse to a rig or an endpoint waits until the last is answered or has timed out, and that rigs take their turns in the order asked, four at a time.
-  - That a canceled calibration starts no pulse after the reply.
-  - That every calibration ends, even after a crash, a power loss, a full disk, a lost reply or a session that's stopped.
+  - That the next pulse or delay to a rig or an endpoint waits until the last is answered or has timed out, and that rigs take their turns in the order asked, four at a time.
+  - That a canceled calibration or application sends nothing new after the reply.
+  - That every calibration and application ends, even after a crash, a power loss, a full disk, a lost reply or a session that's stopped.
   - The routes, their JSON, a report's other fields, comparisons and spreadsheets. A script runs the largest rig through the built program.
-- **Checked at run time, and tested:** that probes go only to `INSTRUMENT_ORIGINS`.
-- **Checked at run time:** that the readings which a worker hands in fit the stored setup. If they didn't, the calibration would end as `interrupted`.
+- **Checked at run time, and tested:** that pulses and delays go only to `INSTRUMENT_ORIGINS`.
+- **Checked at run time:** that the readings or outcomes which a worker hands in fit the stored setup. If they didn't, the calibration or application would end as `interrupted`.
