@@ -40,15 +40,18 @@ CalibrationIndexes is store.Indexes<CalibrationId, Calibration> {
 
 // In the order that they were asked for.
 pub fn State.pending_jobs(self) -> List<Job> {
-  calibrations = @calibrations
-    .all_by(it => it.pending_order)
-    .map(row => (row.walk_key(), Job.calibration(row.key())))
-  applications = @applications
-    .all_by(it => it.pending_order)
-    .map(row => (row.walk_key(), Job.application(row.key())))
-  var jobs = calibrations + applications
-  jobs.sort_by_int(((sequence, _)) => sequence)
-  jobs.map(((_, job)) => job)
+  var jobs = List<Job>()
+  for id in take @calibrations.all_by(it => it.pending_order).keys() { jobs.push(:calibration(id)) }
+
+  // This runs after every change, and sorting a long line together was much slower.
+  var applications_ahead = 0
+  for row in @applications.all_by(it => it.pending_order) {
+    calibrations_ahead = @calibrations.all_by(it => it.pending_order).before(row.walk_key()).count()
+    jobs.insert(calibrations_ahead + applications_ahead, :application(row.key()))
+    applications_ahead += 1
+  }
+
+  jobs
 }
 
 pub fn State.is_pending(self, job: Job) -> Bool {

@@ -304,3 +304,20 @@ test "an application that has ended can't take anything over, and nothing is giv
   begun.begin_turn(first)
   expect rule_broken_by(begun, state => state.last_begun.remove(need)) == rule
 }
+
+test "any mix of applications and calibrations is listed in the order asked" {
+  var state = State {}, asked = List<Job>()
+  for rig in ["d", "b", "c", "a"] {
+    state.rigs.put(rig, setup())
+    state.calibrations.insert((rig, 1), row(done_after(1s)))
+    asked.push(
+      if each(true, false) {
+        :calibration((rig, state.begin_calibration(rig, Moment.epoch())))
+      } else {
+        :application((rig, state.begin_application((rig, 1), Moment.epoch())))
+      }
+    )
+  }
+
+  expect state.pending_jobs() == asked
+}
