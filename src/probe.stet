@@ -104,6 +104,10 @@ fn Lab.send(
 }
 
 fn Lab.fire(self, endpoint: Str, go_on_after: fn(Duration) -> Bool) -> Arrival {
+  claim before web.send_listed(allowed, to, request, _, _) {
+    allowed == @origins and to == web.full_url(endpoint) and request.max_redirects == 0
+  }
+
   response = @send("POST", endpoint, :empty, go_on_after)
   reading = response.parse_json<Reading>() catch _ { fail Fault.bad_reply }
   reading.arrival() else fail Fault.bad_reply
