@@ -5,7 +5,7 @@ import ./rig { Endpoint }
 // A rig's name, and the application's number among that rig's, which starts at 1.
 pub type ApplicationId = (Text, Int)
 
-// What an instrument is to be sent. `ticks` is none if it isn't aligned.
+// What an instrument is to be sent. `ticks` is none if it gets nothing, as when it isn't aligned.
 pub data Delay { name: Text, endpoint: Endpoint, ticks: Int? }
 
 // A mismatch has the whole number that was read back, which may be too large for an Int.
@@ -18,12 +18,14 @@ pub data Ending { finished_at: Moment, outcomes: List<Outcome> }
 
 pub type Progress = pending | finished(Ending) | interrupted | canceled
 
-// `calibration` is the number of one of the same rig's, and `sequence` is as it is there.
+// `calibration` is the number of one of the same rig's, and `sequence` is as it is there. In a
+// retry, `retry_of` is the number of the rig's application that it retries.
 pub data Application {
   requested_at: Moment,
   calibration: Int,
   sequence: Int,
   progress: Progress = :pending,
+  retry_of: Int? = none,
 }
 
 // There are none unless it has finished.
@@ -35,6 +37,8 @@ pub fn Application.outcomes(self) -> [Outcome] {
 pub fn Application.is_applied(self) -> Bool {
   @progress is :finished(ending) and ending.outcomes.all(outcome => outcome is not :failed(_))
 }
+
+pub fn Application.is_failed(self) -> Bool { @outcomes().any(outcome => outcome is :failed(_)) }
 
 // Whether these could be the outcomes of sending these delays. Each instrument has its own, in
 // order, and just those with no delay are skipped.

@@ -4,7 +4,8 @@ import ./state { Refusal }
 
 pub fn explain(refusal: Refusal) -> error.Error {
   match refusal {
-    :no_such_rig | :no_such_calibration => error.not_found()
+    :no_such_rig | :no_such_calibration | :no_such_application => error.not_found()
+    :not_failed => error.conflict("only a failed application can be retried", code: "not_failed")
     :not_done =>
       error.conflict("the calibration is pending, interrupted or canceled", code: "not_done")
     :no_delays => error.conflict("the calibration aligned no instrument", code: "no_delays")

@@ -80,6 +80,8 @@ fn State.next_sequence(self) -> Int { @calibrations.size() + @applications.size(
 pub type Refusal =
   | no_such_rig
   | no_such_calibration
+  | no_such_application
+  | not_failed
   | not_done
   | no_delays
   | setup_changed

@@ -227,11 +227,11 @@ test "an application may end once, and keeps its request" {
 
   edited = each(
     Application { ..application_row(:pending), calibration: 2 },
+    Application { ..application_row(:pending), retry_of: 1 },
     Application { ..application_row(:pending), requested_at: Moment.epoch() + 1s },
   )
 
-  expect rule_against_application(:pending, 1, edited)
-    == "an application keeps its calibration and its date"
+  expect rule_against_application(:pending, 1, edited) == "an application keeps what was asked for"
 }
 
 test "an application can't finish without an outcome for each delay" {
@@ -320,4 +320,37 @@ test "any mix of applications and calibrations is listed in the order asked" {
   }
 
   expect state.pending_jobs() == asked
+}
+
+fn retry_row(take progress: applying.Progress) -> Application {
+  Application { ..application_row(progress), sequence: 2, retry_of: 1 }
+}
+
+fn scope_failed() -> applying.Progress { finished_with([:failed(:bad_reply), :set]) }
+
+test "a failed application can be retried, and stays as it was" {
+  var state = with_application(scope_failed())
+  expect state.begin_retry(("bench", 2), Moment.epoch()) fails :no_such_application
+  expect state.begin_retry(first, Moment.epoch()) == 2
+  expect state.applications.get(("bench", 2)) == retry_row(:pending)
+  expect state.applications.get(first) == application_row(scope_failed())
+}
+
+test "no other application can be retried" {
+  var state = with_application(each(finished_with([:set, :set]), :pending, :interrupted, :canceled))
+  expect state.begin_retry(first, Moment.epoch()) fails :not_failed
+}
+
+test "a retry names a failed application of its own calibration" {
+  rule = "a retry is of a failed application, with its calibration"
+  retry = retry_row(:pending)
+  expect rule_against_application(scope_failed(), 2, retry) is none
+  expect rule_against_application(each(finished_with([:set, :set]), :canceled), 2, retry) == rule
+  expect rule_against_application(scope_failed(), 2, Application { ..retry, retry_of: each(2, 9) })
+    == rule
+
+  var state = with_application(scope_failed())
+  state.calibrations.insert(("bench", 2), row(done_after(1s)))
+  other = Application { ..retry, calibration: 2 }
+  expect rule_broken_by(state, after => after.applications.put(("bench", 2), other)) == rule
 }

@@ -17,8 +17,14 @@ pub fn State.calibration_for(self, id: ApplicationId) -> Calibration {
   @calibrations.get((id.0, application.calibration)) else panic("no calibration is ever removed")
 }
 
-// Adds a pending application of the calibration, and returns its number.
-pub fn State.begin_application(edit self, id: CalibrationId, now: Moment) -> Int {
+// Adds a pending application of the calibration, and returns its number. Only `begin_retry` gives
+// `retry_of`.
+pub fn State.begin_application(
+  edit self,
+  id: CalibrationId,
+  now: Moment,
+  retry_of: Int? = none,
+) -> Int {
   // A request is refused only for one of these reasons.
   claim succeeds
     == ((old @rigs).row(id.0) is some(setup)
@@ -32,6 +38,7 @@ pub fn State.begin_application(edit self, id: CalibrationId, now: Moment) -> Int
     @applications.row((id.0, result)) is some(added)
       and added.progress is :pending
       and added.calibration == id.1
+      and added.retry_of == retry_of
   }
 
   rig = id.0
@@ -48,9 +55,17 @@ pub fn State.begin_application(edit self, id: CalibrationId, now: Moment) -> Int
   }
 
   number = @applications.count_under(rig) + 1
-  application = Application { requested_at: now, calibration: id.1, sequence: @next_sequence() }
+  sequence = @next_sequence()
+  application = Application { requested_at: now, calibration: id.1, sequence, retry_of }
   @applications.insert((rig, number), application)
   number
+}
+
+// Adds a pending retry of a failed application, and returns its number.
+pub fn State.begin_retry(edit self, id: ApplicationId, now: Moment) -> Int {
+  retried = @applications.get(id) else fail Refusal.no_such_application
+  if not retried.is_failed() { fail Refusal.not_failed }
+  @begin_application((id.0, retried.calibration), now, retry_of: id.1)
 }
 
 // Returns what an application of this calibration takes over: its rig, and each endpoint that it
@@ -164,10 +179,12 @@ inline fn application_rules(before: State, after: State, edit tx: Tx) {
 
   same_request = applications.all_changes(before.applications, (_, was, now) => {
     (some(old_row), some(row)) = (was, now) else return true
-    row.calibration == old_row.calibration and row.requested_at == old_row.requested_at
+    row.calibration == old_row.calibration
+      and row.requested_at == old_row.requested_at
+      and row.retry_of == old_row.retry_of
   })
 
-  kept_request = tx.keeps_rule("an application keeps its calibration and its date", same_request)
+  kept_request = tx.keeps_rule("an application keeps what was asked for", same_request)
   proved require kept_request
 
   starts_fitting = applications.all_changes(before.applications, (id, was, now) => {
@@ -182,6 +199,17 @@ inline fn application_rules(before: State, after: State, edit tx: Tx) {
 
   kept_start = tx.keeps_rule("an application starts pending, with delays that fit", starts_fitting)
   proved require kept_start
+
+  retries_failed = applications.all_changes(before.applications, (id, was, now) => {
+    (none, some(row)) = (was, now) else return true
+    number = row.retry_of else return true
+    retried = applications.get((id.0, number)) else return false
+    retried.is_failed() and retried.calibration == row.calibration
+  })
+
+  kept_retries =
+    tx.keeps_rule("a retry is of a failed application, with its calibration", retries_failed)
+  proved require kept_retries
 
   right_outcomes = applications.all_changes(before.applications, (id, _, now) => {
     row = now else return true
