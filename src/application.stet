@@ -40,6 +40,18 @@ pub fn Application.is_applied(self) -> Bool {
 
 pub fn Application.is_failed(self) -> Bool { @outcomes().any(outcome => outcome is :failed(_)) }
 
+// Returns what a retry sends, given the outcomes of the application that it retries.
+pub fn only_failed(delays: [Delay], earlier: [Outcome]) -> List<Delay> {
+  List.filled_by(delays.size, i => {
+    Delay { ..delays[i], ticks: if earlier[i] is :failed(_) { delays[i].ticks } else { none } }
+  })
+}
+
+// Returns a retry's outcomes, given those of what it sent.
+pub fn after_retry(earlier: [Outcome], sent: [Outcome]) -> List<Outcome> {
+  List.filled_by(earlier.size, i => if earlier[i] is :failed(_) { sent[i] } else { earlier[i] })
+}
+
 // Whether these could be the outcomes of sending these delays. Each instrument has its own, in
 // order, and just those with no delay are skipped.
 pub fn are_outcomes_of(delays: [Delay], outcomes: [Outcome]) -> Bool {

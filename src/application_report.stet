@@ -10,6 +10,7 @@ pub data Summary is Json {
   rig: Text,
   number: Int,
   calibration: Int,
+  retry_of: Int?,
   status: Status,
   requested_at: Moment,
   finished_at: Moment?,
@@ -53,6 +54,7 @@ pub fn summary(id: ApplicationId, application: Application) -> Summary {
     rig: id.0,
     number: id.1,
     calibration: application.calibration,
+    retry_of: application.retry_of,
     status: match application.progress {
       :pending => :pending
       :finished(_) => if application.is_applied() { :applied } else { :failed }

@@ -13,6 +13,7 @@ import ./state { State, database }
 
 pub fn add_routes(edit router: http.Router<()>) {
   router.write("POST /rigs/:rig/calibrations/:calibration/apply", start)
+  router.write("POST /rigs/:rig/applications/:retried/retry", retry)
   router.write("POST /rigs/:rig/applications/:number/cancel", cancel)
   router.read("GET /rigs/:rig/applications", list)
   router.read("GET /rigs/:rig/applications/:number", show)
@@ -24,14 +25,24 @@ fn report_of(state: State, id: ApplicationId) -> Report {
   report(id, application, state.calibration_for(id))
 }
 
+fn accepted(state: State, id: ApplicationId) -> Response {
+  http.json_of(202, report_of(state, id)).header("location", "/rigs/{id.0}/applications/{id.1}")
+}
+
 fn start(_: Anyone<NoLimit>, request: Request, rig: Str, calibration: Int) -> Response {
   database.write(request, rules.no_caller(), (state, tx) => {
     number = state.begin_application((rig, calibration), tx.now) catch refusal {
       fail explain(refusal)
     }
 
-    http.json_of(202, report_of(state, (rig, number)))
-      .header("location", "/rigs/{rig}/applications/{number}")
+    accepted(state, (rig, number))
+  })
+}
+
+fn retry(_: Anyone<NoLimit>, request: Request, rig: Str, retried: Int) -> Response {
+  database.write(request, rules.no_caller(), (state, tx) => {
+    number = state.begin_retry((rig, retried), tx.now) catch refusal { fail explain(refusal) }
+    accepted(state, (rig, number))
   })
 }
 

@@ -5,13 +5,11 @@ import server/scenarios {
 }
 import ./bench {
   answer_time, apply, busy, calibrate, cancel, cancel_application, define, delay_bench, fetch,
-  fetch_application, request, request_apply, wait_for_application, wait_until_ended,
+  fetch_application, is_refused, request, request_apply, wait_for_application, wait_until_ended,
   with_calibrated_rig,
 }
 
 with scenarios, Peers = delay_bench()
-
-fn is_refused(reply: Reply, code: Str) -> Bool { reply.status() == 409 and reply.contains(code) }
 
 test "each aligned instrument gets its delay in turn, and the calibration stays as it was" {
   with_calibrated_rig(() => {

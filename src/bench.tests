@@ -121,6 +121,18 @@ pub fn apply(rig: Str, calibration: Int) -> Reply {
   wait_for_application(rig, request_apply(rig, calibration).int_at("number"))
 }
 
+pub fn request_retry(rig: Str, number: Int) -> Reply {
+  anonymous().post("/rigs/{rig}/applications/{number}/retry", "")
+}
+
+pub fn retry(rig: Str, number: Int) -> Reply {
+  wait_for_application(rig, request_retry(rig, number).int_at("number"))
+}
+
+pub fn is_refused(reply: Reply, code: Str) -> Bool {
+  reply.status() == 409 and reply.contains(code)
+}
+
 pub fn fetch_in_force(rig: Str) -> Reply { anonymous().get("/rigs/{rig}/in-force") }
 
 // The scope's delay comes to 9 ticks beside the pulser, and to 18 beside "far".

@@ -109,10 +109,9 @@ fn apply(id: ApplicationId) {
   lab = settings.Given<Lab>.get()
   job = Job.application(id)
   save((state, _) => state.begin_turn(id))
-  calibration = database.state().calibration_for(id)
   outcomes = lab.program(
-    calibration.delays(),
-    calibration.setup.tick_ps,
+    database.state().delays_to_send(id),
+    database.state().setup_of(job).tick_ps,
     time => stays_pending(job, time),
   ) else return
   now = Clock.now()

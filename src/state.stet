@@ -3,7 +3,9 @@ part state_applications
 
 import server/saved_state { Tx }
 import server/store
-import ./application { Application, ApplicationId, Ending, Outcome, are_outcomes_of }
+import ./application {
+  Application, ApplicationId, Delay, Ending, Outcome, after_retry, are_outcomes_of, only_failed,
+}
 import ./calibration { Calibration, CalibrationId, Results, are_probes_of }
 import ./endpoint
 import ./job { Job }

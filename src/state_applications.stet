@@ -17,6 +17,19 @@ pub fn State.calibration_for(self, id: ApplicationId) -> Calibration {
   @calibrations.get((id.0, application.calibration)) else panic("no calibration is ever removed")
 }
 
+// Returns the application that this one retries, or none if it isn't a retry.
+fn State.retried_by(self, id: ApplicationId) -> Application? {
+  number = try @applications.get(id)?.retry_of
+  @applications.get((id.0, number)) else panic("no application is ever removed")
+}
+
+// Returns what an application sends, with an entry for each instrument of its calibration.
+pub fn State.delays_to_send(self, id: ApplicationId) -> List<Delay> {
+  delays = @calibration_for(id).delays()
+  retried = @retried_by(id) else return delays
+  only_failed(delays, retried.outcomes())
+}
+
 // Adds a pending application of the calibration, and returns its number. Only `begin_retry` gives
 // `retry_of`.
 pub fn State.begin_application(
@@ -68,31 +81,38 @@ pub fn State.begin_retry(edit self, id: ApplicationId, now: Moment) -> Int {
   @begin_application((id.0, retried.calibration), now, retry_of: id.1)
 }
 
-// Returns what an application of this calibration takes over: its rig, and each endpoint that it
-// has a delay for.
-fn taken_over(rig: Str, calibration: Calibration) -> List<Need> {
-  claim every need: Need { result.has(need) == takes_over(rig, calibration, need) }
+// Returns what an application takes over: its rig, and each endpoint that it has a delay to send
+// to.
+fn State.taken_over(self, id: ApplicationId) -> List<Need> {
+  claim every need: Need { result.has(need) == @takes_over(id, need) }
 
-  aligned = calibration.delays().filter(delay => delay.ticks is not none)
-  [turns.rig_need(rig)] + aligned.map(delay => turns.endpoint_need(delay.endpoint))
+  sent = @delays_to_send(id).filter(delay => delay.ticks is not none)
+  [turns.rig_need(id.0)] + sent.map(delay => turns.endpoint_need(delay.endpoint))
 }
 
-pub spec fn takes_over(rig: Str, calibration: Calibration, need: Need) -> Bool {
-  need == turns.rig_need(rig) or any i in 0..calibration.findings().size {
+pub spec fn State.takes_over(self, id: ApplicationId, need: Need) -> Bool {
+  application = @applications.row(id) else return false
+  calibration = @calibrations.row((id.0, application.calibration)) else return false
+  need == turns.rig_need(id.0) or any i in 0..calibration.findings().size {
     calibration.findings()[i].outcome is :aligned(_)
+      and (application.retry_of is none or @had_failed(id, i))
       and i < calibration.setup.instruments.size
       and need == turns.endpoint_need(calibration.setup.instruments[i].endpoint)
   }
+}
+
+// Whether this is a retry, and the instrument at that position failed in what it retries.
+pub spec fn State.had_failed(self, id: ApplicationId, at: Int) -> Bool {
+  @applications.row(id)?.retry_of is some(number)
+    and @applications.row((id.0, number)) is some(retried)
+    and retried.outcomes().get(at) is some(:failed(_))
 }
 
 // Records that an application's turn has begun, which takes any that it replaces out of force. This
 // has to be saved before it sends anything. Does nothing if it has ended, and is safe to repeat.
 pub fn State.begin_turn(edit self, id: ApplicationId) {
   claim every need: Need {
-    if @applications.row(id) is some(application)
-        and application.progress is :pending
-        and @calibrations.row((id.0, application.calibration)) is some(calibration)
-        and takes_over(id.0, calibration, need) {
+    if @applications.row(id)?.progress == :pending and @takes_over(id, need) {
       @last_begun.row(need) == id
     } else {
       @last_begun.row(need) == (old @last_begun).row(need)
@@ -100,7 +120,7 @@ pub fn State.begin_turn(edit self, id: ApplicationId) {
   }
 
   if not @is_pending(:application(id)) { return }
-  for need in taken_over(id.0, @calibration_for(id)) { @last_begun.put(need, id) }
+  for need in @taken_over(id) { @last_begun.put(need, id) }
 }
 
 // Whether no instrument failed in the application, and it's still the last to have begun with its
@@ -109,9 +129,10 @@ pub spec fn State.stands(self, id: ApplicationId) -> Bool {
   @applications.row(id) is some(application)
     and application.progress is :finished(ending)
     and (every outcome in ending.outcomes { outcome is :set | :skipped })
-    and @calibrations.row((id.0, application.calibration)) is some(calibration)
+    and application.retry_of is none
+    and @calibrations.row((id.0, application.calibration)) is not none
     and every need: Need {
-      if takes_over(id.0, calibration, need) { @last_begun.row(need) == id }
+      if @takes_over(id, need) { @last_begun.row(need) == id }
     }
 }
 
@@ -126,18 +147,21 @@ pub fn State.standing_application(self, rig: Str) -> Int? {
   (_, number) = try @last_begun.get(turns.rig_need(rig))
   id: ApplicationId = (rig, number)
   application = @applications.get(id) else panic("no application is ever removed")
-  if not application.is_applied() { return none }
-  needs = taken_over(rig, @calibration_for(id))
+  if not application.is_applied() or application.retry_of is not none { return none }
+  needs = @taken_over(id)
   if needs.all(need => @last_begun.get(need) == id) { number } else { none }
 }
 
-// Ends an application with these outcomes, or as interrupted if there are none. As with
-// `end_calibration`, it's safe to repeat.
+// Ends an application with the outcomes of its `delays_to_send`, or as interrupted if there are
+// none. As with `end_calibration`, it's safe to repeat.
 pub fn State.end_application(edit self, id: ApplicationId, outcomes: List<Outcome>?, now: Moment) {
   var application = @applications.get(id) else panic("no application is ever removed")
   if application.progress is not :pending { return }
   application.progress = match outcomes {
-    some(sent) => :finished(ending(@calibration_for(id), sent, now))
+    some(sent) => {
+      all = @retried_by(id).map(retried => after_retry(retried.outcomes(), sent)) else sent
+      :finished(ending(@calibration_for(id), all, now))
+    }
     none => :interrupted
   }
 

@@ -1,0 +1,196 @@
+// What a retry sends and reports, when one is refused, and what it leaves in force.
+import tasks
+import server/scenarios { FakeResponse, Peers, anonymous, kill, start, wait }
+import ./bench {
+  answer_time, apply, busy, calibrate, cancel_application, define, delay_bench, fetch_application,
+  fetch_in_force, is_refused, request, request_apply, request_retry, retry, wait_for_application,
+  wait_until_ended, with_server,
+}
+
+with scenarios, Peers = delay_bench()
+
+const nothing = `{"in_force":false}`
+
+fn shown(rig: Str = "a") -> Text { fetch_in_force(rig).body }
+
+fn define_a(tick_ps: Int = 100) {
+  define("a", ["scope", "counter", "pulser", "loose"], tick_ps, probes: 2)
+}
+
+// The pulser answers its next delay with a 500, and any other instrument reads back 7.
+fn fail_next(names: [Str]) {
+  for name in names {
+    Peers.delay_replies[name] = [
+      if name == "pulser" {
+        FakeResponse { status: 500 }
+      } else {
+        FakeResponse { body: `{"delay_ticks": 7}` }
+      },
+    ]
+  }
+}
+
+// Runs a scene in which these instruments failed in application 1 of the rig "a". The bench has
+// forgotten what that sent.
+fn with_failed(names: [Str], scene: fn()) {
+  with_server(() => {
+    Peers.readings["counter"] = [4700]
+    define_a()
+    _ = calibrate("a")
+    fail_next(names)
+    expect apply("a", 1).text_at("status") == "failed"
+    expect Peers.delays_sent() == "scope=9 counter=4 pulser=0"
+    Peers.delays = []
+    scene()
+  })
+}
+
+test "a retry sends only to the instrument that failed, and the first report stays as it was" {
+  with_failed(["scope"], () => {
+    first = fetch_application("a", 1)
+    accepted = request_retry("a", 1)
+    expect accepted.status() == 202 and accepted.text_at("status") == "pending"
+    expect ["number", "calibration", "retry_of"].map(field => accepted.int_at(field)) == [2, 1, 1]
+    expect accepted.header("location") == "/rigs/a/applications/2"
+    expect accepted.int_at("instruments.size") == 0
+
+    ended = wait_for_application("a", 2)
+    expect ended.text_at("status") == "applied" and ended.int_at("retry_of") == 1
+    expect [0, 1, 2, 3].map(i => ended.json_at("instruments.{i}")) == [
+      `{"name":"scope","delay_ticks":9,"status":"set"}`,
+      `{"name":"counter","delay_ticks":4,"status":"set"}`,
+      `{"name":"pulser","delay_ticks":0,"status":"set"}`,
+      `{"name":"loose","status":"skipped"}`,
+    ]
+    expect Peers.delays_sent() == "scope=9" and Peers.delays[0].tick_ps == 100
+
+    kill()
+    start([])
+    expect fetch_application("a", 2).body == ended.body
+    expect fetch_application("a", 1).body == first.body and not first.contains("retry_of")
+  })
+}
+
+test "a retry that fails can be retried in its turn" {
+  with_failed(["scope", "pulser"], () => {
+    fail_next(["pulser"])
+    second = retry("a", 1)
+    expect Peers.delays_sent() == "scope=9 pulser=0"
+    expect Peers.delays[1].at - Peers.delays[0].at >= answer_time
+    expect second.text_at("status") == "failed" and shown() == nothing
+    expect second.text_at("instruments.0.status") == "set"
+    expect second.text_at("instruments.2.fault") == "bad_reply"
+
+    expect retry("a", 2).text_at("status") == "applied"
+    expect Peers.delays_sent() == "scope=9 pulser=0 pulser=0"
+    list = anonymous().get("/rigs/a/applications")
+    expect [0, 1, 2].map(i => list.int_at("applications.{i}.number")) == [3, 2, 1]
+    expect [0, 1].map(i => list.int_at("applications.{i}.retry_of")) == [2, 1]
+    expect not list.json_at("applications.2").contains("retry_of")
+  })
+}
+
+test "a retry shows this time's fault, after the usual tries and waits" {
+  with_failed(["scope"], () => {
+    Peers.delay_replies["scope"] = List.filled(3, busy(429, "1"))
+    expect retry("a", 1).json_at("instruments.0")
+      == `{"name":"scope","delay_ticks":9,"status":"failed","fault":"bad_reply"}`
+    expect Peers.delays_sent() == "scope=9 scope=9 scope=9"
+    expect Peers.delays[2].at - Peers.delays[0].at >= 2s
+  })
+}
+
+test "a retry sends the delay of its own calibration, and not the newest" {
+  with_failed(["scope"], () => {
+    Peers.readings["pulser"] = [5200]
+    expect calibrate("a").int_at("instruments.0.delay_ticks") == 10
+    expect retry("a", 1).int_at("calibration") == 1 and Peers.delays_sent() == "scope=9"
+  })
+}
+
+test "a retry's refusals come in order, and take no number" {
+  with_failed(["scope"], () => {
+    for number in [-1, 0, 2, 9] { expect request_retry("a", number).status() == 404 }
+    expect request_retry("b", 1).status() == 404
+    define_a(tick_ps: 50)
+    expect is_refused(request_retry("a", 1), "setup_changed")
+    _ = request("a")
+    expect is_refused(request_retry("a", 1), "setup_changed")
+    define_a()
+    expect is_refused(request_retry("a", 1), "rig_busy")
+    _ = wait_until_ended("a", 2)
+
+    expect request_retry("a", 1).int_at("number") == 2
+    expect is_refused(request_retry("a", 2), "not_failed")
+    for reply in [request_retry("a", 1), request_apply("a", 1), request("a")] {
+      expect is_refused(reply, "rig_busy")
+    }
+
+    expect wait_for_application("a", 2).text_at("status") == "applied"
+    expect is_refused(request_retry("a", 2), "not_failed")
+    define_a(tick_ps: 50)
+    expect is_refused(request_retry("a", 2), "not_failed")
+  })
+}
+
+test "a retry waits for an instrument that it leaves alone, and can be canceled meanwhile" {
+  with_failed(["scope"], () => {
+    define("b", ["counter"], probes: 50)
+    _ = request("b")
+    _ = request_retry("a", 1)
+    wait(1s)
+    expect fetch_application("a", 2).text_at("status") == "pending" and Peers.delays.is_empty()
+    canceled = cancel_application("a", 2)
+    expect canceled.status() == 200 and canceled.text_at("status") == "canceled"
+    expect canceled.int_at("retry_of") == 1 and is_refused(request_retry("a", 2), "not_failed")
+
+    _ = wait_until_ended("b", 1)
+    expect retry("a", 1).int_at("number") == 3 and Peers.delays_sent() == "scope=9"
+  })
+}
+
+test "a restart interrupts a retry, and applying again sends every delay" {
+  with_failed(["scope"], () => {
+    Peers.answer_times["scope"] = 2s
+    _ = request_retry("a", 1)
+    wait(1s)
+    kill()
+    start([])
+    cut_off = wait_for_application("a", 2)
+    expect cut_off.text_at("status") == "interrupted" and cut_off.int_at("retry_of") == 1
+    expect shown() == nothing and is_refused(request_retry("a", 2), "not_failed")
+
+    whole = apply("a", 1)
+    expect whole.int_at("number") == 3 and whole.text_at("status") == "applied"
+    expect not whole.contains("retry_of")
+    expect Peers.delays_sent() == "scope=9 scope=9 counter=4 pulser=0"
+  })
+}
+
+test "when engineers ask to retry and to apply at once, only one is accepted" {
+  with_failed(["scope"], () => {
+    Peers.answer_times["scope"] = 4s
+    statuses = simulate(only: [], () => tasks.map_index(3, i => {
+      (if i == 1 { request_apply("a", 1) } else { request_retry("a", 1) }).status()
+    }))
+
+    expect statuses.sorted() == [202, 409, 409]
+  })
+}
+
+// Calibrates and applies a rig "b", in which the first of these instruments gets a delay of zero.
+fn apply_b(names: [Str], tick_ps: Int = 100) {
+  define("b", names, tick_ps, probes: 2)
+  _ = calibrate("b")
+  _ = apply("b", 1)
+}
+
+test "a retry ends another rig's calibration only if it sends to one of its instruments" {
+  common = each("scope", "counter")
+  with_failed(["scope"], () => {
+    apply_b([common])
+    before = shown("b")
+    expect before != nothing and retry("a", 1).text_at("status") == "applied"
+    expect shown("b") == if common == "scope" { nothing } else { before }
+  })
+}
