@@ -13,6 +13,14 @@ const nothing = `{"in_force":false}`
 
 fn shown(rig: Str = "a") -> Text { fetch_in_force(rig).body }
 
+// What's shown when that application has brought calibration 1 into force.
+fn in_force_by(application: Int) -> Text {
+  `{"in_force":true,"calibration":1,"application":N,"without_delay":["loose"],"checked_by":1,"skew_ps":50,"within_tick":true}`.replace(
+    "N",
+    "{application}",
+  )
+}
+
 fn define_a(tick_ps: Int = 100) {
   define("a", ["scope", "counter", "pulser", "loose"], tick_ps, probes: 2)
 }
@@ -63,9 +71,11 @@ test "a retry sends only to the instrument that failed, and the first report sta
       `{"name":"loose","status":"skipped"}`,
     ]
     expect Peers.delays_sent() == "scope=9" and Peers.delays[0].tick_ps == 100
+    expect shown() == in_force_by(2)
 
     kill()
     start([])
+    expect shown() == in_force_by(2)
     expect fetch_application("a", 2).body == ended.body
     expect fetch_application("a", 1).body == first.body and not first.contains("retry_of")
   })
@@ -82,7 +92,7 @@ test "a retry that fails can be retried in its turn" {
     expect second.text_at("instruments.2.fault") == "bad_reply"
 
     expect retry("a", 2).text_at("status") == "applied"
-    expect Peers.delays_sent() == "scope=9 pulser=0 pulser=0"
+    expect Peers.delays_sent() == "scope=9 pulser=0 pulser=0" and shown() == in_force_by(3)
     list = anonymous().get("/rigs/a/applications")
     expect [0, 1, 2].map(i => list.int_at("applications.{i}.number")) == [3, 2, 1]
     expect [0, 1].map(i => list.int_at("applications.{i}.retry_of")) == [2, 1]
@@ -105,6 +115,8 @@ test "a retry sends the delay of its own calibration, and not the newest" {
     Peers.readings["pulser"] = [5200]
     expect calibrate("a").int_at("instruments.0.delay_ticks") == 10
     expect retry("a", 1).int_at("calibration") == 1 and Peers.delays_sent() == "scope=9"
+    expect shown()
+      == `{"in_force":true,"calibration":1,"application":2,"without_delay":["loose"],"checked_by":2,"skew_ps":100,"within_tick":false}`
   })
 }
 
@@ -146,6 +158,7 @@ test "a retry waits for an instrument that it leaves alone, and can be canceled 
 
     _ = wait_until_ended("b", 1)
     expect retry("a", 1).int_at("number") == 3 and Peers.delays_sent() == "scope=9"
+    expect shown() == in_force_by(3)
   })
 }
 
@@ -178,10 +191,13 @@ test "when engineers ask to retry and to apply at once, only one is accepted" {
   })
 }
 
-// Calibrates and applies a rig "b", in which the first of these instruments gets a delay of zero.
-fn apply_b(names: [Str], tick_ps: Int = 100) {
-  define("b", names, tick_ps, probes: 2)
+fn calibrate_b(names: [Str], tick_ps: Int = 100) {
+  define("b", names, tick_ps, probes: 2, scheme: each("http", "HTTP"))
   _ = calibrate("b")
+}
+
+fn apply_b(names: [Str], tick_ps: Int = 100) {
+  calibrate_b(names, tick_ps)
   _ = apply("b", 1)
 }
 
@@ -192,5 +208,84 @@ test "a retry ends another rig's calibration only if it sends to one of its inst
     before = shown("b")
     expect before != nothing and retry("a", 1).text_at("status") == "applied"
     expect shown("b") == if common == "scope" { nothing } else { before }
+  })
+}
+
+test "a retry brings nothing into force if an instrument that it leaves alone was changed" {
+  with_failed(["scope"], () => {
+    match each(0..4) {
+      0 => apply_b(["counter"])              // another count
+      1 => apply_b(["pulser"], tick_ps: 50)  // the same count of another tick
+      2 => {
+        Peers.readings["pulser"] = [5200]
+        _ = calibrate("a")
+        _ = apply("a", 2)
+      }
+      else => {
+        fail_next(["counter"])  // the same delay, which it doesn't confirm
+        _ = apply("a", 1)
+      }
+    }
+
+    Peers.delays = []
+    expect retry("a", 1).text_at("status") == "applied" and Peers.delays_sent() == "scope=9"
+    expect shown() == nothing
+    _ = apply("a", 1)
+    expect fetch_in_force("a").int_at("calibration") == 1
+  })
+}
+
+test "nor if that happens while it waits, or in an application that's cut off" {
+  with_failed(["scope"], () => {
+    calibrate_b(["counter"])
+    Peers.answer_times["counter"] = 2s
+    _ = request_apply("b", 1)
+    _ = request_retry("a", 1)
+    wait(1s)
+    if each(true, false) { expect cancel_application("b", 1).status() == 200 }
+    expect wait_for_application("a", 2).text_at("status") == "applied"
+    expect Peers.delays_sent() == "counter=0 scope=9" and shown() == nothing
+  })
+}
+
+test "nor if an instrument that it takes to be set has since failed in another retry" {
+  with_failed(["scope", "pulser"], () => {
+    fail_next(["pulser"])
+    _ = retry("a", 1)
+    fail_next(["scope"])
+    _ = retry("a", 1)
+    expect retry("a", 2).text_at("status") == "applied" and shown() == nothing
+    _ = retry("a", 3)
+    expect shown() == in_force_by(5)
+  })
+}
+
+test "a retry comes into force after other applications that left the same delays" {
+  with_failed(["scope"], () => {
+    match each(0..5) {
+      0 => _ = retry("a", 1)
+      1 => _ = apply("a", 1)
+      2 => apply_b(["pulser"])
+      3 => apply_b(["far", "scope"])
+      else => {
+        Peers.answer_times["scope"] = 2s
+        _ = request_retry("a", 1)
+        wait(1s)
+        expect cancel_application("a", 2).status() == 200
+      }
+    }
+
+    number = retry("a", 1).int_at("number")
+    expect shown() == in_force_by(number)
+  })
+}
+
+test "a later delay for any of its instruments ends a retry's calibration, even the same delay" {
+  name = each("scope", "counter", "pulser")
+  with_failed(["scope"], () => {
+    _ = retry("a", 1)
+    expect shown() == in_force_by(2)
+    apply_b([name])
+    expect shown() == nothing
   })
 }

@@ -124,13 +124,14 @@ pub fn State.begin_turn(edit self, id: ApplicationId) {
 }
 
 // Whether no instrument failed in the application, and it's still the last to have begun with its
-// rig or with a delay for any endpoint that it set.
+// rig or with a delay for any endpoint that it sent to. A retry also needs the instruments that it
+// left alone to have kept their delays.
 pub spec fn State.stands(self, id: ApplicationId) -> Bool {
   @applications.row(id) is some(application)
     and application.progress is :finished(ending)
     and (every outcome in ending.outcomes { outcome is :set | :skipped })
-    and application.retry_of is none
     and @calibrations.row((id.0, application.calibration)) is not none
+    and (application.retry_of is none or @is_every_delay_held(id))
     and every need: Need {
       if @takes_over(id, need) { @last_begun.row(need) == id }
     }
@@ -147,9 +148,45 @@ pub fn State.standing_application(self, rig: Str) -> Int? {
   (_, number) = try @last_begun.get(turns.rig_need(rig))
   id: ApplicationId = (rig, number)
   application = @applications.get(id) else panic("no application is ever removed")
-  if not application.is_applied() or application.retry_of is not none { return none }
-  needs = @taken_over(id)
-  if needs.all(need => @last_begun.get(need) == id) { number } else { none }
+  if not application.is_applied() { return none }
+  if not @taken_over(id).all(need => @last_begun.get(need) == id) { return none }
+  if application.retry_of is none or @is_every_delay_held(id) { number } else { none }
+}
+
+// A delay as an instrument knows it, whichever rig or calibration it came from.
+data Programmed { endpoint: Need, ticks: Int, tick_ps: Int }
+
+fn programmed(delay: Delay, tick_ps: Int) -> Programmed? {
+  Programmed { ticks: try delay.ticks, endpoint: turns.endpoint_need(delay.endpoint), tick_ps }
+}
+
+// Returns the delays that an application sent and had confirmed, where no other has begun since.
+fn State.still_held_from(self, id: ApplicationId) -> List<Programmed> {
+  application = @applications.get(id) else panic("no application is ever removed")
+  delays = @delays_to_send(id)
+  tick_ps = @calibration_for(id).setup.tick_ps
+  var held = List<Programmed>()
+  for i, outcome in application.outcomes() {
+    sent = programmed(delays[i], tick_ps) else continue
+    if outcome is :set and @last_begun.get(sent.endpoint) == id { held.push(sent) }
+  }
+
+  held
+}
+
+// Whether every aligned instrument still holds its delay, from this application or from one that
+// was asked for earlier. A later one ends it for good, even by sending the same delay.
+fn State.is_every_delay_held(self, id: ApplicationId) -> Bool {
+  calibration = @calibration_for(id)
+  wanted = calibration.delays().filter_map(delay => programmed(delay, calibration.setup.tick_ps))
+  senders = Set.of(wanted.filter_map(delay => @last_begun.get(delay.endpoint))).keys()
+  not_later = senders.filter(sender => @sequence_of(sender) <= @sequence_of(id))
+  held = Set.of(not_later.flat_map(sender => @still_held_from(sender)))
+  wanted.all(delay => held.has(delay))
+}
+
+fn State.sequence_of(self, id: ApplicationId) -> Int {
+  @applications.read(id, row => row.sequence) else panic("no application is ever removed")
 }
 
 // Ends an application with the outcomes of its `delays_to_send`, or as interrupted if there are
