@@ -2,10 +2,11 @@
 // instruments were sent.
 import tasks
 import time
-import server/scenarios { Peers, anonymous, power_loss, start, wait }
+import server/scenarios { FakeResponse, Peers, anonymous, power_loss, start, wait }
 import ./bench {
   answer_time, apply, calibrate, cancel, cancel_application, define, delay_bench, fetch,
-  fetch_application, fetch_in_force, request, request_apply, wait_for_application, with_server,
+  fetch_application, fetch_in_force, request, request_apply, request_retry, retry,
+  wait_for_application, with_server,
 }
 
 with scenarios, Peers = delay_bench()
@@ -160,5 +161,65 @@ test "when a cancel races with the start of a turn, nothing is sent behind what'
     wait(1s)
     if Peers.delays.size > 2 { expect fetch_in_force("a").json_at("in_force") == "false" }
     check_in_force(:b)
+  })
+}
+
+// Leaves the rig with a failed application, in which only the instrument at that position failed.
+fn fail_one(rig: Rig, at: Int) {
+  Peers.delay_replies[rig.delays[at].0] = [FakeResponse { status: 500 }]
+  expect apply(rig.name, 1).text_at("status") == "failed"
+}
+
+test "when retries race with another rig's application, what's in force is what was sent last" {
+  (in_a, in_b) = (each(0, 1), each(0, 1))
+  with_server(() => {
+    set_up([:a, :b, :c])
+    fail_one(:b, in_b)
+    fail_one(:a, in_a)
+    simulate(only: [], () => {
+      _ = tasks.all(
+        () => request_retry("a", 1),
+        () => request_retry("b", 1),
+        () => request_apply("c", 1),
+      )
+    })
+
+    for _ in 0..10 {
+      for rig in [Rig.a, Rig.b, Rig.c] { check_in_force(rig) }
+      wait(answer_time)
+    }
+
+    for rig in ["a", "b"] {
+      expect fetch_application(rig, 2).text_at("status") == "applied"
+    }
+
+    expect Peers.delays.size == 8
+    check_each_got_its_own()
+    check_none_had_two_in_hand()
+  })
+}
+
+test "whatever fails, a retry ends, sends only to the one that failed, and leaves its report alone" {
+  set_time_limit(120s)
+  with_server(() => {
+    set_up([:a])
+    fail_one(:a, 0)
+    first = fetch_application("a", 1).body
+    engineer = anonymous().with_header("idempotency-key", "k")
+    simulate(() => {
+      _ = engineer.post("/rigs/a/applications/1/retry", "")
+      wait(1s)
+    })
+
+    power_loss()
+    start([])
+    expect engineer.post("/rigs/a/applications/1/retry", "").int_at("number") == 2
+    is_applied = wait_for_application("a", 2).text_at("status") == "applied"
+    expect fetch_in_force("a").json_at("in_force") == "{is_applied}"
+    if is_applied { expect Peers.delays.size > 2 }
+
+    expect retry("a", 1).int_at("number") == 3 and fetch_in_force("a").int_at("application") == 3
+    expect Peers.delays[2..].all(sent => sent.name == "scope" and sent.ticks == 9)
+    expect fetch_application("a", 1).body == first
   })
 }

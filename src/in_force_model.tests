@@ -2,7 +2,8 @@
 import json
 import server/scenarios { FakeResponse, Peers, power_loss, start }
 import ./bench {
-  calibrate, define, delay_bench, fetch_in_force, request_apply, wait_for_application, with_server,
+  calibrate, define, delay_bench, fetch_in_force, request_apply, request_retry,
+  wait_for_application, with_server,
 }
 
 with scenarios, Peers = delay_bench()
@@ -24,14 +25,17 @@ fn Wiring.fits(self, other: Wiring) -> Bool {
 
 type Arrival = Int where 4000 <= it <= 4400
 type Back = Int where 0 <= it <= 1
+type Faulty = List<Device> where it.size <= 2
 
 // `drift` with no arrival makes an instrument unstable. `apply` counts back from the newest
-// calibration, and may name an instrument that reads back another count.
+// calibration, and `retry` from the newest failed application. Each may name instruments that read
+// back another count.
 type Step =
   | wire(RigName, Wiring)
   | drift(Device, Arrival?)
   | calibrate(RigName)
-  | apply(RigName, Back, Device?)
+  | apply(RigName, Back, Faulty)
+  | retry(RigName, Back, Faulty)
   | restart
 
 type Steps = List<Step> where 4 <= it.size <= 14
@@ -46,14 +50,19 @@ fn Measured.ticks(self, name: Str) -> Int {
 
 data Standing { calibration: Int, application: Int, measured: Measured }
 
+// `names` are the instruments that failed.
+data Failure { application: Int, calibration: Int, names: List<Text> }
+
 data RigModel {
   wiring: Wiring,
   calibrations: List<Measured> = [],
   applications: Int = 0,
+  failures: List<Failure> = [],
   standing: Standing? = none,
 }
 
-data Model { rigs: Map<RigName, RigModel> = Map() }
+// `held` has the count that each instrument last read back, and the tick that it was sent.
+data Model { rigs: Map<RigName, RigModel> = Map(), held: Map<Text, (Int, Int)> = Map() }
 
 fn Model.wire(edit self, rig: RigName, wiring: Wiring) {
   define(rig.name, wiring.devices.map(name => name[..]), wiring.tick_ps, probes: 2)
@@ -68,39 +77,85 @@ fn Model.calibrate(edit self, rig: RigName) {
   @rigs[rig].calibrations.push(Measured { wiring, arrivals })
 }
 
-fn Model.apply(edit self, rig: RigName, back: Back, faulty: Device?) {
-  calibration = max(@rigs[rig].calibrations.size - back, 1)
-  measured = copy @rigs[rig].calibrations[calibration - 1]
+// Has these instruments read back another count, and forgets what has been sent so far.
+fn make_faulty(devices: [Device]) {
   Peers.delays = []
   Peers.delay_replies = Map()
-  if faulty is some(device) {
+  for device in devices {
     Peers.delay_replies[device.name] = [FakeResponse { body: `{"delay_ticks":-1}` }]
   }
+}
 
+fn Model.apply(edit self, rig: RigName, back: Back, faulty: [Device]) {
+  calibration = max(@rigs[rig].calibrations.size - back, 1)
+  measured = copy @rigs[rig].calibrations[calibration - 1]
+  make_faulty(faulty)
   reply = request_apply(rig.name, calibration)
   if measured.arrivals.is_empty() or not measured.wiring.fits(@rigs[rig].wiring) {
     expect reply.contains(if measured.arrivals.is_empty() { "no_delays" } else { "setup_changed" })
     return
   }
 
+  @send(rig, calibration, measured.arrivals.keys(), faulty)
+}
+
+fn Model.retry(edit self, rig: RigName, back: Back, faulty: [Device]) {
+  failures = copy @rigs[rig].failures
+  retried = failures.get(max(failures.size - 1 - back, 0)) else {
+    expect request_retry(rig.name, 1).contains("not_failed")
+    return
+  }
+
+  make_faulty(faulty)
+  reply = request_retry(rig.name, retried.application)
+  if not @rigs[rig].calibrations[retried.calibration - 1].wiring.fits(@rigs[rig].wiring) {
+    expect reply.contains("setup_changed")
+    return
+  }
+
+  expect reply.int_at("retry_of") == retried.application
+  @send(rig, retried.calibration, retried.names, faulty)
+}
+
+// Follows an application that was accepted, and that sends to these instruments.
+fn Model.send(edit self, rig: RigName, calibration: Int, names: [Text], faulty: [Device]) {
+  measured = copy @rigs[rig].calibrations[calibration - 1]
   @rigs[rig].applications += 1
   application = @rigs[rig].applications
   for name in @rigs.keys() {
     standing = @rigs[name].standing else continue
-    if name == rig or standing.measured.arrivals.any((set, _) => measured.arrivals.has(set)) {
+    if name == rig or standing.measured.arrivals.any((set, _) => names.has(set)) {
       @rigs[name].standing = none
     }
   }
 
-  has_failed = faulty is some(device) and measured.arrivals.has(device.name)
-  if not has_failed {
+  failed = names.filter(name => faulty.any(device => device.name == name))
+  for name in names {
+    @held[name] =
+      (if failed.has(name) { -1 } else { measured.ticks(name) }, measured.wiring.tick_ps)
+  }
+
+  if not failed.is_empty() {
+    @rigs[rig].failures.push(Failure { application, calibration, names: failed })
+  } else if measured.arrivals.all(
+    (name, _) => @held[name] == (measured.ticks(name), measured.wiring.tick_ps)
+  ) {
     @rigs[rig].standing = Standing { calibration, application, measured }
   }
 
-  status = wait_for_application(rig.name, application).text_at("status")
-  expect status == if has_failed { "failed" } else { "applied" }
-  expect Peers.delays_sent()
-    == measured.arrivals.map((name, _) => "{name}={measured.ticks(name)}").join(" ")
+  ended = wait_for_application(rig.name, application)
+  expect ended.text_at("status") == if failed.is_empty() { "applied" } else { "failed" }
+  expect Peers.delays_sent() == names.map(name => "{name}={measured.ticks(name)}").join(" ")
+  for i, name in measured.wiring.devices {
+    expect ended.text_at("instruments.{i}.status")
+      == if failed.has(name) {
+        "failed"
+      } else if measured.arrivals.has(name) {
+        "set"
+      } else {
+        "skipped"
+      }
+  }
 }
 
 fn RigModel.expected(self) -> Text {
@@ -124,37 +179,57 @@ fn RigModel.expected(self) -> Text {
   shown.put("skew_ps", skew).put("within_tick", skew < @wiring.tick_ps).finish()
 }
 
+fn Model.take_step(edit self, step: Step) {
+  match step {
+    :wire(rig, wiring) => {
+      @wire(rig, wiring)
+      @calibrate(rig)
+    }
+    :drift(device, arrival) => Peers.readings[device.name] = if arrival is some(ps) {
+      [ps]
+    } else {
+      [0, 500]
+    }
+    :calibrate(rig) => @calibrate(rig)
+    :apply(rig, back, faulty) => @apply(rig, back, faulty)
+    :retry(rig, back, faulty) => @retry(rig, back, faulty)
+    :restart => {
+      power_loss()
+      start([])
+    }
+  }
+
+  for rig in RigName.all {
+    expect fetch_in_force(rig.name).body == @rigs[rig].expected()
+  }
+}
+
 test "what's shown as in force agrees with a plain model" (steps: Steps) {
   with_server(() => {
     var model = Model {}
     for (rig, wiring) in [(RigName.a, Wiring.near), (RigName.b, Wiring.apart)] {
       model.wire(rig, wiring)
       model.calibrate(rig)
-      model.apply(rig, 0, none)
+      model.apply(rig, 0, [])
     }
 
-    for step in steps {
-      match step {
-        :wire(rig, wiring) => {
-          model.wire(rig, wiring)
-          model.calibrate(rig)
-        }
-        :drift(device, arrival) => Peers.readings[device.name] = if arrival is some(ps) {
-          [ps]
-        } else {
-          [0, 500]
-        }
-        :calibrate(rig) => model.calibrate(rig)
-        :apply(rig, back, faulty) => model.apply(rig, back, faulty)
-        :restart => {
-          power_loss()
-          start([])
-        }
-      }
+    for step in steps { model.take_step(step) }
+  })
+}
 
-      for rig in RigName.all {
-        expect fetch_in_force(rig.name).body == model.rigs[rig].expected()
-      }
+test "so it does when both rigs start with a failure to retry" (
+  wirings: (Wiring, Wiring),
+  steps: Steps,
+) {
+  with_server(() => {
+    var model = Model {}
+    for (rig, wiring) in [(RigName.a, wirings.0), (RigName.b, wirings.1)] {
+      model.wire(rig, wiring)
+      model.calibrate(rig)
+      model.apply(rig, 0, [:pulser, :far])
     }
+
+    for step in steps { model.take_step(step) }
+    for rig in RigName.all { model.take_step(:retry(rig, 0, [])) }
   })
 }
