@@ -354,3 +354,17 @@ test "a retry names a failed application of its own calibration" {
   other = Application { ..retry, calibration: 2 }
   expect rule_broken_by(state, after => after.applications.put(("bench", 2), other)) == rule
 }
+
+test "a retry can't change the outcome of an instrument that hadn't failed" {
+  var state = with_application(scope_failed())
+  _ = state.begin_retry(first, Moment.epoch())
+  changed = retry_row(finished_with([:set, :failed(:bad_reply)]))
+  expect rule_broken_by(state, after => after.applications.put(("bench", 2), changed))
+    == "a retry shows those that hadn't failed as they were"
+
+  outcomes: List<Outcome> = [each(Outcome.set, Outcome.failed(:unreachable)), :skipped]
+  expect rule_broken_by(
+    state,
+    after => after.end_application(("bench", 2), outcomes, Moment.epoch()),
+  ) is none
+}

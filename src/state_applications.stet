@@ -25,9 +25,34 @@ fn State.retried_by(self, id: ApplicationId) -> Application? {
 
 // Returns what an application sends, with an entry for each instrument of its calibration.
 pub fn State.delays_to_send(self, id: ApplicationId) -> List<Delay> {
+  // Each gets its own delay, and in a retry just those that had failed get any.
+  claim @applications.row(id) is some(application)
+    and @calibrations.row((id.0, application.calibration)) is some(calibration)
+    and result.size == calibration.findings().size
+    and every i, delay in result {
+      i < calibration.setup.instruments.size
+        and delay.endpoint == calibration.setup.instruments[i].endpoint
+        and delay.ticks
+          == if application.retry_of is none or @had_failed(id, i) {
+            calibration.findings()[i].alignment()?.delay_ticks
+          } else {
+            none
+          }
+    }
+
   delays = @calibration_for(id).delays()
   retried = @retried_by(id) else return delays
   only_failed(delays, retried.outcomes())
+}
+
+pub spec fn State.may_apply(self, id: CalibrationId) -> Bool {
+  @rigs.row(id.0) is some(setup)
+    and @calibrations.row(id) is some(calibration)
+    and calibration.has_delays()
+    and calibration.fits(setup)
+    and @calibrations.count_by(it => it.pending, id.0) == 0
+    and @applications.count_by(it => it.pending, id.0) == 0
+    and endpoint.find_repeat(calibration.setup.instruments) is none
 }
 
 // Adds a pending application of the calibration, and returns its number. Only `begin_retry` gives
@@ -38,15 +63,7 @@ pub fn State.begin_application(
   now: Moment,
   retry_of: Int? = none,
 ) -> Int {
-  // A request is refused only for one of these reasons.
-  claim succeeds
-    == ((old @rigs).row(id.0) is some(setup)
-      and (old @calibrations).row(id) is some(calibration)
-      and calibration.has_delays()
-      and calibration.fits(setup)
-      and (old @calibrations).count_by(it => it.pending, id.0) == 0
-      and (old @applications).count_by(it => it.pending, id.0) == 0
-      and endpoint.find_repeat(calibration.setup.instruments) is none)
+  claim succeeds == (old self).may_apply(id)
   claim if succeeds {
     @applications.row((id.0, result)) is some(added)
       and added.progress is :pending
@@ -76,6 +93,20 @@ pub fn State.begin_application(
 
 // Adds a pending retry of a failed application, and returns its number.
 pub fn State.begin_retry(edit self, id: ApplicationId, now: Moment) -> Int {
+  // A request is refused only for one of these reasons.
+  claim succeeds
+    == ((old @applications).row(id) is some(was)
+      and was.progress is :finished(ending)
+      and (any outcome in ending.outcomes { outcome is :failed(_) })
+      and (old self).may_apply((id.0, was.calibration)))
+  claim if succeeds {
+    (old @applications).row(id) is some(was)
+      and @applications.row((id.0, result)) is some(added)
+      and added.progress is :pending
+      and added.calibration == was.calibration
+      and added.retry_of == id.1
+  }
+
   retried = @applications.get(id) else fail Refusal.no_such_application
   if not retried.is_failed() { fail Refusal.not_failed }
   @begin_application((id.0, retried.calibration), now, retry_of: id.1)
@@ -131,10 +162,50 @@ pub spec fn State.stands(self, id: ApplicationId) -> Bool {
     and application.progress is :finished(ending)
     and (every outcome in ending.outcomes { outcome is :set | :skipped })
     and @calibrations.row((id.0, application.calibration)) is not none
-    and (application.retry_of is none or @is_every_delay_held(id))
+    and (application.retry_of is none or @has_every_delay_held(id))
     and every need: Need {
       if @takes_over(id, need) { @last_begun.row(need) == id }
     }
+}
+
+// Whether each aligned instrument confirmed this calibration's count and tick to the last
+// application that began with a delay for it, and that one wasn't asked for after this one.
+pub spec fn State.has_every_delay_held(self, id: ApplicationId) -> Bool {
+  application = @applications.row(id) else return false
+  calibration = @calibrations.row((id.0, application.calibration)) else return false
+  every i in 0..calibration.findings().size {
+    if calibration.findings()[i].outcome is :aligned(alignment) {
+      i < calibration.setup.instruments.size
+        and @is_held(
+          turns.endpoint_need(calibration.setup.instruments[i].endpoint),
+          alignment.delay_ticks,
+          calibration.setup.tick_ps,
+          application.sequence,
+        )
+    }
+  }
+}
+
+pub spec fn State.is_held(self, need: Need, ticks: Int, tick_ps: Int, sequence: Int) -> Bool {
+  @last_begun.row(need) is some(last)
+    and @applications.row(last) is some(sender)
+    and sender.sequence <= sequence
+    and @confirmed(last, need, ticks, tick_ps)
+}
+
+// Whether the application itself sent that delay to that endpoint, and shows it as set.
+pub spec fn State.confirmed(self, id: ApplicationId, need: Need, ticks: Int, tick_ps: Int) -> Bool {
+  application = @applications.row(id) else return false
+  calibration = @calibrations.row((id.0, application.calibration)) else return false
+  calibration.setup.tick_ps == tick_ps and any i in 0..application.outcomes().size {
+    application.outcomes()[i] is :set
+      and (application.retry_of is none or @had_failed(id, i))
+      and i < calibration.findings().size
+      and calibration.findings()[i].outcome is :aligned(alignment)
+      and alignment.delay_ticks == ticks
+      and i < calibration.setup.instruments.size
+      and need == turns.endpoint_need(calibration.setup.instruments[i].endpoint)
+  }
 }
 
 // Returns the number of the rig's application that was applied, and that no other has replaced. Its
@@ -162,6 +233,12 @@ fn programmed(delay: Delay, tick_ps: Int) -> Programmed? {
 
 // Returns the delays that an application sent and had confirmed, where no other has begun since.
 fn State.still_held_from(self, id: ApplicationId) -> List<Programmed> {
+  claim every delay: Programmed {
+    result.has(delay)
+      == (@last_begun.row(delay.endpoint) == id
+        and @confirmed(id, delay.endpoint, delay.ticks, delay.tick_ps))
+  }
+
   application = @applications.get(id) else panic("no application is ever removed")
   delays = @delays_to_send(id)
   tick_ps = @calibration_for(id).setup.tick_ps
@@ -177,21 +254,57 @@ fn State.still_held_from(self, id: ApplicationId) -> List<Programmed> {
 // Whether every aligned instrument still holds its delay, from this application or from one that
 // was asked for earlier. A later one ends it for good, even by sending the same delay.
 fn State.is_every_delay_held(self, id: ApplicationId) -> Bool {
-  calibration = @calibration_for(id)
-  wanted = calibration.delays().filter_map(delay => programmed(delay, calibration.setup.tick_ps))
-  senders = Set.of(wanted.filter_map(delay => @last_begun.get(delay.endpoint))).keys()
-  not_later = senders.filter(sender => @sequence_of(sender) <= @sequence_of(id))
-  held = Set.of(not_later.flat_map(sender => @still_held_from(sender)))
-  wanted.all(delay => held.has(delay))
-}
+  claim result == @has_every_delay_held(id)
 
-fn State.sequence_of(self, id: ApplicationId) -> Int {
-  @applications.read(id, row => row.sequence) else panic("no application is ever removed")
+  calibration = @calibration_for(id)
+  application = @applications.get(id) else panic("no application is ever removed")
+
+  // Most come from one sender, so all of a sender's are worked out at once.
+  var held = Set<Programmed>()
+  delays = calibration.delays()
+  for at, delay in delays {
+    invariant every i in 0..at {
+      if delays[i].ticks is some(ticks) {
+        @is_held(
+          turns.endpoint_need(delays[i].endpoint),
+          ticks,
+          calibration.setup.tick_ps,
+          application.sequence,
+        )
+      }
+    }
+
+    invariant every known in held {
+      @is_held(known.endpoint, known.ticks, known.tick_ps, application.sequence)
+    }
+
+    wanted = programmed(delay, calibration.setup.tick_ps) else continue
+    if held.has(wanted) { continue }
+    last = @last_begun.get(wanted.endpoint) else return false
+    sender = @applications.get(last) else panic("no application is ever removed")
+    if sender.sequence > application.sequence { return false }
+    held.extend(@still_held_from(last))
+    if not held.has(wanted) { return false }
+  }
+
+  true
 }
 
 // Ends an application with the outcomes of its `delays_to_send`, or as interrupted if there are
 // none. As with `end_calibration`, it's safe to repeat.
 pub fn State.end_application(edit self, id: ApplicationId, outcomes: List<Outcome>?, now: Moment) {
+  // A retry ends as applied only if every aligned instrument that had failed was set this time.
+  claim if (old @applications).row(id)?.progress == :pending
+      and @applications.row(id) is some(ended)
+      and ended.is_applied()
+      and @calibrations.row((id.0, ended.calibration)) is some(calibration) {
+    outcomes is some(sent) and every i, finding in calibration.findings() {
+      if finding.outcome is :aligned(_) and (old self).had_failed(id, i) {
+        sent.get(i) is some(:set)
+      }
+    }
+  }
+
   var application = @applications.get(id) else panic("no application is ever removed")
   if application.progress is not :pending { return }
   application.progress = match outcomes {
@@ -281,6 +394,19 @@ inline fn application_rules(before: State, after: State, edit tx: Tx) {
 
   kept_outcomes = tx.keeps_rule("just the instruments with no delay are skipped", right_outcomes)
   proved require kept_outcomes
+
+  carried_over = applications.all_changes(before.applications, (id, _, now) => {
+    row = now else return true
+    (some(number), :finished(ending)) = (row.retry_of, row.progress) else return true
+    retried = before.applications.get((id.0, number)) else return false
+    earlier = retried.outcomes()
+    earlier.size == ending.outcomes.size and every i in 0..earlier.size {
+      earlier[i] is :failed(_) or ending.outcomes[i] == earlier[i]
+    }
+  })
+
+  kept_others = tx.keeps_rule("a retry shows those that hadn't failed as they were", carried_over)
+  proved require kept_others
 
   no_gap = applications.all_changes(before.applications, (id, was, _) => {
     was is not none or 1 <= id.1 <= applications.count_under(id.0)
