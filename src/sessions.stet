@@ -111,7 +111,7 @@ fn apply(id: ApplicationId) {
   save((state, _) => state.begin_turn(id))
   outcomes = lab.program(
     database.state().delays_to_send(id),
-    database.state().setup_of(job).tick_ps,
+    database.state().tick_for(id),
     time => stays_pending(job, time),
   ) else return
   now = Clock.now()

@@ -12,6 +12,7 @@ import ./job { Job }
 import ./rig { Rig }
 import ./skew { Probed }
 import ./turns { Need }
+import ./units { Tick }
 
 pub type State {
   pub rigs: store.Table<Text, Rig> = store.Table(),  // by name

@@ -17,6 +17,21 @@ pub fn State.calibration_for(self, id: ApplicationId) -> Calibration {
   @calibrations.get((id.0, application.calibration)) else panic("no calibration is ever removed")
 }
 
+// Looks at that calibration without copying it, since it may have megabytes of readings.
+inline fn State.read_calibration_for<R: Owned>(
+  self,
+  id: ApplicationId,
+  look: fn(Calibration) -> R,
+) -> R {
+  application = @applications.get(id) else panic("no application is ever removed")
+  @calibrations.read((id.0, application.calibration), look)
+    else panic("no calibration is ever removed")
+}
+
+pub fn State.tick_for(self, id: ApplicationId) -> Tick {
+  @read_calibration_for(id, calibration => calibration.setup.tick_ps)
+}
+
 // Returns the application that this one retries, or none if it isn't a retry.
 fn State.retried_by(self, id: ApplicationId) -> Application? {
   number = try @applications.get(id)?.retry_of
@@ -40,7 +55,7 @@ pub fn State.delays_to_send(self, id: ApplicationId) -> List<Delay> {
           }
     }
 
-  delays = @calibration_for(id).delays()
+  delays = @read_calibration_for(id, calibration => calibration.delays())
   retried = @retried_by(id) else return delays
   only_failed(delays, retried.outcomes())
 }
@@ -241,11 +256,12 @@ fn State.still_held_from(self, id: ApplicationId) -> List<Programmed> {
 
   application = @applications.get(id) else panic("no application is ever removed")
   delays = @delays_to_send(id)
-  tick_ps = @calibration_for(id).setup.tick_ps
+  tick_ps = @tick_for(id)
   var held = List<Programmed>()
   for i, outcome in application.outcomes() {
+    if outcome is not :set { continue }
     sent = programmed(delays[i], tick_ps) else continue
-    if outcome is :set and @last_begun.get(sent.endpoint) == id { held.push(sent) }
+    if @last_begun.get(sent.endpoint) == id { held.push(sent) }
   }
 
   held
