@@ -1,6 +1,6 @@
 #!/usr/bin/env python3
 """Calibrates the largest rig with the built programs, once a twin ahead of it is canceled,
-applies its delays, and reads it all back after a crash."""
+applies its delays, reads it all back after a crash, and retries an application that failed."""
 import csv
 import io
 import json
@@ -23,8 +23,13 @@ def start(program, **settings):
     return child
 
 
-def start_server():
-    return start(os.environ["PROGRAM"], INSTRUMENT_ORIGINS=f"http://127.0.0.1:{FAKES_PORT}")
+def start_server(origin=f"http://127.0.0.1:{FAKES_PORT}"):
+    return start(os.environ["PROGRAM"], INSTRUMENT_ORIGINS=origin)
+
+
+def crash(server):
+    server.kill()
+    server.wait()
 
 
 def call(path, method="GET", body=None):
@@ -75,14 +80,17 @@ def check_rules(results):
     assert max(effective) <= aligned[-1]["arrival_ps"]
 
 
-def apply(results):
-    """Applies the calibration, and returns the application's report."""
-    call("/rigs/big/calibrations/1/apply", "POST")
+def run_application(path):
+    """Starts an application, and returns its report once it has ended."""
+    number = json.loads(call(path, "POST"))["number"]
     deadline = time.monotonic() + 60
     while json.loads(call("/rigs/big/applications"))["applications"][0]["status"] == "pending":
         assert time.monotonic() < deadline, "the application didn't end"
         time.sleep(0.05)
-    application = json.loads(call("/rigs/big/applications/1"))
+    return json.loads(call(f"/rigs/big/applications/{number}"))
+
+
+def check_applied(application, results):
     assert application["status"] == "applied"
     assert application["instruments"] == [
         {"name": result["name"], "delay_ticks": result["delay_ticks"], "status": "set"}
@@ -90,15 +98,14 @@ def apply(results):
         else {"name": result["name"], "status": "skipped"}
         for result in results
     ]
-    return application
 
 
-def check_in_force(results):
+def check_in_force(results, application):
     sums = [result["arrival_ps"] + result["delay_ps"] for result in results if "delay_ps" in result]
     assert json.loads(call("/rigs/big/in-force")) == {
         "in_force": True,
         "calibration": 1,
-        "application": 1,
+        "application": application,
         "without_delay": [result["name"] for result in results if "delay_ps" not in result],
         "checked_by": 1,
         "skew_ps": max(sums) - min(sums),
@@ -111,20 +118,31 @@ try:
     server = start_server()
     report = calibrate()
     check_rules(report["instruments"])
-    application = apply(report["instruments"])
+    application = run_application("/rigs/big/calibrations/1/apply")
+    check_applied(application, report["instruments"])
 
-    server.kill()
-    server.wait()
+    crash(server)
     server = start_server()
     assert json.loads(call("/rigs/big/calibrations/1")) == report
     assert json.loads(call("/rigs/twin/calibrations/1"))["status"] == "canceled"
     assert json.loads(call("/rigs/big/applications/1")) == application
-    check_in_force(report["instruments"])
+    check_in_force(report["instruments"], 1)
 
     delays = [str(result.get("delay_ticks", "")) for result in report["instruments"]]
     for path in ["/rigs/big/history.csv", "/rigs/big/calibrations/1/sheet.csv"]:
         assert [row["delay_ticks"] for row in csv.DictReader(io.StringIO(call(path)))] == delays
     assert len(json.loads(call("/rigs/big/comparison?from=1&to=1"))["instruments"]) == INSTRUMENTS
+
+    # Every instrument fails while its origin is off the list.
+    crash(server)
+    server = start_server("http://127.0.0.1:1")
+    failed = run_application("/rigs/big/calibrations/1/apply")
+    assert {result["status"] for result in failed["instruments"]} == {"failed", "skipped"}
+    crash(server)
+    server = start_server()
+    check_applied(run_application("/rigs/big/applications/2/retry"), report["instruments"])
+    check_in_force(report["instruments"], 3)
+    assert json.loads(call("/rigs/big/applications/2")) == failed
 
     server.terminate()
     assert server.wait(timeout=30) == 0, "the server didn't stop cleanly"
