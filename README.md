@@ -55,6 +55,7 @@ There are no accounts, so **anyone who can reach the service can use all of it.*
 | `GET /rigs/:name/calibrations/:number/sheet.csv` | Downloads one that's done |
 | `GET /rigs/:name/history.csv` | Downloads them all, or with `?from=2027-01-01&to=2027-01-31`, those asked for on those days in UTC |
 | `POST /rigs/:name/calibrations/:number/apply` | Starts an *application* in the background, which sends that calibration's delays. It answers 202 with its report |
+| `POST /rigs/:name/applications/:number/retry` | Starts a new application of a failed one's calibration, which sends only to the instruments that failed. It answers 202 with its report |
 | `POST /rigs/:name/applications/:number/cancel` | Ends one that's pending, as for a calibration. Delays that it has sent stay set |
 | `GET /rigs/:name/applications/:number` | Shows one, with what came of each instrument's delay |
 | `GET /rigs/:name/applications` | Lists them, newest first, without instruments |
@@ -81,12 +82,20 @@ The aligned instruments get their delays one at a time, in the calibration's ord
 - `failed`: `fault` is `unreachable`, `bad_reply` or `mismatch`. A mismatch shows the other count in `read_back_ticks`, and isn't tried again. The rest still get their delays, and nothing is undone.
 - `skipped`: it has no delay, and was sent nothing.
 
-A calibration comes into force when its application ends as `applied`. That's over for good once another application begins its turn, if it's of this rig or has a delay for an endpoint that this one set, however that one ends. `in-force` answers `{"in_force": false}` if none is in force or it doesn't fit now, and otherwise:
+A calibration comes into force when its application ends as `applied`. That's over for good once another application begins its turn, if it's of this rig or has a delay to send to an endpoint that this one shows as set, however that one ends. `in-force` answers `{"in_force": false}` if none is in force or it doesn't fit now, and otherwise:
 
     {"in_force": true, "calibration": 1, "application": 1, "without_delay": ["loose"],
      "checked_by": 2, "skew_ps": 50, "within_tick": true}
 
 `checked_by` is the rig's newest done calibration that fits. `skew_ps` is how far apart its arrivals are with the delays in force added, among the instruments that were set, and `within_tick` says whether that's less than a tick. Both are left out if one of those instruments isn't aligned there.
+
+## Retrying
+
+Any application that's `failed` may be retried, even if it's itself a retry. Otherwise the reply is the first that holds of 404, and 409 with `not_failed`, `setup_changed` or `rig_busy`.
+
+A retry sends their delays to the instruments that failed in that application, and shows what came of each this time. Those that were `set` or `skipped` are shown as they were there, and are sent nothing. Its report and its entry in the list have `retry_of`, the number of the application retried. In all else it's an application like any other.
+
+**A retry can end as `applied` and leave nothing in force.** That happens if an instrument that it left alone no longer has a confirmed delay from this calibration, as when another application has changed it meanwhile. So look at `in-force` afterwards, and if there's none, apply the calibration again.
 
 ## What an instrument has to do
 
@@ -129,19 +138,20 @@ These are about calls that return, and assume that Stet's libraries work as they
 - A rig has at most one calibration pending, and neither a calibration nor an application starts while it has either pending.
 - No calibration starts if the check for repeated endpoints finds one. That check is only tested.
 - An application starts as pending, for a calibration that has a delay, and passes the checks that it fits and has no repeated endpoint. Those checks are only tested.
-- No application is removed, its calibration and the time of its request never change, and once it has ended nothing in it does. A rig's next application number is never one that's in use.
+- No application is removed, its calibration, its `retry_of` and the time of its request never change, and once it has ended nothing in it does. A rig's next application number is never one that's in use.
 - One that's saved as applied or failed has an outcome for each instrument, and just those with no delay are skipped.
+- A retry is of a failed application, and has that one's calibration. If it's saved as applied or failed, the instruments that hadn't failed have the outcomes that they had there.
 
-The step that adds a calibration is also proved to refuse only a rig that's missing, is busy or has a repeated endpoint, and the one that adds an application to refuse only for the reasons above or a repeated endpoint. The steps that cancel either are proved to leave it canceled, and to refuse just one that's missing or has ended in another way. Rows that an earlier version saved aren't checked again.
+The step that adds a calibration is also proved to refuse only a rig that's missing, is busy or has a repeated endpoint, and the one that adds an application to refuse only for the reasons above or a repeated endpoint. So is the one that adds a retry. The steps that cancel either are proved to leave it canceled, and to refuse just one that's missing or has ended in another way. Rows that an earlier version saved aren't checked again.
 
 **What's shown** (src/report.stet). The report of a calibration that was saved in that way has each instrument once, with its own name, endpoint and readings. The statuses, arrivals and delays in it keep the rules above, and `largest_delay_ps` is the largest of those delays. A calibration that isn't done shows no instruments. The proof stops at the report's fields, before they're written as JSON or CSV or compared.
 
 **What's in force** (src/in_force.stet, src/state_applications.stet).
 
-- A calibration is shown as in force exactly when it passes the check that it fits, no instrument failed in its application, and no other application's turn has since been recorded for its rig or for an endpoint that it set.
-- Recording a pending application's turn takes over its rig and each endpoint that it has a delay for, and nothing else. An application that has ended takes nothing over, and never gets anything back.
+- A calibration is shown as in force exactly when it passes the check that it fits, no instrument failed in its application, and no other application's turn has since been recorded for its rig or for an endpoint that it sent to. For a retry, there's one more condition. The last application whose turn was recorded for each aligned instrument has to have set it to the same count and tick, and not have been asked for after the retry.
+- Recording a pending application's turn takes over its rig and each endpoint that it has a delay to send to, and nothing else. An application that has ended takes nothing over, and never gets back what was taken from it.
 
-That the turn is saved before anything is sent, and that two spellings count as one endpoint, are only tested.
+That the turn is saved before anything is sent, and that two spellings count as one endpoint, are only tested. So is that a retry which is out of force stays out, since that relies on turns being taken in order.
 
 **Taking turns** (src/turns.stet). The line has each calibration and application that's waiting or running, with the rig and endpoints that it needs. For any such line:
 
@@ -154,13 +164,14 @@ Working out what each needs, keeping the line in step with what's saved, and sen
 
 **Probing** (src/probe.stet). A session that finishes has an entry for each instrument, with every reading or else a fault. A pulse or a delay is handed to the HTTP client with the operator's list of origins, and with redirects turned off.
 
-**Sending delays** (src/probe.stet, src/calibration.stet). A calibration's list of delays pairs each instrument's endpoint with its own delay. Given such a list, a session sends an endpoint only a delay that's listed for it, and reports an instrument as set only if the count that it read from the reply is the one sent. That a session is given its application's list and tick is only tested.
+**Sending delays** (src/probe.stet, src/state_applications.stet). An application's list of delays pairs each instrument's endpoint with its own delay from the calibration, and a retry's has a delay just for those that had failed. Given such a list, a session sends an endpoint only a delay that's listed for it, and reports an instrument as set only if the count that it read from the reply is the one sent. A retry is saved as applied only if every aligned instrument that had failed is reported as set. That a session is given its application's list and tick, and that what it reports is what's handed in to be saved, are only tested.
 
 ## What's only tested or checked at run time
 
 - **Tested:**
   - That an instrument which answers gets its readings, that they're what it sent, and that they're saved. The proofs alone would let every instrument be unmeasured, or every calibration be interrupted.
-  - That every aligned instrument is sent its delay, in order, and which fault a failed one gets.
+  - That every aligned instrument is sent its delay, or in a retry every one that had failed, in order, and which fault a failed one gets.
+  - That the report of an application is the same, byte for byte, after it's retried.
   - `checked_by`, `skew_ps`, `within_tick` and `without_delay`, against a plain model.
   - Which replies get a pulse or a delay tried again, how often, and after what wait.
   - That an endpoint which is accepted gets its pulses, and that a session leaves no connection open.
