@@ -136,22 +136,31 @@ These are about calls that return, and assume that Stet's libraries work as they
 - A calibration starts as pending, with its rig's setup at that time. Its setup and the time of its request never change, and once it has ended nothing in it does.
 - No rig or calibration is removed, and a rig's next number is never one that's in use.
 - A rig has at most one calibration pending, and neither a calibration nor an application starts while it has either pending.
-- No calibration starts if the check for repeated endpoints finds one. That check is only tested.
-- An application starts as pending, for a calibration that has a delay, and passes the checks that it fits and has no repeated endpoint. Those checks are only tested.
-- No application is removed, its calibration, its `retry_of` and the time of its request never change, and once it has ended nothing in it does. A rig's next application number is never one that's in use.
-- One that's saved as applied or failed has an outcome for each instrument, and just those with no delay are skipped.
+- No calibration or application starts if it lists one endpoint twice.
+- An application starts as pending, for a calibration that has a delay and fits the rig.
+- No application is removed, and a rig's next application number is never one that's in use.
+- An application's calibration, `retry_of` and time of request never change, and once it has ended nothing in it does.
+- An application that's saved as applied or failed has an outcome for each instrument, and just those with no delay are skipped.
 - A retry is of a failed application, and has that one's calibration. If it's saved as applied or failed, the instruments that hadn't failed have the outcomes that they had there.
 
-The step that adds a calibration is also proved to refuse only a rig that's missing, is busy or has a repeated endpoint, and the one that adds an application to refuse only for the reasons above or a repeated endpoint. So is the one that adds a retry. The steps that cancel either are proved to leave it canceled, and to refuse just one that's missing or has ended in another way. Rows that an earlier version saved aren't checked again.
+Nothing is refused without a reason:
 
-**What's shown** (src/report.stet). The report of a calibration that was saved in that way has each instrument once, with its own name, endpoint and readings. The statuses, arrivals and delays in it keep the rules above, and `largest_delay_ps` is the largest of those delays. A calibration that isn't done shows no instruments. The proof stops at the report's fields, before they're written as JSON or CSV or compared.
+- A calibration is refused only if its rig is missing, is busy or lists an endpoint twice.
+- An application or a retry is refused only for a reason under "Applying delays" or "Retrying", or for an endpoint that's listed twice.
+- A cancel is refused only if there's nothing with that number, or it has ended in another way. Otherwise it's left canceled.
+
+These rules, and those for what's in force, rely on four things that are only tested: whether a calibration fits, whether two spellings are one endpoint, finding what a rig has pending, and keeping requests in the order that they were made. Rows that an earlier version saved aren't checked again.
+
+**What's shown** (src/report.stet). The report of a calibration that was saved in that way has each instrument once, with its own name, endpoint and readings. The statuses, arrivals and delays in it keep the rules above, and `largest_delay_ps` is the largest of those delays. A calibration that isn't done shows no instruments. The proof stops at the report's fields, before they're written as JSON or CSV or compared. An application's report, including its `status`, is only tested.
 
 **What's in force** (src/in_force.stet, src/state_applications.stet).
 
-- A calibration is shown as in force exactly when it passes the check that it fits, no instrument failed in its application, and no other application's turn has since been recorded for its rig or for an endpoint that it sent to. For a retry, there's one more condition. The last application whose turn was recorded for each aligned instrument has to have set it to the same count and tick, and not have been asked for after the retry.
-- Recording a pending application's turn takes over its rig and each endpoint that it has a delay to send to, and nothing else. An application that has ended takes nothing over, and never gets back what was taken from it.
+- When an application's turn is recorded, it takes over its rig and each endpoint that it has a delay to send to, and nothing else.
+- An application that has ended takes nothing over, and never gets back what was taken from it.
+- A calibration is shown as in force exactly when it fits, its application is saved as applied, and nothing has been taken from that application.
+- A retry has to meet one more condition, for each aligned instrument. The last application to take that instrument over set it to the same count and tick, and wasn't asked for after the retry.
 
-That the turn is saved before anything is sent, and that two spellings count as one endpoint, are only tested. So is that a retry which is out of force stays out, since that relies on turns being taken in order.
+It's only tested that the turn is recorded before anything is sent, and that a retry which is out of force stays out.
 
 **Taking turns** (src/turns.stet). The line has each calibration and application that's waiting or running, with the rig and endpoints that it needs. For any such line:
 
@@ -164,7 +173,14 @@ Working out what each needs, keeping the line in step with what's saved, and sen
 
 **Probing** (src/probe.stet). A session that finishes has an entry for each instrument, with every reading or else a fault. A pulse or a delay is handed to the HTTP client with the operator's list of origins, and with redirects turned off.
 
-**Sending delays** (src/probe.stet, src/state_applications.stet). An application's list of delays pairs each instrument's endpoint with its own delay from the calibration, and a retry's has a delay just for those that had failed. Given such a list, a session sends an endpoint only a delay that's listed for it, and reports an instrument as set only if the count that it read from the reply is the one sent. A retry is saved as applied only if every aligned instrument that had failed is reported as set. That a session is given its application's list and tick, and that what it reports is what's handed in to be saved, are only tested.
+**Sending delays** (src/probe.stet, src/state_applications.stet).
+
+- An application's list of delays pairs each instrument's endpoint with its own delay from the calibration. A retry's list has a delay just for those that had failed.
+- A session asks for an endpoint to be sent only the delay that its list has for it.
+- A session counts an instrument as set only if the count that it read back is that delay.
+- A retry is saved as applied only if the outcomes that are handed in show every instrument that had failed as set.
+
+The steps between those are only tested: giving the session its list and tick, putting the delay in the request, reading the count from the reply, and saving the outcomes that the session found. So **it's tested, and not proved, that `applied` means every aligned instrument confirmed its delay.**
 
 ## What's only tested or checked at run time
 
