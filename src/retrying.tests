@@ -289,3 +289,76 @@ test "a later delay for any of its instruments ends a retry's calibration, even 
     expect shown() == nothing
   })
 }
+
+test "an old failure can't be retried once another calibration has been applied" {
+  with_failed(["scope"], () => {
+    Peers.readings["pulser"] = [5500]
+    _ = calibrate("a")
+    _ = apply("a", 2)
+    lined_up = `{"in_force":true,"calibration":2,"application":2,"without_delay":["loose"],"checked_by":2,"skew_ps":0,"within_tick":true}`
+    expect shown() == lined_up
+
+    refusal = request_retry("a", 1)
+    expect refusal.status() == 409 and refusal.text_at("error") == "outdated"
+    expect refusal.text_at("message")
+      == "counter no longer holds its delay, so apply a calibration instead"
+    wait(1s)
+    expect Peers.delays_sent() == "scope=13 counter=8 pulser=0" and shown() == lined_up
+
+    define_a(tick_ps: 50)
+    expect is_refused(request_retry("a", 1), "setup_changed")
+    define_a()
+    _ = request("a")
+    expect is_refused(request_retry("a", 1), "rig_busy")
+    _ = wait_until_ended("a", 3)
+    Peers.delays = []
+    expect apply("a", 1).int_at("number") == 3
+    expect Peers.delays_sent() == "scope=9 counter=4 pulser=0"
+  })
+}
+
+// Has a retry of application 1 accepted, behind an application of the rig "b" that's itself
+// waiting. That rig has the scope, the counter and an instrument of its own, which arrives at this
+// time.
+fn retry_behind_b(own_ps: Int) {
+  Peers.readings["own"] = [own_ps]
+  calibrate_b(["own", "scope", "counter"])
+  define("c", ["own"], probes: 20)
+  _ = request("c")
+  expect request_apply("b", 1).status() == 202
+  accepted = request_retry("a", 1)
+  expect accepted.status() == 202 and accepted.int_at("number") == 2
+}
+
+test "a retry that's outdated by its turn sends nothing, and takes nothing out of force" {
+  with_failed(["scope"], () => {
+    retry_behind_b(6000)
+    ended = wait_for_application("a", 2)
+    expect Peers.delays_sent() == "own=0 scope=18 counter=13"
+    expect ended.text_at("status") == "outdated" and ended.int_at("retry_of") == 1
+    expect ended.int_at("instruments.size") == 0 and not ended.contains("finished_at")
+    listed = anonymous().get("/rigs/a/applications")
+    expect listed.text_at("applications.0.status") == "outdated"
+    expect listed.int_at("applications.0.retry_of") == 1
+
+    if each(true, false) {
+      kill()
+      start([])
+    }
+
+    expect fetch_in_force("b").int_at("application") == 1 and shown() == nothing
+    expect is_refused(request_retry("a", 2), "not_failed")
+    expect is_refused(cancel_application("a", 2), "not_pending")
+    expect fetch_application("a", 2).body == ended.body
+    expect calibrate("a").text_at("status") == "done" and Peers.delays.size == 3
+  })
+}
+
+test "a retry goes ahead if what was applied while it waited left the same delays" {
+  with_failed(["scope"], () => {
+    retry_behind_b(5150)
+    expect wait_for_application("a", 2).text_at("status") == "applied"
+    expect Peers.delays_sent() == "own=0 scope=9 counter=4 scope=9"
+    expect shown() == in_force_by(2) and shown("b") == nothing
+  })
+}
