@@ -223,3 +223,59 @@ test "whatever fails, a retry ends, sends only to the one that failed, and leave
     expect fetch_application("a", 1).body == first
   })
 }
+
+// `fail_at` applies the rig's calibration, and has the instrument at that position fail. `retry` is
+// of the rig's application with that number.
+type Attempt = apply | fail_at(Position) | retry(EarlyNumber)
+type Position = Int where 0 <= it <= 1
+type EarlyNumber = Int where 1 <= it <= 2
+data Attempted { rig: Rig, attempt: Attempt, pause_ms: PauseMs }
+type Attempts = List<Attempted> where 4 <= it.size <= 10
+
+// Checks that each instrument shown as set had that delay when the application ended. Returns how
+// many delays its report accounts for.
+fn check_report(job: Accepted) -> Int {
+  ended = anonymous().get(job.path)
+  expect ended.text_at("status") is "applied" | "failed" | "outdated"
+  if ended.text_at("status") == "outdated" { return 0 }
+  finished_at = time.parse(ended.text_at("finished_at")) else panic("it's a time")
+  for i, (name, ticks) in job.rig.delays {
+    if ended.text_at("instruments.{i}.status") != "set" { continue }
+    last = Peers.delays.last_where(sent => sent.name == name and sent.at < finished_at)
+      else panic("it was never sent one")
+    expect (last.ticks, last.tick_ps) == (ticks, job.rig.tick_ps)
+  }
+
+  if not ended.contains("retry_of") { return job.rig.delays.size }
+  fetch_application(job.rig.name, ended.int_at("retry_of")).body.count(`"fault"`)
+}
+
+test "however retries overlap, what's shown as set was in the instrument, and no more was sent" (
+  attempts: Attempts,
+) {
+  with_server(() => {
+    set_up(Rig.all)
+    for rig in [Rig.a, Rig.b, Rig.c] { fail_one(rig, 0) }
+    var accepted = List<Accepted>()
+    earlier = Peers.delays.size
+    for step in attempts {
+      if step.attempt is :fail_at(at) and step.rig.delays.get(at) is some((name, _)) {
+        Peers.delay_replies[name] = [FakeResponse { status: 500, delay_ms: answer_time.ms() }]
+      }
+
+      reply = match step.attempt {
+        :apply | :fail_at(_) => request_apply(step.rig.name, 1)
+        :retry(number) => request_retry(step.rig.name, number)
+      }
+
+      if reply.status() == 202 {
+        accepted.push(Accepted { rig: step.rig, path: reply.header("location") })
+      }
+
+      wait(Duration.from_ms(step.pause_ms))
+    }
+
+    wait(10s)
+    expect accepted.map(job => check_report(job)).sum() == Peers.delays.size - earlier
+  })
+}

@@ -113,7 +113,8 @@ pub fn State.begin_retry(edit self, id: ApplicationId, now: Moment) -> Int {
     == ((old @applications).row(id) is some(was)
       and was.progress is :finished(ending)
       and (any outcome in ending.outcomes { outcome is :failed(_) })
-      and (old self).may_apply((id.0, was.calibration)))
+      and (old self).may_apply((id.0, was.calibration))
+      and not (old self).has_lost_any(id))
   claim if succeeds {
     (old @applications).row(id) is some(was)
       and @applications.row((id.0, result)) is some(added)
@@ -125,6 +126,32 @@ pub fn State.begin_retry(edit self, id: ApplicationId, now: Moment) -> Int {
   retried = @applications.get(id) else fail Refusal.no_such_application
   if not retried.is_failed() { fail Refusal.not_failed }
   @begin_application((id.0, retried.calibration), now, retry_of: id.1)
+}
+
+// Whether the instrument at that position is shown as set in the application, and no longer holds
+// that delay.
+pub spec fn State.has_lost(self, id: ApplicationId, at: Int) -> Bool {
+  application = @applications.row(id) else return false
+  calibration = @calibrations.row((id.0, application.calibration)) else return false
+  application.outcomes().get(at) is some(:set)
+    and 0 <= at < calibration.findings().size
+    and at < calibration.setup.instruments.size
+    and calibration.findings()[at].outcome is :aligned(alignment)
+    and not @holds(
+      turns.endpoint_need(calibration.setup.instruments[at].endpoint),
+      alignment.delay_ticks,
+      calibration.setup.tick_ps,
+    )
+}
+
+pub spec fn State.has_lost_any(self, id: ApplicationId) -> Bool {
+  @applications.row(id) is some(application)
+    and any at in 0..application.outcomes().size { @has_lost(id, at) }
+}
+
+// Whether this is a retry that would carry over a delay which is no longer held.
+pub spec fn State.is_outdated(self, id: ApplicationId) -> Bool {
+  @applications.row(id)?.retry_of is some(number) and @has_lost_any((id.0, number))
 }
 
 // Returns what an application takes over: its rig, and each endpoint that it has a delay to send
@@ -157,6 +184,9 @@ pub spec fn State.had_failed(self, id: ApplicationId, at: Int) -> Bool {
 // Records that an application's turn has begun, which takes any that it replaces out of force. This
 // has to be saved before it sends anything. Does nothing if it has ended, and is safe to repeat.
 pub fn State.begin_turn(edit self, id: ApplicationId) {
+  // It goes ahead unless it's outdated.
+  claim (@applications.row(id)?.progress == :pending)
+    == ((old @applications).row(id)?.progress == :pending and not (old self).is_outdated(id))
   claim every need: Need {
     if @applications.row(id)?.progress == :pending and @takes_over(id, need) {
       @last_begun.row(need) == id
@@ -199,6 +229,11 @@ pub spec fn State.has_every_delay_held(self, id: ApplicationId) -> Bool {
         )
     }
   }
+}
+
+// Whether the last application to begin with a delay for that endpoint shows it as set to this one.
+pub spec fn State.holds(self, need: Need, ticks: Int, tick_ps: Int) -> Bool {
+  @last_begun.row(need) is some(last) and @confirmed(last, need, ticks, tick_ps)
 }
 
 pub spec fn State.is_held(self, need: Need, ticks: Int, tick_ps: Int, sequence: Int) -> Bool {
