@@ -1,7 +1,7 @@
 # Notes
 
 ## Open questions
-- **Should a retry be refused once an instrument that it leaves alone has been sent another delay?** The ticket says that a retry which ends `applied` brings its calibration into force, and sends nothing to those that were `set`. If another application has changed one of those, that would break rule 9. So such a retry runs and ends as the ticket says, but its calibration doesn't come into force until it's applied again. Like any application, it still ends what was in force on its rig.
+None.
 
 ## Rules that must always hold
 1. Every delay is a whole number of ticks, and none is negative.
@@ -17,6 +17,7 @@
 11. An application that has ended never changes or disappears. A rig's applications are numbered from 1 with no gap, apart from its calibrations.
 12. A retry that ends `applied` has had its delay confirmed by every instrument that had failed.
 13. Retrying an application never changes its report.
+14. A retry that would carry over a delay which is no longer held sends nothing.
 
 ## Other rules
 - Instruments speak the probe protocol in README.md, through an adapter if they need one. There are no accounts.
@@ -41,11 +42,12 @@
 - An application takes its turn with every endpoint of its calibration, even those that it skips. It sends to them as the calibration spelled them, even if the rig has been defined again since the request.
 - An application's turn begins once that has been saved, and it sends nothing before then. So while the disk is full, it waits, and what was in force stays so.
 - A retry takes its turn with every endpoint of its calibration too, but takes another rig's calibration out of force only through those that it sends to.
-- A retry brings its calibration into force only if each `set` instrument that it leaves alone still holds its delay. That means that the last application to begin its turn with a delay for it, of any rig, shows it as `set` with the same count and tick. One that was canceled or interrupted in its turn shows none as `set`.
+- An application that's still in its turn, or was canceled or interrupted in it, shows no instrument as `set`. So it makes a retry outdated even if it had the same delay to send.
+- An outdated retry that an earlier version ran keeps its report, and isn't in force.
 - A calibration that lists one endpoint under two names, which only an early version could save, can't be applied. It gets 409 (`repeated_endpoint`), after the other refusals.
 - A calibration fits even if the rig's tolerance, its probes or the spelling of an endpoint has changed. One that's in force is hidden while it doesn't fit, and is shown again when it does.
 - A whole number that an instrument reads back is a mismatch however large it is, and even if it's negative. A fraction is a `bad_reply`.
-- An application that's pending, canceled or interrupted has an empty list of `instruments`, even if it had set some.
+- An application that's pending, canceled, interrupted or outdated has an empty list of `instruments`, even if it had set some.
 - A rig's name is 1 to 64 ASCII letters, digits, `-` or `_`. An instrument's name is up to 100 bytes and its endpoint up to 500, and neither may be written twice in one rig.
 - An endpoint is refused if the HTTP client wouldn't send to it, as when its path has `..` or `%00`. In a rig that was saved with one, that instrument is `unreachable`.
 - Endpoints are compared by URL alone, so `localhost` and `127.0.0.1` pass as different instruments. List each machine under one name in `INSTRUMENT_ORIGINS`.

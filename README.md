@@ -76,7 +76,7 @@ A calibration's `status` is `pending`, `done`, `canceled` or, if the service sto
 
 A calibration *fits* while the rig has the same tick, and the same names at the same endpoints, in any order. Any that fits may be applied, however old. Otherwise the reply is the first that holds of 404, and 409 with `not_done`, `no_delays` (nothing is aligned), `setup_changed` or `rig_busy`.
 
-The aligned instruments get their delays one at a time, in the calibration's order. An application's `status` is `pending`, and then `applied` if no instrument failed, or else `failed`. It may be `canceled` or `interrupted` instead. Once it's applied or failed, each instrument has a `status` too:
+The aligned instruments get their delays one at a time, in the calibration's order. An application's `status` is `pending`, and then `applied` if no instrument failed, or else `failed`. It may be `canceled` or `interrupted` instead, and a retry may be `outdated`. Once it's applied or failed, each instrument has a `status` too:
 
 - `set`: it answered with the count that it was sent.
 - `failed`: `fault` is `unreachable`, `bad_reply` or `mismatch`. A mismatch shows the other count in `read_back_ticks`, and isn't tried again. The rest still get their delays, and nothing is undone.
@@ -91,11 +91,13 @@ A calibration comes into force when its application ends as `applied`. That's ov
 
 ## Retrying
 
-Any application that's `failed` may be retried, even if it's itself a retry. Otherwise the reply is the first that holds of 404, and 409 with `not_failed`, `setup_changed` or `rig_busy`.
+Any application that's `failed` may be retried, even if it's itself a retry. Otherwise the reply is the first that holds of 404, and 409 with `not_failed`, `setup_changed`, `rig_busy` or `outdated`.
 
 A retry sends their delays to the instruments that failed in that application, and shows what came of each this time. Those that were `set` or `skipped` are shown as they were there, and are sent nothing. Its report and its entry in the list have `retry_of`, the number of the application retried. In all else it's an application like any other.
 
-**A retry can end as `applied` and leave nothing in force.** That happens if an instrument that it left alone no longer has a confirmed delay from this calibration, as when another application has changed it meanwhile. So look at `in-force` afterwards, and if there's none, apply the calibration again.
+A retry is *outdated* if an instrument that it would carry over as `set` no longer holds that delay. An instrument holds it if the last application to begin its turn with a delay for it, of any rig, shows it as `set` with the same count and tick. The 409 names the first that doesn't, and the cure is to apply a calibration.
+
+A retry that's accepted, but is outdated when its turn comes, ends with the status `outdated`. It sends nothing and takes nothing out of force, and is otherwise like an interrupted one.
 
 ## What an instrument has to do
 
@@ -141,7 +143,7 @@ These are about calls that return, and assume that Stet's libraries work as they
 - No application is removed, and a rig's next application number is never one that's in use.
 - An application's calibration, `retry_of` and time of request never change, and once it has ended nothing in it does.
 - An application that's saved as applied or failed has an outcome for each instrument, and just those with no delay are skipped.
-- A retry is of a failed application, and has that one's calibration. If it's saved as applied or failed, the instruments that hadn't failed have the outcomes that they had there.
+- A retry is of a failed application, and has that one's calibration. A request for one that's outdated is refused. If it's saved as applied or failed, the instruments that hadn't failed have the outcomes that they had there.
 
 Nothing is refused without a reason:
 
@@ -156,11 +158,12 @@ These rules, and those for what's in force, rely on four things that are only te
 **What's in force** (src/in_force.stet, src/state_applications.stet).
 
 - When an application's turn is recorded, it takes over its rig and each endpoint that it has a delay to send to, and nothing else.
+- A pending application goes ahead at its turn exactly when it isn't an outdated retry. One that's outdated ends there, and takes nothing over.
 - An application that has ended takes nothing over, and never gets back what was taken from it.
 - A calibration is shown as in force exactly when it fits, its application is saved as applied, and nothing has been taken from that application.
 - A retry has to meet one more condition, for each aligned instrument. The last application to take that instrument over set it to the same count and tick, and wasn't asked for after the retry.
 
-It's only tested that the turn is recorded before anything is sent, and that a retry which is out of force stays out.
+It's only tested that the turn is recorded before anything is sent, that an application which has ended by then sends nothing, and that a retry which is out of force stays out.
 
 **Taking turns** (src/turns.stet). The line has each calibration and application that's waiting or running, with the rig and endpoints that it needs. For any such line:
 
@@ -187,7 +190,7 @@ The steps between those are only tested: giving the session its list and tick, p
 - **Tested:**
   - That an instrument which answers gets its readings, that they're what it sent, and that they're saved. The proofs alone would let every instrument be unmeasured, or every calibration be interrupted.
   - That every aligned instrument is sent its delay, or in a retry every one that had failed, in order, and which fault a failed one gets.
-  - That the report of an application is the same, byte for byte, after it's retried.
+  - That the report of an application is the same, byte for byte, after it's retried, and which instrument an `outdated` refusal names.
   - `checked_by`, `skew_ps`, `within_tick` and `without_delay`, against a plain model.
   - Which replies get a pulse or a delay tried again, how often, and after what wait.
   - That an endpoint which is accepted gets its pulses, and that a session leaves no connection open.

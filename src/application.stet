@@ -16,7 +16,7 @@ pub type Outcome = set | failed(Fault) | skipped
 // The outcomes are in the order of the calibration's instruments.
 pub data Ending { finished_at: Moment, outcomes: List<Outcome> }
 
-pub type Progress = pending | finished(Ending) | interrupted | canceled
+pub type Progress = pending | finished(Ending) | interrupted | canceled | outdated
 
 // `calibration` is the number of one of the same rig's, and `sequence` is as it is there. In a
 // retry, `retry_of` is the number of the rig's application that it retries.
@@ -44,6 +44,14 @@ pub fn Application.is_failed(self) -> Bool { @outcomes().any(outcome => outcome 
 pub fn only_failed(delays: [Delay], earlier: [Outcome]) -> List<Delay> {
   List.filled_by(delays.size, i => {
     Delay { ..delays[i], ticks: if earlier[i] is :failed(_) { delays[i].ticks } else { none } }
+  })
+}
+
+// Returns the delays that a retry carries over, given the outcomes of the application that it
+// retries.
+pub fn only_set(delays: [Delay], earlier: [Outcome]) -> List<Delay> {
+  List.filled_by(earlier.size, i => {
+    Delay { ..delays[i], ticks: if earlier[i] is :set { delays[i].ticks } else { none } }
   })
 }
 

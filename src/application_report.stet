@@ -4,7 +4,7 @@ import json { Json }
 import ./application { Application, ApplicationId, Delay, Outcome }
 import ./calibration { Calibration }
 
-pub type Status = pending | applied | failed | interrupted | canceled
+pub type Status = pending | applied | failed | interrupted | canceled | outdated
 
 pub data Summary is Json {
   rig: Text,
@@ -60,6 +60,7 @@ pub fn summary(id: ApplicationId, application: Application) -> Summary {
       :finished(_) => if application.is_applied() { :applied } else { :failed }
       :interrupted => :interrupted
       :canceled => :canceled
+      :outdated => :outdated
     },
     requested_at: application.requested_at,
     finished_at: if application.progress is :finished(ending) { ending.finished_at } else { none },

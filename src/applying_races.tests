@@ -5,7 +5,7 @@ import time
 import server/scenarios { FakeResponse, Peers, anonymous, power_loss, start, wait }
 import ./bench {
   answer_time, apply, calibrate, cancel, cancel_application, define, delay_bench, fetch,
-  fetch_application, fetch_in_force, request, request_apply, request_retry, retry,
+  fetch_application, fetch_in_force, is_refused, request, request_apply, request_retry, retry,
   wait_for_application, with_server,
 }
 
@@ -176,24 +176,29 @@ test "when retries race with another rig's application, what's in force is what 
     set_up([:a, :b, :c])
     fail_one(:b, in_b)
     fail_one(:a, in_a)
-    simulate(only: [], () => {
-      _ = tasks.all(
+    earlier = Peers.delays.size
+    (of_a, of_b, of_c) = simulate(
+      only: [],
+      () => tasks.all(
         () => request_retry("a", 1),
         () => request_retry("b", 1),
         () => request_apply("c", 1),
-      )
-    })
+      ),
+    )
 
     for _ in 0..10 {
       for rig in [Rig.a, Rig.b, Rig.c] { check_in_force(rig) }
       wait(answer_time)
     }
 
-    for rig in ["a", "b"] {
-      expect fetch_application(rig, 2).text_at("status") == "applied"
+    var sent = check_report(Accepted { rig: :c, path: of_c.header("location") })
+    for (rig, reply) in [(Rig.a, of_a), (Rig.b, of_b)] {
+      if is_refused(reply, "outdated") { continue }
+      expect not fetch_application(rig.name, 2).contains("failed")
+      sent += check_report(Accepted { rig, path: reply.header("location") })
     }
 
-    expect Peers.delays.size == 8
+    expect Peers.delays.size == earlier + sent
     check_each_got_its_own()
     check_none_had_two_in_hand()
   })

@@ -108,8 +108,18 @@ fn Model.retry(edit self, rig: RigName, back: Back, faulty: [Device]) {
 
   make_faulty(faulty)
   reply = request_retry(rig.name, retried.application)
-  if not @rigs[rig].calibrations[retried.calibration - 1].wiring.fits(@rigs[rig].wiring) {
+  measured = copy @rigs[rig].calibrations[retried.calibration - 1]
+  if not measured.wiring.fits(@rigs[rig].wiring) {
     expect reply.contains("setup_changed")
+    return
+  }
+
+  for name in measured.arrivals.keys() {
+    if retried.names.has(name) or @held[name] == (measured.ticks(name), measured.wiring.tick_ps) {
+      continue
+    }
+
+    expect reply.text_at("error") == "outdated" and reply.text_at("message").starts_with(name)
     return
   }
 
@@ -137,9 +147,7 @@ fn Model.send(edit self, rig: RigName, calibration: Int, names: [Text], faulty: 
 
   if not failed.is_empty() {
     @rigs[rig].failures.push(Failure { application, calibration, names: failed })
-  } else if measured.arrivals.all(
-    (name, _) => @held[name] == (measured.ticks(name), measured.wiring.tick_ps)
-  ) {
+  } else {
     @rigs[rig].standing = Standing { calibration, application, measured }
   }
 

@@ -12,6 +12,7 @@ import ./application_routes
 import ./calibration_routes
 import ./job { Job }
 import ./probe { Lab }
+import ./refusals
 import ./rig_routes
 import ./sessions
 import ./state { database }
@@ -42,7 +43,7 @@ pub fn main() {
         port,
         http_config,
         auth.no_sign_in,
-        http.coded_errors,
+        refusals.respond,
         router => add_routes(edit router, leftovers),
         store: database.upkeep(),
       )

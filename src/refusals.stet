@@ -1,5 +1,7 @@
 // What a caller is told when the stored data rules a request out.
 import error
+import json { Json }
+import server/http
 import ./state { Refusal }
 
 pub fn explain(refusal: Refusal) -> error.Error {
@@ -19,5 +21,22 @@ pub fn explain(refusal: Refusal) -> error.Error {
       "two of the rig's endpoints reach the same place, so define it again",
       code: "repeated_endpoint",
     )
+    :outdated(name) => error.with_sentence(
+      error.conflict(code: "outdated"),
+      `{name} no longer holds its delay, so apply a calibration instead`,
+      [("name", name)],
+    )
   }
+}
+
+data Refused is Json { error: Text, message: Text }
+
+// Makes the response for any failure. An error's own message can't hold an instrument's name.
+pub fn respond(request: http.Request, failure: error.Error) -> http.Response {
+  if failure.client_code() == "outdated" and failure.sentence() is some((sentence, [(_, name)])) {
+    message = sentence.replace(`{name}`, name)
+    return http.json(409, json.encode(Refused { error: "outdated", message }))
+  }
+
+  http.coded_errors(request, failure)
 }

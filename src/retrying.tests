@@ -202,7 +202,7 @@ fn apply_b(names: [Str], tick_ps: Int = 100) {
 }
 
 test "a retry ends another rig's calibration only if it sends to one of its instruments" {
-  common = each("scope", "counter")
+  common = each("scope", "pulser")
   with_failed(["scope"], () => {
     apply_b([common])
     before = shown("b")
@@ -211,9 +211,21 @@ test "a retry ends another rig's calibration only if it sends to one of its inst
   })
 }
 
-test "a retry brings nothing into force if an instrument that it leaves alone was changed" {
+// Retries an application, which has to be refused because of that instrument, and send nothing.
+fn expect_outdated(number: Int, name: Str) {
+  sent = Peers.delays.size
+  refusal = request_retry("a", number)
+  expect refusal.status() == 409 and refusal.text_at("error") == "outdated"
+  expect refusal.text_at("message")
+    == "{name} no longer holds its delay, so apply a calibration instead"
+  wait(1s)
+  expect Peers.delays.size == sent
+}
+
+test "a retry is refused if an instrument that it leaves alone was changed" {
+  change = each(0..4)
   with_failed(["scope"], () => {
-    match each(0..4) {
+    match change {
       0 => apply_b(["counter"])              // another count
       1 => apply_b(["pulser"], tick_ps: 50)  // the same count of another tick
       2 => {
@@ -227,36 +239,51 @@ test "a retry brings nothing into force if an instrument that it leaves alone wa
       }
     }
 
-    Peers.delays = []
-    expect retry("a", 1).text_at("status") == "applied" and Peers.delays_sent() == "scope=9"
-    expect shown() == nothing
+    before = shown()
+    expect_outdated(1, if change == 1 { "pulser" } else { "counter" })
+    expect shown() == before
     _ = apply("a", 1)
     expect fetch_in_force("a").int_at("calibration") == 1
   })
 }
 
-test "nor if that happens while it waits, or in an application that's cut off" {
+test "so it is while another application is in its turn with that one, or if it was cut off" {
   with_failed(["scope"], () => {
-    calibrate_b(["counter"])
-    Peers.answer_times["counter"] = 2s
+    calibrate_b(["pulser"])  // the same delay
+    Peers.answer_times["pulser"] = 4s
     _ = request_apply("b", 1)
-    _ = request_retry("a", 1)
     wait(1s)
-    if each(true, false) { expect cancel_application("b", 1).status() == 200 }
-    expect wait_for_application("a", 2).text_at("status") == "applied"
-    expect Peers.delays_sent() == "counter=0 scope=9" and shown() == nothing
+    expect_outdated(1, "pulser")
+    expect cancel_application("b", 1).status() == 200
+    wait(5s)
+    expect_outdated(1, "pulser")
   })
 }
 
-test "nor if an instrument that it takes to be set has since failed in another retry" {
+test "so it is if an instrument that it takes to be set has since failed in another retry" {
   with_failed(["scope", "pulser"], () => {
     fail_next(["pulser"])
     _ = retry("a", 1)
     fail_next(["scope"])
     _ = retry("a", 1)
-    expect retry("a", 2).text_at("status") == "applied" and shown() == nothing
+    expect_outdated(2, "scope")
     _ = retry("a", 3)
-    expect shown() == in_force_by(5)
+    expect shown() == in_force_by(4)
+  })
+}
+
+test "the refusal spells an instrument's name as the rig does" {
+  name = each(`ch "1" {name}`, "Zähler ±5")
+  with_server(() => {
+    Peers.readings[name] = [4700]
+    define("a", ["scope", name], probes: 2)
+    _ = calibrate("a")
+    for failing in ["scope", name] {
+      fail_next([failing])
+      _ = apply("a", 1)
+    }
+
+    expect_outdated(1, name)
   })
 }
 
@@ -298,11 +325,7 @@ test "an old failure can't be retried once another calibration has been applied"
     lined_up = `{"in_force":true,"calibration":2,"application":2,"without_delay":["loose"],"checked_by":2,"skew_ps":0,"within_tick":true}`
     expect shown() == lined_up
 
-    refusal = request_retry("a", 1)
-    expect refusal.status() == 409 and refusal.text_at("error") == "outdated"
-    expect refusal.text_at("message")
-      == "counter no longer holds its delay, so apply a calibration instead"
-    wait(1s)
+    expect_outdated(1, "counter")
     expect Peers.delays_sent() == "scope=13 counter=8 pulser=0" and shown() == lined_up
 
     define_a(tick_ps: 50)
@@ -360,5 +383,17 @@ test "a retry goes ahead if what was applied while it waited left the same delay
     expect wait_for_application("a", 2).text_at("status") == "applied"
     expect Peers.delays_sent() == "own=0 scope=9 counter=4 scope=9"
     expect shown() == in_force_by(2) and shown("b") == nothing
+  })
+}
+
+test "it's outdated if that application is cut off before it confirms them" {
+  with_failed(["scope"], () => {
+    retry_behind_b(5150)
+    Peers.answer_times["scope"] = 4s
+    _ = wait_until_ended("c", 1)
+    wait(1s)
+    expect cancel_application("b", 1).status() == 200
+    expect wait_for_application("a", 2).text_at("status") == "outdated"
+    expect Peers.delays_sent() == "own=0 scope=9" and shown() == nothing
   })
 }

@@ -109,6 +109,7 @@ fn apply(id: ApplicationId) {
   lab = settings.Given<Lab>.get()
   job = Job.application(id)
   save((state, _) => state.begin_turn(id))
+  if not database.state().is_pending(job) { return }  // It was outdated, or has been canceled.
   outcomes = lab.program(
     database.state().delays_to_send(id),
     database.state().tick_for(id),

@@ -5,6 +5,7 @@ import server/saved_state { Tx }
 import server/store
 import ./application {
   Application, ApplicationId, Delay, Ending, Outcome, after_retry, are_outcomes_of, only_failed,
+  only_set,
 }
 import ./calibration { Calibration, CalibrationId, Results, are_probes_of }
 import ./endpoint
@@ -90,6 +91,7 @@ pub type Refusal =
   | setup_changed
   | rig_busy
   | repeated_endpoint
+  | outdated(Text)  // the first instrument that has lost its delay
 
 // Adds a pending calibration of the rig, and returns its number.
 pub fn State.begin_calibration(edit self, rig: Str, now: Moment) -> Int {

@@ -328,8 +328,16 @@ fn retry_row(take progress: applying.Progress) -> Application {
 
 fn scope_failed() -> applying.Progress { finished_with([:failed(:bad_reply), :set]) }
 
+// As `with_application(scope_failed())`, and the pulser still holds the delay that it confirmed.
+fn with_failure() -> State {
+  var state = with_application(:pending)
+  state.begin_turn(first)
+  state.end_application(first, [:failed(:bad_reply), :set], Moment.epoch())
+  state
+}
+
 test "a failed application can be retried, and stays as it was" {
-  var state = with_application(scope_failed())
+  var state = with_failure()
   expect state.begin_retry(("bench", 2), Moment.epoch()) fails :no_such_application
   expect state.begin_retry(first, Moment.epoch()) == 2
   expect state.applications.get(("bench", 2)) == retry_row(:pending)
@@ -337,7 +345,9 @@ test "a failed application can be retried, and stays as it was" {
 }
 
 test "no other application can be retried" {
-  var state = with_application(each(finished_with([:set, :set]), :pending, :interrupted, :canceled))
+  var state = with_application(
+    each(finished_with([:set, :set]), :pending, :interrupted, :canceled, :outdated)
+  )
   expect state.begin_retry(first, Moment.epoch()) fails :not_failed
 }
 
@@ -356,7 +366,7 @@ test "a retry names a failed application of its own calibration" {
 }
 
 test "a retry can't change the outcome of an instrument that hadn't failed" {
-  var state = with_application(scope_failed())
+  var state = with_failure()
   _ = state.begin_retry(first, Moment.epoch())
   changed = retry_row(finished_with([:set, :failed(:bad_reply)]))
   expect rule_broken_by(state, after => after.applications.put(("bench", 2), changed))
@@ -367,4 +377,17 @@ test "a retry can't change the outcome of an instrument that hadn't failed" {
     state,
     after => after.end_application(("bench", 2), outcomes, Moment.epoch()),
   ) is none
+}
+
+test "an outdated retry that an earlier version ran to its end still isn't in force" {
+  var state = with_application(scope_failed())
+  state.last_begun.put(turns.endpoint_need("http://lab.test/b"), ("bench", 2))
+  state.applications.insert(("bench", 2), Application { ..application_row(:canceled), sequence: 2 })
+  retry = Application { ..retry_row(finished_with([:set, :set])), sequence: 3 }
+  state.applications.insert(("bench", 3), retry)
+  for need in state.taken_over(("bench", 3)) { state.last_begun.put(need, ("bench", 3)) }
+  expect state.standing_application("bench") is none
+
+  state.last_begun.put(turns.endpoint_need("http://lab.test/b"), first)
+  expect state.standing_application("bench") == 3
 }

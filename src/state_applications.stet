@@ -70,40 +70,42 @@ pub spec fn State.may_apply(self, id: CalibrationId) -> Bool {
     and endpoint.find_repeat(calibration.setup.instruments) is none
 }
 
-// Adds a pending application of the calibration, and returns its number. Only `begin_retry` gives
-// `retry_of`.
-pub fn State.begin_application(
-  edit self,
-  id: CalibrationId,
-  now: Moment,
-  retry_of: Int? = none,
-) -> Int {
-  claim succeeds == (old self).may_apply(id)
-  claim if succeeds {
-    @applications.row((id.0, result)) is some(added)
-      and added.progress is :pending
-      and added.calibration == id.1
-      and added.retry_of == retry_of
-  }
+fn State.check_may_apply(self, id: CalibrationId) {
+  claim succeeds == @may_apply(id)
 
-  rig = id.0
-  setup = @rigs.get(rig) else fail Refusal.no_such_rig
+  setup = @rigs.get(id.0) else fail Refusal.no_such_rig
   calibration = @calibrations.get(id) else fail Refusal.no_such_calibration
   if calibration.progress is not :done(_) { fail Refusal.not_done }
   if not calibration.has_delays() { fail Refusal.no_delays }
   if not calibration.fits(setup) { fail Refusal.setup_changed }
-  if @is_busy(rig) { fail Refusal.rig_busy }
+  if @is_busy(id.0) { fail Refusal.rig_busy }
 
   // An early version could save one, and that instrument would be sent the other name's delay.
   if endpoint.find_repeat(calibration.setup.instruments) is not none {
     fail Refusal.repeated_endpoint
   }
+}
 
-  number = @applications.count_under(rig) + 1
+fn State.add_application(edit self, id: CalibrationId, now: Moment, retry_of: Int?) -> Int {
+  number = @applications.count_under(id.0) + 1
   sequence = @next_sequence()
   application = Application { requested_at: now, calibration: id.1, sequence, retry_of }
-  @applications.insert((rig, number), application)
+  @applications.insert((id.0, number), application)
   number
+}
+
+// Adds a pending application of the calibration, and returns its number.
+pub fn State.begin_application(edit self, id: CalibrationId, now: Moment) -> Int {
+  claim succeeds == (old self).may_apply(id)
+  claim if succeeds {
+    @applications.row((id.0, result)) is some(added)
+      and added.progress is :pending
+      and added.calibration == id.1
+      and added.retry_of is none
+  }
+
+  @check_may_apply(id)
+  @add_application(id, now, retry_of: none)
 }
 
 // Adds a pending retry of a failed application, and returns its number.
@@ -125,7 +127,9 @@ pub fn State.begin_retry(edit self, id: ApplicationId, now: Moment) -> Int {
 
   retried = @applications.get(id) else fail Refusal.no_such_application
   if not retried.is_failed() { fail Refusal.not_failed }
-  @begin_application((id.0, retried.calibration), now, retry_of: id.1)
+  @check_may_apply((id.0, retried.calibration))
+  if @first_lost(id) is some(name) { fail Refusal.outdated(name) }
+  @add_application((id.0, retried.calibration), now, retry_of: id.1)
 }
 
 // Whether the instrument at that position is shown as set in the application, and no longer holds
@@ -181,8 +185,9 @@ pub spec fn State.had_failed(self, id: ApplicationId, at: Int) -> Bool {
     and retried.outcomes().get(at) is some(:failed(_))
 }
 
-// Records that an application's turn has begun, which takes any that it replaces out of force. This
-// has to be saved before it sends anything. Does nothing if it has ended, and is safe to repeat.
+// Records that an application's turn has begun, which takes any that it replaces out of force, or
+// else ends it as outdated. This has to be saved before it sends anything. Does nothing if it has
+// ended, and is safe to repeat.
 pub fn State.begin_turn(edit self, id: ApplicationId) {
   // It goes ahead unless it's outdated.
   claim (@applications.row(id)?.progress == :pending)
@@ -195,7 +200,14 @@ pub fn State.begin_turn(edit self, id: ApplicationId) {
     }
   }
 
-  if not @is_pending(:application(id)) { return }
+  var application = @applications.get(id) else panic("no application is ever removed")
+  if application.progress is not :pending { return }
+  if application.retry_of is some(number) and @first_lost((id.0, number)) is not none {
+    application.progress = :outdated
+    @applications.put(id, application)
+    return
+  }
+
   for need in @taken_over(id) { @last_begun.put(need, id) }
 }
 
@@ -302,43 +314,54 @@ fn State.still_held_from(self, id: ApplicationId) -> List<Programmed> {
   held
 }
 
+// Returns the position of the first that has a delay, and whose instrument doesn't hold it.
+fn State.first_not_held(self, delays: [Delay], tick_ps: Int) -> Int? {
+  claim if result is some(at) { 0 <= at < delays.size and @lacks(delays[at], tick_ps) }
+  claim every i in 0..(result else delays.size) { not @lacks(delays[i], tick_ps) }
+
+  // Most come from one sender, so all of a sender's are worked out at once.
+  var held = Set<Programmed>()
+  for at, delay in delays {
+    invariant every i in 0..at { not @lacks(delays[i], tick_ps) }
+    invariant every known in held { @holds(known.endpoint, known.ticks, known.tick_ps) }
+
+    wanted = programmed(delay, tick_ps) else continue
+    if held.has(wanted) { continue }
+    last = @last_begun.get(wanted.endpoint) else return at
+    held.extend(@still_held_from(last))
+    if not held.has(wanted) { return at }
+  }
+
+  none
+}
+
+spec fn State.lacks(self, delay: Delay, tick_ps: Int) -> Bool {
+  delay.ticks is some(ticks) and not @holds(turns.endpoint_need(delay.endpoint), ticks, tick_ps)
+}
+
 // Whether every aligned instrument still holds its delay, from this application or from one that
 // was asked for earlier. A later one ends it for good, even by sending the same delay.
 fn State.is_every_delay_held(self, id: ApplicationId) -> Bool {
   claim result == @has_every_delay_held(id)
 
-  calibration = @calibration_for(id)
   application = @applications.get(id) else panic("no application is ever removed")
+  delays = @read_calibration_for(id, calibration => calibration.delays())
+  @first_not_held(delays, @tick_for(id)) is none and delays.all(delay => {
+    if delay.ticks is none { return true }
+    last = @last_begun.get(turns.endpoint_need(delay.endpoint)) else return false
+    @applications.read(last, sender => sender.sequence <= application.sequence) == true
+  })
+}
 
-  // Most come from one sender, so all of a sender's are worked out at once.
-  var held = Set<Programmed>()
-  delays = calibration.delays()
-  for at, delay in delays {
-    invariant every i in 0..at {
-      if delays[i].ticks is some(ticks) {
-        @is_held(
-          turns.endpoint_need(delays[i].endpoint),
-          ticks,
-          calibration.setup.tick_ps,
-          application.sequence,
-        )
-      }
-    }
+// Returns the name of the first instrument that's shown as set in the application, and no longer
+// holds that delay. If there is one, a retry of it is outdated.
+fn State.first_lost(self, id: ApplicationId) -> Text? {
+  claim (result is not none) == @has_lost_any(id)
 
-    invariant every known in held {
-      @is_held(known.endpoint, known.ticks, known.tick_ps, application.sequence)
-    }
-
-    wanted = programmed(delay, calibration.setup.tick_ps) else continue
-    if held.has(wanted) { continue }
-    last = @last_begun.get(wanted.endpoint) else return false
-    sender = @applications.get(last) else panic("no application is ever removed")
-    if sender.sequence > application.sequence { return false }
-    held.extend(@still_held_from(last))
-    if not held.has(wanted) { return false }
-  }
-
-  true
+  application = @applications.get(id) else panic("no application is ever removed")
+  delays = @read_calibration_for(id, calibration => calibration.delays())
+  at = try @first_not_held(only_set(delays, application.outcomes()), @tick_for(id))
+  delays[at].name
 }
 
 // Ends an application with the outcomes of its `delays_to_send`, or as interrupted if there are
@@ -381,7 +404,7 @@ pub fn State.cancel_application(edit self, id: ApplicationId) {
       @applications.put(id, application)
     }
     :canceled => {}
-    :finished(_) | :interrupted => fail CancelRefusal.not_pending
+    :finished(_) | :interrupted | :outdated => fail CancelRefusal.not_pending
   }
 }
 
