@@ -1,0 +1,164 @@
+// Probes and programs instruments behind an adapter with odd habits, on a simulated network.
+import client
+import fake_net
+import json
+import net
+import tasks
+import ./application { Delay, Outcome }
+import ./probe { Lab }
+import ./rig { Instrument, Rig }
+import ./skew { Probed }
+
+// Counts the requests that each instrument has had.
+shared type Tally { counts: Map<Text, Int> = Map() }
+
+fn Tally.add(edit self, name: Str) -> Int {
+  @counts.increment(name)
+  @counts[name]
+}
+
+fn Tally.take_counts(edit self) -> Map<Text, Int> { replace(edit @counts, Map()) }
+
+shared port Requests = Tally { add, take_counts }
+
+with fake_net, Http = client.new_pool(), Requests = Tally {}
+
+// `earlier` is how many that instrument has had before it. A pulse has no `ticks`.
+data Asked { name: Text, earlier: Int, ticks: Int? }
+
+// The connection stays open unless the adapter hangs up.
+type Act = send(Text) | pause(Duration) | hang_up
+
+fn next_request(connection: net.Conn) -> Asked? {
+  var bytes = List<u8>()
+  while not bytes.ends_with(if bytes.starts_with("PUT") { "\}" } else { "\r\n\r\n" }) {
+    bytes.append(try connection.next())
+  }
+
+  name = (try bytes.words().get(1))[1..].utf8_lossy()
+  body = try bytes.cut_bytes("\r\n\r\n").1
+  ticks = if body.is_empty() { none } else { some(json.parse(body).at("delay_ticks").int()) }
+  Asked { earlier: Requests.add(name) - 1, name, ticks }
+}
+
+fn talk(connection: net.Conn, habit: fn(Asked) -> List<Act>) {
+  while next_request(connection) is some(asked) {
+    for act in habit(asked) {
+      match act {
+        :send(text) => connection.add(text)
+        :pause(time) => _ = tasks.sleep(time)
+        :hang_up => return
+      }
+    }
+  }
+}
+
+// Returns what comes of the session, and how many requests each instrument got.
+fn beside_adapter<R: Owned>(
+  habit: concurrent fn(Asked) -> List<Act>,
+  session: fn(Lab) -> R?,
+) -> (R, Map<Text, Int>) {
+  (result, _) = tasks.race(
+    () => session(Lab { origins: ["http://127.0.0.1:5025"] }),
+    () => {
+      listener = net.listen("127.0.0.1", 5025) catch _ { panic("the port is free") }
+      tasks.each_index(20, _ => {
+        while listener.next_client() is :ok(connection) {
+          talk(connection, habit) catch _ {}  // The service may have hung up first.
+        }
+      })
+    },
+  )
+
+  (result else panic("nothing canceled it"), Requests.take_counts())
+}
+
+fn go_on(time: Duration) -> Bool { time == 0s or tasks.sleep(time) is :woke }
+
+fn endpoint_of(name: Str) -> Text { "http://127.0.0.1:5025/{name}" }
+
+fn probe_all(
+  names: [Text],
+  probes: Int,
+  habit: concurrent fn(Asked) -> List<Act>,
+) -> (List<Probed>, List<Int>) {
+  instruments = names.map(name => Instrument { name, endpoint: endpoint_of(name) })
+  rig = Rig { tick_ps: 100, tolerance_ps: 20, probes, instruments }
+  (probed, counts) = beside_adapter(habit, lab => lab.probe(rig, go_on))
+  (probed, names.map(name => counts.get(name) else 0))
+}
+
+const usual: List<Text> = ["scope", "counter", "pulser"]
+
+table arrival_of(name: Str) -> Int {
+  "scope"   => 4200
+  "counter" => 4700
+  else      => 5150
+}
+
+// Probes the usual rig ten times. Returns each instrument's delay or fault, as in "5 0
+// unreachable".
+fn calibrate(habit: concurrent fn(Asked) -> List<Act>) -> (Text, List<Int>) {
+  (probed, counts) = probe_all(usual, 10, habit)
+  for it in probed {
+    expect it.readings.all(reading => reading == arrival_of(it.name))
+  }
+
+  shown = skew.calibrate(probed, 100, 20).map(finding => match finding.probed.fault {
+    some(fault) => "{fault}"
+    none => "{finding.alignment()?.delay_ticks else panic("it's stable")}"
+  })
+
+  (shown.join(" "), counts)
+}
+
+// Sends the usual rig 9, 4 and 0.
+fn apply(habit: concurrent fn(Asked) -> List<Act>) -> (List<Outcome>, List<Int>) {
+  delays = List.filled_by(3, i => Delay {
+    name: usual[i],
+    endpoint: endpoint_of(usual[i]),
+    ticks: [9, 4, 0][i],
+  })
+
+  (outcomes, counts) = beside_adapter(habit, lab => lab.program(delays, 100, go_on))
+  (outcomes, usual.map(name => counts.get(name) else 0))
+}
+
+const all_set: List<Outcome> = [:set, :set, :set]
+
+fn Asked.body(self, arrival: Int) -> Text {
+  match @ticks {
+    some(ticks) => json.object().put("delay_ticks", ticks).finish()
+    none => json.object().put("arrival_ps", arrival).finish()
+  }
+}
+
+fn reply(body: Str, status: Int = 200, headers: Str = "") -> Text {
+  "HTTP/1.1 {status} X\r\n{headers}content-length: {body.size}\r\n\r\n{body}"
+}
+
+fn Asked.reply(self, headers: Str = "") -> Text { reply(@body(arrival_of(@name)), 200, headers) }
+
+fn repeats_the_scope(asked: Asked) -> List<Act> {
+  if asked.name != "scope" { return [:send(asked.reply())] }
+  [:send(asked.reply()), :pause(50ms), :send(asked.reply())]
+}
+
+fn adds_a_line_ending(asked: Asked) -> List<Act> {
+  [:send(asked.reply()), :pause(2ms), :send("\r\n")]
+}
+
+test "a reply that's sent twice changes nothing" {
+  expect calibrate(repeats_the_scope) == ("9 4 0", [10, 10, 10])
+  expect apply(repeats_the_scope) == (all_set, [1, 1, 1])
+}
+
+test "nor does a line ending after each reply" {
+  expect calibrate(adds_a_line_ending) == ("9 4 0", [10, 10, 10])
+  expect apply(adds_a_line_ending) == (all_set, [1, 1, 1])
+}
+
+test "an instrument that never answers isn't given its neighbor's reading" {
+  expect calibrate(asked => if asked.name == "pulser" { [] } else { repeats_the_scope(asked) })
+    == ("5 0 unreachable", [10, 10, 3])
+}
