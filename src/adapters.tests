@@ -162,3 +162,27 @@ test "an instrument that never answers isn't given its neighbor's reading" {
   expect calibrate(asked => if asked.name == "pulser" { [] } else { repeats_the_scope(asked) })
     == ("5 0 unreachable", [10, 10, 3])
 }
+
+fn then_hangs_up(take text: Text) -> List<Act> { [:send(text), :pause(1ms), :hang_up] }
+
+fn rearms_and_hangs_up(asked: Asked) -> List<Act> {
+  is_busy = asked.name == "counter" and asked.earlier % 3 < 2
+  then_hangs_up(if is_busy { reply("", 503, "retry-after: 0\r\n") } else { asked.reply() })
+}
+
+test "an adapter that hangs up without saying so costs no try" {
+  expect calibrate(rearms_and_hangs_up) == ("9 4 0", [10, 30, 10])
+  expect apply(rearms_and_hangs_up) == (all_set, [1, 3, 1])
+}
+
+test "nor is it slower than one that says so" {
+  names = List.filled_by(40, i => "channel{i}")
+  times = ["connection: close\r\n", ""].map(header => {
+    began = Clock.monotonic()
+    (probed, counts) = probe_all(names, 10, asked => then_hangs_up(asked.reply(header)))
+    expect probed.all(it => it.fault is none) and counts == List.filled(40, 10)
+    Clock.monotonic() - began
+  })
+
+  expect times[1] < times[0] + 200ms
+}
