@@ -7,7 +7,7 @@ import tasks
 import ./application { Delay, Outcome }
 import ./probe { Lab }
 import ./rig { Instrument, Rig }
-import ./skew { Probed }
+import ./skew { Fault, Probed }
 
 // Counts the requests that each instrument has had.
 shared type Tally { counts: Map<Text, Int> = Map() }
@@ -62,7 +62,7 @@ fn beside_adapter<R: Owned>(
     () => session(Lab { origins: ["http://127.0.0.1:5025"] }),
     () => {
       listener = net.listen("127.0.0.1", 5025) catch _ { panic("the port is free") }
-      tasks.each_index(20, _ => {
+      tasks.each_index(30, _ => {
         while listener.next_client() is :ok(connection) {
           talk(connection, habit) catch _ {}  // The service may have hung up first.
         }
@@ -185,4 +185,84 @@ test "nor is it slower than one that says so" {
   })
 
   expect times[1] < times[0] + 200ms
+}
+
+// What an adapter does with one request, and then with the connection, a little later.
+data Try { first: First, then: Afterwards, after_ms: PauseMs }
+type First = answer | busy | silence
+type Afterwards = nothing | hang_up | repeat | line_ending | busy | half_a_reply | junk
+type PauseMs = Int where 0 <= it <= 3 or it == 50 or it == 6000
+
+// An instrument's tries are used in turn, and then start again.
+type Script = List<Try> where 1 <= it.size <= 4
+
+// No two requests have the same right answer.
+fn own_arrival(instrument: Int, earlier: Int) -> Int { 100 * instrument + earlier }
+
+fn follow(scripts: [Script], asked: Asked) -> List<Act> {
+  instrument = usual.find(asked.name) else panic("it's in the rig")
+  planned = scripts[instrument][asked.earlier % scripts[instrument].size]
+  answer = reply(asked.body(own_arrival(instrument, asked.earlier)))
+  whole = match planned.first {
+    :answer => answer
+    :busy => reply("", 503)
+    :silence => return []
+  }
+
+  last: Act = match planned.then {
+    :nothing => return [:send(whole)]
+    :hang_up => :hang_up
+    :repeat => :send(whole)
+    :line_ending => :send("\r\n")
+    :busy => :send(reply("", 503))
+    :half_a_reply => :send(answer[..answer.size / 2])
+    :junk => :send("ready> ")
+  }
+
+  [:send(whole), :pause(Duration.from_ms(planned.after_ms)), last]
+}
+
+// Goes through one pulse's or delay's tries, looking only at what comes first in each. Returns the
+// fault, or none if the last of them was answered.
+fn take_tries(script: Script, edit requests: Int) -> Fault? {
+  var fault = Fault.unreachable
+  for _ in 0..3 {
+    requests += 1
+    fault = match script[(requests - 1) % script.size].first {
+      :answer => return none
+      :busy => :bad_reply
+      :silence => :unreachable
+    }
+  }
+
+  fault
+}
+
+test "only the first reply to a pulse counts, whatever the adapter does next" (
+  scripts: [Script; 3],
+) {
+  (probed, counts) = probe_all(usual, 3, asked => follow(scripts, asked))
+  for i, script in scripts {
+    var expected = Probed { name: usual[i] }, requests = 0
+    while expected.readings.size < 3 and expected.fault is none {
+      expected.fault = take_tries(script, edit requests)
+      if expected.fault is none { expected.readings.push(own_arrival(i, requests - 1)) }
+    }
+
+    expect probed[i] == expected and counts[i] == requests
+  }
+}
+
+test "so it is for a delay" (scripts: [Script; 3]) {
+  (outcomes, counts) = apply(asked => follow(scripts, asked))
+  for i, script in scripts {
+    var requests = 0
+    expected: Outcome = match take_tries(script, edit requests) {
+      none => :set
+      some(:unreachable) => :failed(:unreachable)
+      some(:bad_reply) => :failed(:bad_reply)
+    }
+
+    expect outcomes[i] == expected and counts[i] == requests
+  }
 }
