@@ -109,6 +109,8 @@ That has to be a whole number, within one second of zero, and may be written as 
 
 An instrument that needs time to rearm can answer 429 or 503 with a `Retry-After` of up to 10 whole seconds. The pulse is then tried again after that long, for three tries in all.
 
+Each request comes on a new connection. Whatever follows a whole reply is ignored, and the adapter may hang up then, with or without `Connection: close`.
+
 A delay is a `PUT` to the same endpoint, with `{"delay_ticks": 9, "tick_ps": 100}`. The instrument answers with the count that its hardware now holds, as in `{"delay_ticks": 9}`. The time limit, the tries and the ways to write a number are as for a pulse. A probe's reading must never include the delay.
 
 ## Limits
@@ -116,7 +118,6 @@ A delay is a `PUT` to the same endpoint, with `{"delay_ticks": 9, "tick_ps": 100
 - **Delays that change unseen.** The service can't see a delay that's changed by hand, lost at power-off, or set late by a request that timed out or was cut off. A restart doesn't wait for such a request. So "in force" says what the instruments last confirmed, and calibrating again checks only the cables.
 - **Memory.** All history stays in memory, which is over 2 MB for a calibration of the largest rig. When memory is nearly full, requests that add data get 507, other requests may fail, and a session may end as `interrupted`, until you raise `STET_MEMORY` and restart.
 - **A slow instrument.** A pulse that times out is tried again at once, so a slow instrument may still have it in hand when the next one comes. The same goes for a pulse that a restart cuts off.
-- **One reply to each probe.** An adapter must send exactly one. A second, late reply can be taken for the answer to the next probe on that connection, even another instrument's.
 
 ## What's proved
 
@@ -193,6 +194,7 @@ The steps between those are only tested: giving the session its list and tick, p
   - That the report of an application is the same, byte for byte, after it's retried, and which instrument an `outdated` refusal names.
   - `checked_by`, `skew_ps`, `within_tick` and `without_delay`, against a plain model.
   - Which replies get a pulse or a delay tried again, how often, and after what wait.
+  - That only the first reply to a request counts, and that hanging up after it costs no try.
   - That an endpoint which is accepted gets its pulses, and that a session leaves no connection open.
   - That two spellings of one endpoint are found. NOTES.md says which ones can't be.
   - That the next pulse or delay to a rig or an endpoint waits until the last is answered or has timed out, and that rigs take their turns in the order asked, four at a time.

@@ -37,11 +37,6 @@ fn Reading.arrival(self) -> Arrival? { Arrival.of(try decimal.read(@arrival_ps.s
 
 pub const answer_limit = 5s
 
-// With `truncate_body`, a 503 is tried again even if its body is too long or breaks off.
-fn request_with(method: Str, body: web.Body, effect: web.Effect) -> web.Request {
-  web.Request { method, body, effect, timeout: answer_limit, max_body: 65_536, truncate_body: true }
-}
-
 const max_rearm_time = 10s
 
 // Returns how long a busy instrument asks to be left alone. The client's own handling of
@@ -76,14 +71,23 @@ fn Lab.send(
     keep_last_response: true,
   }
 
-  // Given a repeatable request, the pool would add a try of its own when a connection closes.
-  // Any other gets a new connection unless `reuse` is set, and that makes a session twice as slow.
-  one_try = request_with(method, body, :once)
-  network = web.Network { reuse: :always }
+  // With `truncate_body`, a 503 is tried again even if its body is too long or breaks off.
+  request = web.Request {
+    method,
+    body,
+    effect: :repeatable,
+    timeout: answer_limit,
+    max_body: 65_536,
+    truncate_body: true,
+  }
+
+  // Each try has a connection of its own. On one that was kept, whatever the adapter did after its
+  // last reply, such as repeating it or hanging up, would be taken for the answer to this try.
+  network = web.Network { reuse: :never }
   var pause = 0s
-  sent = web.with_retries(request_with(method, body, :repeatable), retry, () => {
+  sent = web.with_retries(request, retry, () => {
     if not go_on_after(pause) { return :canceled(none) }
-    answer = web.send_listed(@origins, web.full_url(endpoint), one_try, network: network) catch _ {
+    answer = web.send_listed(@origins, web.full_url(endpoint), request, network: network) catch _ {
       :not_sent(:denied)
     }
 
@@ -132,25 +136,20 @@ pub fn Lab.probe(self, rig: Rig, go_on_after: fn(Duration) -> Bool) -> List<Prob
   claim if result is some(probed) { are_probes_of(rig, probed) }
 
   var results = rig.instruments.map(instrument => Probed { name: instrument.name })
-
-  // A session has its own connections, which close when it ends, since an instrument may take only
-  // one client. It has at most one to each origin, so a stale one can't cost a pulse two tries.
-  with Http = client.new_pool() {
-    for round in 0..rig.probes {
-      for i, instrument in rig.instruments {
-        invariant every k, probed in results {
-          has_had(if k < i { round + 1 } else { round }, rig.instruments[k], probed)
-        }
-
-        edit probed = results[i]
-        if probed.fault is not none { continue }
-        probed.readings.push(@fire(instrument.endpoint, go_on_after)) catch fault {
-          probed.fault = fault
-        }
-
-        // A pulse that was canceled says nothing about the instrument.
-        if tasks.is_canceled() or not go_on_after(0s) { return none }
+  for round in 0..rig.probes {
+    for i, instrument in rig.instruments {
+      invariant every k, probed in results {
+        has_had(if k < i { round + 1 } else { round }, rig.instruments[k], probed)
       }
+
+      edit probed = results[i]
+      if probed.fault is not none { continue }
+      probed.readings.push(@fire(instrument.endpoint, go_on_after)) catch fault {
+        probed.fault = fault
+      }
+
+      // A pulse that was canceled says nothing about the instrument.
+      if tasks.is_canceled() or not go_on_after(0s) { return none }
     }
   }
 
@@ -206,8 +205,8 @@ fn Lab.set_delay(
   held.outcome(setting.delay_ticks)
 }
 
-// Sends the delays one at a time, or returns none if it's stopped first. It uses `go_on_after` and
-// connections as `probe` does.
+// Sends the delays one at a time, or returns none if it's stopped first. It uses `go_on_after` as
+// `probe` does.
 pub fn Lab.program(
   self,
   delays: [Delay],
@@ -237,16 +236,13 @@ pub fn Lab.program(
   }
 
   var outcomes = List<Outcome>()
-  with Http = client.new_pool() {
-    for delay in delays {
-      outcomes.push(match delay.ticks {
-        some(delay_ticks) =>
-          @set_delay(delay.endpoint, Setting { delay_ticks, tick_ps }, go_on_after)
-        none => :skipped
-      })
+  for delay in delays {
+    outcomes.push(match delay.ticks {
+      some(delay_ticks) => @set_delay(delay.endpoint, Setting { delay_ticks, tick_ps }, go_on_after)
+      none => :skipped
+    })
 
-      if tasks.is_canceled() or not go_on_after(0s) { return none }
-    }
+    if tasks.is_canceled() or not go_on_after(0s) { return none }
   }
 
   outcomes

@@ -204,7 +204,7 @@ fn answer_once_and_hang_up() -> (Int, Int) {
   (pulses - 1, connections)
 }
 
-test "a hang-up on a connection that was kept open counts as one of the three tries" {
+test "a hang-up with no reply counts as one of the three tries, each on a new connection" {
   ((hang_ups, connections), results) = tasks.all(
     () => tasks.limit_waits(1m, answer_once_and_hang_up),
     () => lab().probe(rig_at("http://127.0.0.1:5025/probe"), always_go_on),
@@ -212,7 +212,7 @@ test "a hang-up on a connection that was kept open counts as one of the three tr
 
   expect results == [Probed { name: "scope", readings: [7], fault: :unreachable }]
   expect hang_ups == 3
-  expect connections == 3  // The first one is used for two pulses.
+  expect connections == 4
 }
 
 // What an adapter does with a connection once it has answered on it. One that `forgets` says

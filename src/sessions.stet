@@ -1,5 +1,6 @@
 // Runs the pending calibrations and applications in the background, a few at a time.
 import backoff
+import client
 import settings
 import system
 import tasks
@@ -28,7 +29,7 @@ pub fn run(leftovers: [Job]) {
   for job in leftovers { interrupt(job) }
 
   // The queue needs no limit, since it has at most one job for each place.
-  with Sessions = work_queue.new(system.no_limit), Turns = Line() {
+  with Sessions = work_queue.new(system.no_limit), Turns = Line(), Http = client.new_pool() {
     _ = tasks.all(
       feed_line,
       () => tasks.each_index(places, _ => take_turns()),
