@@ -28,7 +28,7 @@ None.
 - Readings that disagree make an instrument unstable even if it then stops answering. Its `fault` is shown too.
 - A mean that ends in half a picosecond is rounded up.
 - A rig gets one pulse at a time, and its instruments take turns.
-- Each try of a pulse has a new connection, which the service closes once it has a whole reply.
+- Each try of a pulse has a new connection, which the service closes once it has a whole reply. If this machine has no port or file descriptor left for one, the pulse waits for up to two minutes before that costs it a try.
 - A pulse that gets no answer, or a 429, 502, 503 or 504, is tried three times in all. After that, or after any other bad reply, that instrument gets no more pulses in this calibration. Redirects aren't followed.
 - If a 429 or 503 has a `Retry-After` of 0 to 10 whole seconds, that pulse's next try waits at least that long, and the rig gets no other pulse meanwhile. A larger whole number ends the tries at once, with `bad_reply`. Any other form is ignored, such as a date, a fraction, a sign or the header twice. There's no wait after a third try.
 - A pulse that times out is tried again at once, and a session has no time limit.

@@ -117,6 +117,7 @@ A delay is a `PUT` to the same endpoint, with `{"delay_ticks": 9, "tick_ps": 100
 
 - **Delays that change unseen.** The service can't see a delay that's changed by hand, lost at power-off, or set late by a request that timed out or was cut off. A restart doesn't wait for such a request. So "in force" says what the instruments last confirmed, and calibrating again checks only the cables.
 - **Memory.** All history stays in memory, which is over 2 MB for a calibration of the largest rig. When memory is nearly full, requests that add data get 507, other requests may fail, and a session may end as `interrupted`, until you raise `STET_MEMORY` and restart.
+- **Ports.** If an adapter leaves the closing to the service, each request holds one of this machine's ports for a minute. Tens of thousands in that time can use them up, and the session then waits for more. Over IPv6 that can't be told from an instrument that's `unreachable`.
 - **A slow instrument.** A pulse that times out is tried again at once, so a slow instrument may still have it in hand when the next one comes. The same goes for a pulse that a restart cuts off.
 
 ## What's proved

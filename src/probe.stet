@@ -37,6 +37,10 @@ fn Reading.arrival(self) -> Arrival? { Arrival.of(try decimal.read(@arrival_ps.s
 
 pub const answer_limit = 5s
 
+// A closed connection can hold one of this machine's ports for a minute, so a long session with a
+// quick adapter may use them all up. That's no fault of the instrument's, and costs it no try.
+const max_wait_for_port = 2m
+
 const max_rearm_time = 10s
 
 // Returns how long a busy instrument asks to be left alone. The client's own handling of
@@ -84,15 +88,30 @@ fn Lab.send(
   // Each try has a connection of its own. On one that was kept, whatever the adapter did after its
   // last reply, such as repeating it or hanging up, would be taken for the answer to this try.
   network = web.Network { reuse: :never }
-  var pause = 0s
+  var pause = 0s, waited_for_port = 0s
   sent = web.with_retries(request, retry, () => {
-    if not go_on_after(pause) { return :canceled(none) }
-    answer = web.send_listed(@origins, web.full_url(endpoint), request, network: network) catch _ {
-      :not_sent(:denied)
+    while go_on_after(pause) {
+      answer = web.send_listed(
+        @origins,
+        web.full_url(endpoint),
+        request,
+        network: network,
+      ) catch _ {
+        :not_sent(:denied)
+      }
+
+      if answer is :not_sent(:too_many) and waited_for_port < max_wait_for_port {
+        pause = 1s
+        waited_for_port += pause
+        continue
+      }
+
+      pause = rearm_time(answer)
+      if pause > max_rearm_time { break }
+      return answer
     }
 
-    pause = rearm_time(answer)
-    if pause > max_rearm_time { :canceled(none) } else { answer }  // A cancel ends the tries.
+    :canceled(none)  // A cancel ends the tries.
   })
 
   if pause > max_rearm_time { fail Fault.bad_reply }

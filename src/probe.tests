@@ -90,6 +90,19 @@ test "after a third failure, an instrument gets no more pulses" {
     == Probed { name: "scope", fault }
 }
 
+test "while this machine has no port to connect from, a pulse waits and keeps its tries" {
+  for _ in 0..55 { Net.connect.answer_next(:too_many) }
+  probed = probe_with([reply("", 503), reply("", 503), saw(4200), saw(4201)])
+  expect probed == Probed { name: "scope", readings: [4200, 4201] }
+}
+
+test "it doesn't wait forever" {
+  for _ in 0..120 + 3 { Net.connect.answer_next(:too_many) }  // once a second, and three tries
+  began = Clock.monotonic()
+  expect lab().fire("http://127.0.0.1:5025/probe", always_go_on) fails :unreachable
+  expect 2m <= Clock.monotonic() - began < 130s
+}
+
 // What a busy instrument may put in Retry-After. Only `seconds` and `too_long` are whole numbers.
 type Advice = seconds(ShortWait) | too_long(LongWait) | other(OtherForm) | absent
 type ShortWait = Int where 0 <= it <= 10
