@@ -266,3 +266,44 @@ test "so it is for a delay" (scripts: [Script; 3]) {
     expect outcomes[i] == expected and counts[i] == requests
   }
 }
+
+fn in_chunks(body: Str) -> Text {
+  "HTTP/1.1 200 X\r\ntransfer-encoding: chunked\r\n\r\n{body.size.hex(1)}\r\n{body}\r\n0\r\n\r\n"
+}
+
+// Sends its headers at once, and the pulser's first body 6 s later.
+fn is_slow_once(asked: Asked, has_chunks: Bool) -> List<Act> {
+  whole = if has_chunks { in_chunks(asked.body(arrival_of(asked.name))) } else { asked.reply() }
+  (head, body) = whole.cut_text("\r\n\r\n")
+  delay = if asked.name == "pulser" and asked.earlier == 0 { 6s } else { 0s }
+  [:send("{head}\r\n\r\n"), :pause(delay), :send(body else panic("it has a body"))]
+}
+
+test "a reply whose body comes too late is tried again" {
+  has_chunks = each(false, true)
+  expect calibrate(asked => is_slow_once(asked, has_chunks)) == ("9 4 0", [10, 10, 11])
+  expect apply(asked => is_slow_once(asked, has_chunks)) == (all_set, [1, 1, 2])
+}
+
+fn with_pulser_sending(text: Str, asked: Asked) -> List<Act> {
+  then_hangs_up(if asked.name == "pulser" { text } else { asked.reply() })
+}
+
+test "an instrument whose replies all break off gets three tries, and is unreachable" {
+  cut = "HTTP/1.1 200 X\r\ncontent-length: 20\r\n\r\n\{\"arr"
+  expect calibrate(asked => with_pulser_sending(cut, asked)) == ("5 0 unreachable", [10, 10, 3])
+  expect apply(asked => with_pulser_sending(cut, asked))
+    == ([:set, :set, :failed(:unreachable)], [1, 1, 3])
+}
+
+test "a body that's too long or garbled, or another status that breaks off, is a bad reply at once" {
+  bad = each(
+    reply(" ".repeat(70_000)),
+    in_chunks(" ".repeat(70_000)),
+    "HTTP/1.1 200 X\r\ntransfer-encoding: chunked\r\n\r\nzz\r\n",
+    "HTTP/1.1 302 X\r\ncontent-length: 20\r\n\r\ncut",
+    "HTTP/1.1 500 X\r\ncontent-length: 20\r\n\r\ncut",
+  )
+
+  expect calibrate(asked => with_pulser_sending(bad, asked)) == ("5 0 bad_reply", [10, 10, 1])
+}
