@@ -189,9 +189,19 @@ test "nor is it slower than one that says so" {
 
 // What an adapter does with one request, and then with the connection, a little later.
 data Try { first: First, then: Afterwards, after_ms: PauseMs }
-type First = answer | busy | silence
+type First = answer | busy | silence | part(Cut)
 type Afterwards = nothing | hang_up | repeat | line_ending | busy | half_a_reply | junk
 type PauseMs = Int where 0 <= it <= 3 or it == 50 or it == 6000
+
+// An answer without its last so many bytes, after which the adapter stalls or hangs up.
+data Cut { missing: Missing, has_chunks: Bool, hangs_up: Bool }
+type Missing = Int where 1 <= it <= 80
+
+fn Cut.acts(self, body: Str) -> List<Act> {
+  whole = if @has_chunks { in_chunks(body) } else { reply(body) }
+  sent = whole.first_bytes(max(whole.size - @missing, 0))
+  if @hangs_up { then_hangs_up(sent) } else { [:send(sent)] }
+}
 
 // An instrument's tries are used in turn, and then start again.
 type Script = List<Try> where 1 <= it.size <= 4
@@ -202,11 +212,13 @@ fn own_arrival(instrument: Int, earlier: Int) -> Int { 100 * instrument + earlie
 fn follow(scripts: [Script], asked: Asked) -> List<Act> {
   instrument = usual.find(asked.name) else panic("it's in the rig")
   planned = scripts[instrument][asked.earlier % scripts[instrument].size]
-  answer = reply(asked.body(own_arrival(instrument, asked.earlier)))
+  body = asked.body(own_arrival(instrument, asked.earlier))
+  answer = reply(body)
   whole = match planned.first {
     :answer => answer
     :busy => reply("", 503)
     :silence => return []
+    :part(cut) => return cut.acts(body)
   }
 
   last: Act = match planned.then {
@@ -231,7 +243,7 @@ fn take_tries(script: Script, edit requests: Int) -> Fault? {
     fault = match script[(requests - 1) % script.size].first {
       :answer => return none
       :busy => :bad_reply
-      :silence => :unreachable
+      :silence | :part(_) => :unreachable
     }
   }
 
@@ -306,4 +318,14 @@ test "a body that's too long or garbled, or another status that breaks off, is a
   )
 
   expect calibrate(asked => with_pulser_sending(bad, asked)) == ("5 0 bad_reply", [10, 10, 1])
+}
+
+test "wherever an answer stops short, it counts as none" {
+  cut = Cut { missing: each(1..=80), has_chunks: each(false, true), hangs_up: each(false, true) }
+  (probed, counts) = probe_all(["scope"], 2, asked => {
+    if asked.earlier == 2 { [:send(asked.reply())] } else { cut.acts(asked.body(7)) }
+  })
+
+  expect probed == [Probed { name: "scope", readings: [4200], fault: :unreachable }]
+  expect counts == [6]
 }
