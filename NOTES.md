@@ -30,6 +30,7 @@ None.
 - A rig gets one pulse at a time, and its instruments take turns.
 - Each try of a pulse has a new connection, which the service closes once it has a whole reply. If this machine has no port or file descriptor left for one, the pulse waits for up to two minutes before that costs it a try.
 - A pulse that gets no answer, or a 429, 502, 503 or 504, is tried three times in all. After that, or after any other bad reply, that instrument gets no more pulses in this calibration. Redirects aren't followed.
+- A 2xx whose headers are cut off or can't be read counts as no answer too. One with garbled chunks is a `bad_reply`. A body with no length ends when the adapter hangs up, so one that's cut short in that way is a `bad_reply`, as is any such body over HTTPS if TLS isn't closed first.
 - If a 429 or 503 has a `Retry-After` of 0 to 10 whole seconds, that pulse's next try waits at least that long, and the rig gets no other pulse meanwhile. A larger whole number ends the tries at once, with `bad_reply`. Any other form is ignored, such as a date, a fraction, a sign or the header twice. There's no wait after a third try.
 - A pulse that times out is tried again at once, and a session has no time limit.
 - A calibration stays `pending`, and fires nothing, until every one asked for earlier that shares an endpoint with it has ended, even one that's itself waiting. The setups are compared as they were when asked for.

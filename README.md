@@ -105,7 +105,7 @@ Each probe is a `POST` with no body to the instrument's `endpoint`. The endpoint
 
     {"arrival_ps": 4200}
 
-That has to be a whole number, within one second of zero, and may be written as `4.2E+03`. Other fields are ignored, but the reply's body may be at most 64 KiB.
+That has to be a whole number, within one second of zero, and may be written as `4.2E+03`. Other fields are ignored, but the reply's body may be at most 64 KiB. A 2xx reply that isn't whole within the 5 seconds, or that breaks off, counts as no answer. A pulse with no answer is tried three times in all, and the instrument is then `unreachable`.
 
 An instrument that needs time to rearm can answer 429 or 503 with a `Retry-After` of up to 10 whole seconds. The pulse is then tried again after that long, for three tries in all.
 

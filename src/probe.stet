@@ -54,6 +54,13 @@ fn rearm_time(sent: web.SendResult) -> Duration {
   Duration.from_seconds(seconds)
 }
 
+// Whether it's a 2xx that timed out or broke off, which counts as no answer. The client would take
+// the status to mean that the work is done, and not try again. A body that's garbled, or whose end
+// can't be told from a break, is left as a bad reply.
+fn stopped_short(sent: web.SendResult) -> Bool {
+  sent is :truncated(200..=299, cause) and cause is not :bad_framing | :unmarked_end
+}
+
 // Sends one pulse or delay, and returns the reply if it's a whole one with a 2xx status. Neither
 // does any harm if it's repeated, so one that gets no answer is sent again.
 fn Lab.send(
@@ -108,7 +115,7 @@ fn Lab.send(
 
       pause = rearm_time(answer)
       if pause > max_rearm_time { break }
-      return answer
+      return if stopped_short(answer) { :lost(:no_response) } else { answer }
     }
 
     :canceled(none)  // A cancel ends the tries.

@@ -83,6 +83,11 @@ test "each pulse has three tries" {
   expect probed == Probed { name: "scope", readings: [4200, 4201] }
 }
 
+test "a reading isn't taken from a reply that breaks off after it" {
+  cut = "HTTP/1.1 200 X\r\ncontent-length: 99\r\n\r\n" + `{"arrival_ps":7}`
+  expect probe_with([cut, saw(4200), saw(4201)]) == Probed { name: "scope", readings: [4200, 4201] }
+}
+
 test "after a third failure, an instrument gets no more pulses" {
   failure = busy()
   fault: Fault = if failure == "" { :unreachable } else { :bad_reply }
@@ -343,7 +348,6 @@ test "no other bad reply is followed by another pulse" {
     reply("", 501),
     reply(`{}`),
     reply(`{"arrival_ps":4200}` + " ".repeat(70_000)),
-    "HTTP/1.1 200 X\r\ncontent-length: 99\r\n\r\n" + `{"arrival_ps":4200}`,
   )
 
   expect probe_with([bad, saw(4200), saw(4201)]) == Probed { name: "scope", fault: :bad_reply }
