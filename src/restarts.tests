@@ -2,7 +2,10 @@
 import server/scenarios {
   Peers, anonymous, kill, power_loss, send_sigterm, set_disk_fault, start, wait,
 }
-import ./bench { calibrate, define, fetch, request, usual_bench, wait_until_ended, with_server }
+import ./bench {
+  calibrate, cancel, cancel_application, define, fetch, fetch_application, is_refused, request,
+  request_apply, usual_bench, wait_until_ended, with_server,
+}
 
 with scenarios, Peers = usual_bench()
 
@@ -104,5 +107,43 @@ test "the server starts on a full disk, even with a session to interrupt" {
     expect fetch("east", 1).text_at("status") == "pending"
     set_disk_fault(:ok)
     expect wait_until_ended("east", 1).text_at("status") == "interrupted"
+  })
+}
+
+// Starts the server on a disk that's slow enough for a request to get ahead of a save.
+fn start_until_healthy() {
+  set_disk_fault(:slow(50ms))
+  start([])
+  expect anonymous().get("/healthz").status() == 200
+}
+
+test "an application that was cut off is interrupted by the time that the server is healthy" {
+  with_server(() => {
+    define("east", ["scope", "pulser"])
+    _ = calibrate("east")
+    Peers.answer_times["scope"] = 2s
+    _ = request_apply("east", 1)
+    wait(1s)
+    kill()
+    start_until_healthy()
+    match each(0..3) {
+      0 => expect fetch_application("east", 1).text_at("status") == "interrupted"
+      1 => expect is_refused(cancel_application("east", 1), "not_pending")
+      else => expect request_apply("east", 1).int_at("number") == 2
+    }
+  })
+}
+
+test "so is a calibration" {
+  with_server(() => {
+    define("east", ["scope", "pulser"])
+    _ = request("east")
+    kill()
+    start_until_healthy()
+    match each(0..3) {
+      0 => expect fetch("east", 1).text_at("status") == "interrupted"
+      1 => expect is_refused(cancel("east", 1), "not_pending")
+      else => expect request("east").int_at("number") == 2
+    }
   })
 }
