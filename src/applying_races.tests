@@ -2,7 +2,9 @@
 // instruments were sent.
 import tasks
 import time
-import server/scenarios { FakeResponse, Peers, anonymous, power_loss, start, wait }
+import server/scenarios {
+  FakeResponse, Peers, anonymous, kill, power_loss, set_disk_fault, start, wait,
+}
 import ./bench {
   answer_time, apply, calibrate, cancel, cancel_application, define, delay_bench, fetch,
   fetch_application, fetch_in_force, is_refused, request, request_apply, request_retry, retry,
@@ -115,6 +117,33 @@ test "however jobs overlap, they take turns in order, and what's in force is wha
     }
 
     expect endings.is_sorted()
+  })
+}
+
+type SyncMs = Int where 0 <= it <= 200
+
+test "however jobs are cut off, and however slow the disk, none is pending after a start" (
+  steps: Steps,
+  loses_power: Bool,
+  sync_ms: SyncMs,
+) {
+  with_server(() => {
+    set_up(Rig.all)
+    var accepted = List<Accepted>()
+    for step in steps {
+      wait(Duration.from_ms(step.pause_ms))
+      take_step(edit accepted, step)
+    }
+
+    if loses_power { power_loss() } else { kill() }
+    set_disk_fault(:slow(Duration.from_ms(sync_ms)))
+    start([])
+    expect anonymous().get("/healthz").status() == 200
+    for shown in tasks.map(accepted, job => anonymous().get(job.path)) {
+      expect shown.text_at("status") is "done" | "applied" | "canceled" | "interrupted"
+    }
+
+    for rig in Rig.all { expect request(rig.name).status() == 202 }
   })
 }
 
