@@ -38,7 +38,8 @@ None.
 - A pending calibration can be canceled, whether it's being probed or waiting. It keeps its number and none of its readings, and is otherwise shown as an interrupted one is. Its rig accepts a new calibration at once.
 - After the reply to a cancel, that calibration starts no pulse, not even another try. A pulse that's under way is answered or times out before that rig, or one that shares an endpoint with it, gets another. Until then it keeps its place. A pulse is under way from when the service starts to connect.
 - A session that's stopped, as when memory is short, keeps its turn for 5 more seconds, since it may have left a pulse under way.
-- A restart interrupts every pending calibration, and keeps none of its readings. It isn't resumed, since the rig may be in a real run by then. A restart doesn't wait for a pulse or a delay that it cut off.
+- A restart interrupts every pending calibration before the service answers any request, and keeps none of its readings. It isn't resumed, since the rig may be in a real run by then. A restart doesn't wait for a pulse or a delay that it cut off.
+- If the disk is too full to save that, the service starts anyway, and those calibrations show as `pending` until up to 10 seconds after there's room. One can be canceled in those seconds.
 - If the disk is full, a calibration stays `pending` until its result can be saved, and those that wait for it go on waiting. A cancel that can't be saved gets 507, and stops nothing.
 - A request that repeats an `idempotency-key` header gets the first reply, and starts no second calibration or application. A key lasts for a day.
 - The rules above for tries, waits, turns, cancels, restarts and a full disk hold for an application too, with a delay in place of a pulse. The two kinds share one line, and a rig with either pending refuses both.

@@ -60,7 +60,7 @@ There are no accounts, so **anyone who can reach the service can use all of it.*
 | `GET /rigs/:name/applications/:number` | Shows one, with what came of each instrument's delay |
 | `GET /rigs/:name/applications` | Lists them, newest first, without instruments |
 | `GET /rigs/:name/in-force` | Says which calibration the rig runs on, and whether it still lines up |
-| `GET /healthz` | Says whether the service is ready |
+| `GET /healthz` | Says whether the service is ready. Whatever a restart cut off is `interrupted` by then, unless the disk is too full to save that |
 
 A list takes a `limit` of up to 200. If there's more, pass its `next` back as `cursor`.
 
@@ -201,6 +201,7 @@ The steps between those are only tested: giving the session its list and tick, p
   - That the next pulse or delay to a rig or an endpoint waits until the last is answered or has timed out, and that rigs take their turns in the order asked, four at a time.
   - That a canceled calibration or application sends nothing new after the reply.
   - That every calibration and application ends, even after a crash, a power loss, a full disk, a lost reply or a session that's stopped.
+  - That none is still pending when the service first answers after a restart.
   - The routes, their JSON, a report's other fields, comparisons and spreadsheets. A script runs the largest rig through the built program.
 - **Checked at run time, and tested:** that pulses and delays go only to `INSTRUMENT_ORIGINS`.
 - **Checked at run time:** that the readings or outcomes which a worker hands in fit the stored setup. If they didn't, the calibration or application would end as `interrupted`.

@@ -36,7 +36,7 @@ pub fn main() {
   // Check the settings first, since opening the data may upgrade it, and that can't be undone.
   http_config.validate(host)
   with saved_state.Store = database.open(), settings.Given = settings.give(lab) {
-    leftovers = database.state().pending_jobs()
+    leftovers = sessions.interrupt_leftovers()
     cores.each(config.core_count(port), _ => {
       http.serve(
         host,

@@ -22,9 +22,26 @@ const may_start = tasks.Notify.new()
 shared port Sessions = work_queue.Queue<Job, Bool>
 shared port Turns = Line { join, start_next, withdraw, finish }
 
-// Runs until it's canceled. `leftovers` are the jobs that an earlier process left pending. They
-// aren't resumed, since by now the rig may be in a real run, which pulses or new delays would
-// spoil.
+// Ends the jobs that an earlier process left pending. They aren't resumed, since by now the rig may
+// be in a real run, which pulses or new delays would spoil.
+//
+// Call this before serving, so that no request finds one pending. It doesn't wait for room on a
+// full disk, but returns those that it couldn't save.
+pub fn interrupt_leftovers() -> List<Job> {
+  leftovers = database.state().pending_jobs()
+  for i, job in leftovers {
+    database.change(
+      rules.no_caller(),
+      (state, tx) => end_as_interrupted(edit state, edit tx, job),
+    ) catch _ {
+      return leftovers[i..]
+    }
+  }
+
+  []
+}
+
+// Runs until it's canceled. `leftovers` are the jobs that `interrupt_leftovers` returned.
 pub fn run(leftovers: [Job]) {
   for job in leftovers { interrupt(job) }
 
@@ -121,10 +138,15 @@ fn apply(id: ApplicationId) {
 }
 
 fn interrupt(job: Job) {
-  save((state, tx) => match job {
+  save((state, tx) => end_as_interrupted(edit state, edit tx, job))
+}
+
+fn end_as_interrupted(edit state: State, edit tx: saved_state.Tx, job: Job) {
+  tx.allow_when_full()  // Otherwise a cancel could be saved where this can't.
+  match job {
     :calibration(id) => state.end_calibration(id, none, tx.now)
     :application(id) => state.end_application(id, none, tx.now)
-  })
+  }
 }
 
 // Waits for that long and returns true, or returns false as soon as the job has ended. It asks the
