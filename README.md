@@ -95,7 +95,7 @@ Any application that's `failed` may be retried, even if it's itself a retry. Oth
 
 A retry sends their delays to the instruments that failed in that application, and shows what came of each this time. Those that were `set` or `skipped` are shown as they were there, and are sent nothing. Its report and its entry in the list have `retry_of`, the number of the application retried. In all else it's an application like any other.
 
-A retry is *outdated* if an instrument that it would carry over as `set` no longer holds that delay. An instrument holds it if the last application to begin its turn with a delay for it, of any rig, shows it as `set` with the same count and tick. The 409 names the first that doesn't, and the cure is to apply a calibration.
+A retry is *outdated* if an instrument that it would carry over as `set` no longer holds that delay. An instrument holds it if the last application to begin its turn with a delay for it, of any rig, shows it as `set` with the same count and tick. The 409 names the first that doesn't, in the calibration's order, and the cure is to apply a calibration.
 
 A retry that's accepted, but is outdated when its turn comes, ends with the status `outdated`. It sends nothing and takes nothing out of force, and is otherwise like an interrupted one.
 
@@ -145,7 +145,7 @@ These are about calls that return, and assume that Stet's libraries work as they
 - No application is removed, and a rig's next application number is never one that's in use.
 - An application's calibration, `retry_of` and time of request never change, and once it has ended nothing in it does.
 - An application that's saved as applied or failed has an outcome for each instrument, and just those with no delay are skipped.
-- A retry is of a failed application, and has that one's calibration. A request for one that's outdated is refused. If it's saved as applied or failed, the instruments that hadn't failed have the outcomes that they had there.
+- A retry is of a failed application, and has that one's calibration. If it's saved as applied or failed, the instruments that hadn't failed have the outcomes that they had there.
 
 Nothing is refused without a reason:
 
@@ -160,6 +160,7 @@ These rules, and those for what's in force, rely on four things that are only te
 **What's in force** (src/in_force.stet, src/state_applications.stet).
 
 - When an application's turn is recorded, it takes over its rig and each endpoint that it has a delay to send to, and nothing else.
+- A request for a retry that's outdated is refused.
 - A pending application goes ahead at its turn exactly when it isn't an outdated retry. One that's outdated ends there, and takes nothing over.
 - An application that has ended takes nothing over, and never gets back what was taken from it.
 - A calibration is shown as in force exactly when it fits, its application is saved as applied, and nothing has been taken from that application.

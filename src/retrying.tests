@@ -272,6 +272,14 @@ test "so it is if an instrument that it takes to be set has since failed in anot
   })
 }
 
+test "the refusal names the first that has lost its delay, in the calibration's order" {
+  with_failed(["scope"], () => {
+    apply_b(["pulser", "counter", "scope"], tick_ps: 50)
+    define("a", ["loose", "pulser", "counter", "scope"], probes: 2)
+    expect_outdated(1, "counter")
+  })
+}
+
 test "the refusal spells an instrument's name as the rig does" {
   name = each(`ch "1" {name}`, "Zähler ±5")
   with_server(() => {
