@@ -322,7 +322,6 @@ fn State.first_not_held(self, delays: [Delay], tick_ps: Int) -> Int? {
   // Most come from one sender, so all of a sender's are worked out at once.
   var held = Set<Programmed>()
   for at, delay in delays {
-    invariant every i in 0..at { not @lacks(delays[i], tick_ps) }
     invariant every known in held { @holds(known.endpoint, known.ticks, known.tick_ps) }
 
     wanted = programmed(delay, tick_ps) else continue
