@@ -320,6 +320,24 @@ test "a body that's too long or garbled, or another status that breaks off, is a
   expect calibrate(asked => with_pulser_sending(bad, asked)) == ("5 0 bad_reply", [10, 10, 1])
 }
 
+test "a body with no length ends at the hang-up, and is a bad reply if it's cut short" {
+  head = "HTTP/1.1 200 X\r\n\r\n"
+  expect calibrate(asked => with_pulser_sending(head + `{"arrival_ps": 5150}`, asked))
+    == ("9 4 0", [10, 10, 10])
+  expect calibrate(asked => with_pulser_sending(head + `{"arrival_ps": 51`, asked))
+    == ("5 0 bad_reply", [10, 10, 1])
+}
+
+test "a reply has to be strict JSON, even in a field that's ignored" {
+  loose = reply(`{"arrival_ps": 5150, "temperature": NaN}`)
+  expect calibrate(asked => with_pulser_sending(loose, asked)) == ("5 0 bad_reply", [10, 10, 1])
+}
+
+test "a reply that isn't HTTP counts as no answer" {
+  expect calibrate(asked => with_pulser_sending("5150\r\n", asked))
+    == ("5 0 unreachable", [10, 10, 3])
+}
+
 test "wherever an answer stops short, it counts as none" {
   cut = Cut { missing: each(1..=80), has_chunks: each(false, true), hangs_up: each(false, true) }
   (probed, counts) = probe_all(["scope"], 2, asked => {

@@ -229,3 +229,30 @@ test "only a pending application can be canceled, and not as a calibration" {
     expect cancel_application("b", 1).status() == 404
   })
 }
+
+test "a cancel's refusal names the kind of job that has ended" {
+  with_calibrated_rig(() => {
+    _ = apply("a", 1)
+    for kind in ["calibration", "application"] {
+      ended = anonymous().post("/rigs/a/{kind}s/1/cancel", "")
+      expect is_refused(ended, "not_pending")
+      expect ended.text_at("message") == "the {kind} has already ended"
+      missing = anonymous().post("/rigs/a/{kind}s/9/cancel", "")
+      expect missing.status() == 404 and missing.text_at("error") == "not_found"
+    }
+  })
+}
+
+test "a list of applications takes a limit from 1 to 200" {
+  with_calibrated_rig(() => {
+    for limit in [1, 200] {
+      expect anonymous().get("/rigs/a/applications?limit={limit}").status() == 200
+    }
+
+    for limit in [0, 201] {
+      refusal = anonymous().get("/rigs/a/applications?limit={limit}")
+      expect refusal.status() == 400 and refusal.text_at("error") == "bad_request"
+      expect refusal.text_at("field") == "limit"
+    }
+  })
+}

@@ -4,7 +4,7 @@ import server/scenarios {
 import ./bench {
   apply, busy, calibrate, cancel, cancel_application, define, delay_bench, fetch_application,
   fetch_in_force, request, request_apply, wait_for_application, wait_until_ended,
-  with_calibrated_rig,
+  with_calibrated_rig, with_server,
 }
 
 with scenarios, Peers = delay_bench()
@@ -68,6 +68,22 @@ test "the check matches by name, and leaves out skipped instruments and other ca
     define("a", ["scope", "pulser", "loose"], probes: 1000)
     _ = request("a")
     expect shown() == checked
+  })
+}
+
+test "an instrument that has become unstable is skipped, and the newer calibration is in force" {
+  with_server(() => {
+    Peers.readings["counter"] = [4700]
+    define("a", ["scope", "counter", "pulser"], probes: 10)
+    _ = calibrate("a")
+    _ = apply("a", 1)
+    Peers.readings["scope"] = [4200, 4600]
+    _ = calibrate("a")
+    Peers.delays = []
+    expect apply("a", 2).text_at("instruments.0.status") == "skipped"
+    expect Peers.delays_sent() == "counter=4 pulser=0"
+    expect shown()
+      == `{"in_force":true,"calibration":2,"application":2,"without_delay":["scope"],"checked_by":2,"skew_ps":50,"within_tick":true}`
   })
 }
 

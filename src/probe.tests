@@ -205,6 +205,13 @@ test "so it does for every form of Retry-After, and for the longest waits" {
   check_tries(List.filled(each(1..=3), Busy { status: each(BusyStatus.all), advice }))
 }
 
+test "too long a Retry-After ends the tries as a bad reply, whatever came before it or with it" {
+  earlier = List.filled(each(0..=2), busy())
+  headers = "retry-after: 11\r\n" + each("", "x-should-retry: true\r\n")
+  too_long = reply(each("", "x".repeat(70_000)), each(429, 503), headers)
+  expect set_nine_with(earlier + [too_long, holds("9")]) == (:failed(:bad_reply), earlier.size + 1)
+}
+
 // Plays an instrument that answers one pulse and keeps the connection open, and then hangs up on
 // each pulse that it gets. Returns how many it hung up on, and how many connections it was given.
 fn answer_once_and_hang_up() -> (Int, Int) {
@@ -244,12 +251,15 @@ fn next_pulse(connection: net.Conn) -> List<u8>? {
   request
 }
 
-// The instrument at /N sees every pulse at N ps.
+const slow_arrival = 4200
+
+// The instrument at /N sees every pulse at N ps. The one at `slow_arrival` takes a second over
+// each.
 fn answer_pulses(connection: net.Conn, habit: Habit) {
   while next_pulse(connection) is some(request) {
     path = request.words().get(1) else panic("a request has a path")
     body = "\{\"arrival_ps\":{path[1..].utf8_lossy()}}"
-    _ = tasks.sleep(10ms)
+    _ = tasks.sleep(if path == "/{slow_arrival}".bytes { 1s } else { 10ms })
     connection.add("HTTP/1.1 200 X\r\ncontent-length: {body.size}\r\n\r\n{body}")
     if habit is :forgets {
       _ = next_pulse(connection)
@@ -283,6 +293,29 @@ test "once a session is over, an instrument that takes one client is free for an
   )
 
   expect answer.ends_with(`{"arrival_ps":8}`)
+}
+
+// Probes the instrument at /N that many times, and returns when that ended.
+fn time_session(arrival: Int, probes: Int) -> MonotonicTime {
+  rig = Rig { ..rig_at("http://127.0.0.1:5025/{arrival}"), probes }
+  expect lab().probe(rig, always_go_on)
+    == [Probed { name: "scope", readings: List.filled(probes, arrival) }]
+  Clock.monotonic()
+}
+
+test "a quick rig doesn't wait for a slow one whose adapter takes one client at a time" {
+  ((slow_ended, quick_ended), _) = tasks.race(
+    () => tasks.all(
+      () => time_session(slow_arrival, 20),
+      () => {
+        _ = tasks.sleep(100ms)
+        time_session(5150, 2)
+      },
+    ),
+    () => serve(5025, :keeps, 1),
+  )
+
+  expect quick_ended + 10s < slow_ended and Http.send_listed.calls.size == 20 + 2
 }
 
 test "connections that other rigs have left don't use up a pulse's tries" {

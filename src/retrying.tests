@@ -405,3 +405,46 @@ test "it's outdated if that application is cut off before it confirms them" {
     expect Peers.delays_sent() == "own=0 scope=9" and shown() == nothing
   })
 }
+
+// Runs a scene in which these instruments read back 7 in application 1 of a rig with no loose
+// cable. The pulser then drifted, and calibration 2 was applied.
+fn with_overtaken_failure(names: [Str], scene: fn()) {
+  with_server(() => {
+    Peers.readings["counter"] = [4700]
+    define("a", ["scope", "counter", "pulser"], probes: 10)
+    _ = calibrate("a")
+    for name in names {
+      Peers.delay_replies[name] = [FakeResponse { body: `{"delay_ticks": 7}` }]
+    }
+
+    expect apply("a", 1).text_at("status") == "failed"
+    Peers.readings["pulser"] = [5500]
+    _ = calibrate("a")
+    expect apply("a", 2).text_at("status") == "applied"
+    Peers.delays = []
+    scene()
+  })
+}
+
+test "an outdated failure can be retried again once its own calibration has been applied" {
+  with_overtaken_failure(["scope"], () => {
+    expect_outdated(1, "counter")
+    expect apply("a", 1).int_at("number") == 3
+    Peers.delays = []
+    ended = retry("a", 1)
+    expect ended.int_at("number") == 4 and ended.text_at("status") == "applied"
+    expect Peers.delays_sent() == "scope=9"
+    expect shown()
+      == `{"in_force":true,"calibration":1,"application":4,"without_delay":[],"checked_by":2,"skew_ps":400,"within_tick":false}`
+  })
+}
+
+test "a retry that carries nothing over isn't outdated" {
+  with_overtaken_failure(["scope", "counter", "pulser"], () => {
+    ended = retry("a", 1)
+    expect ended.int_at("number") == 3 and ended.text_at("status") == "applied"
+    expect Peers.delays_sent() == "scope=9 counter=4 pulser=0"
+    expect shown()
+      == `{"in_force":true,"calibration":1,"application":3,"without_delay":[],"checked_by":2,"skew_ps":400,"within_tick":false}`
+  })
+}

@@ -102,6 +102,10 @@ test "a name that's no date is left as it is" {
   expect_names(names, names)
 }
 
+test "what could be taken for a formula is marked after a comma too, but not after a space" {
+  expect_names(["ch1,+5V", "+5V", "ch4 +5V"], ["ch1,'+5V", "'+5V", "ch4 +5V"])
+}
+
 fn history(query: Str) -> Reply { anonymous().get("/rigs/east/history.csv?{query}") }
 
 test "a history has the rig's calibrations in order, and can be limited to some days" {
