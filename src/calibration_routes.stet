@@ -27,8 +27,7 @@ pub fn add_routes(edit router: http.Router<()>) {
 fn start(_: Anyone<NoLimit>, request: Request, rig: Str) -> Response {
   database.write(request, rules.no_caller(), (state, tx) => {
     number = state.begin_calibration(rig, tx.now) catch refusal { fail explain(refusal) }
-    calibration = state.calibrations.get((rig, number)) else panic("it was just added")
-    http.json_of(202, report((rig, number), calibration))
+    http.json_of(202, report((rig, number), state.calibration((rig, number))))
       .header("location", "/rigs/{rig}/calibrations/{number}")
   })
 }
@@ -43,8 +42,7 @@ fn cancel(_: Anyone<NoLimit>, request: Request, rig: Str, number: Int) -> Respon
       }
     }
 
-    calibration = state.calibrations.get((rig, number)) else panic("it was just canceled")
-    http.json_of(200, report((rig, number), calibration))
+    http.json_of(200, report((rig, number), state.calibration((rig, number))))
   })
 }
 

@@ -42,6 +42,15 @@ CalibrationIndexes is store.Indexes<CalibrationId, Calibration> {
   }
 }
 
+// These two take an id that the store gave out. Look up one from a caller with `get`.
+pub fn State.calibration(self, id: CalibrationId) -> Calibration {
+  @calibrations.get(id) else panic("no calibration is ever removed")
+}
+
+pub fn State.application(self, id: ApplicationId) -> Application {
+  @applications.get(id) else panic("no application is ever removed")
+}
+
 // In the order that they were asked for.
 pub fn State.pending_jobs(self) -> List<Job> {
   var jobs = List<Job>()
@@ -68,7 +77,7 @@ pub fn State.is_pending(self, job: Job) -> Bool {
 // Returns the rig as it was when the job's calibration was asked for.
 pub fn State.setup_of(self, job: Job) -> Rig {
   match job {
-    :calibration(id) => @calibrations.get(id)?.setup else panic("no calibration is ever removed")
+    :calibration(id) => @calibration(id).setup
     :application(id) => @calibration_for(id).setup
   }
 }
@@ -121,7 +130,7 @@ pub fn State.begin_calibration(edit self, rig: Str, now: Moment) -> Int {
 // Does nothing if it has ended already, so it's safe to repeat after a save whose outcome is
 // unknown.
 pub fn State.end_calibration(edit self, id: CalibrationId, probed: List<Probed>?, now: Moment) {
-  var calibration = @calibrations.get(id) else panic("no calibration is ever removed")
+  var calibration = @calibration(id)
   if calibration.progress is not :pending { return }
   calibration.progress = match probed {
     some(instruments) => :done(results(calibration.setup, instruments, now))

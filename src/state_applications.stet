@@ -13,8 +13,7 @@ ApplicationIndexes is store.Indexes<ApplicationId, Application> {
 
 // Returns the calibration that an application applies.
 pub fn State.calibration_for(self, id: ApplicationId) -> Calibration {
-  application = @applications.get(id) else panic("no application is ever removed")
-  @calibrations.get((id.0, application.calibration)) else panic("no calibration is ever removed")
+  @calibration((id.0, @application(id).calibration))
 }
 
 // Looks at that calibration without copying it, since it may have megabytes of readings.
@@ -23,8 +22,7 @@ inline fn State.read_calibration_for<R: Owned>(
   id: ApplicationId,
   look: fn(Calibration) -> R,
 ) -> R {
-  application = @applications.get(id) else panic("no application is ever removed")
-  @calibrations.read((id.0, application.calibration), look)
+  @calibrations.read((id.0, @application(id).calibration), look)
     else panic("no calibration is ever removed")
 }
 
@@ -32,10 +30,14 @@ pub fn State.tick_for(self, id: ApplicationId) -> Tick {
   @read_calibration_for(id, calibration => calibration.setup.tick_ps)
 }
 
-// Returns the application that this one retries, or none if it isn't a retry.
-fn State.retried_by(self, id: ApplicationId) -> Application? {
-  number = try @applications.get(id)?.retry_of
-  @applications.get((id.0, number)) else panic("no application is ever removed")
+// Returns an entry for each instrument of that calibration, whether or not it's sent its delay.
+fn State.delays_for(self, id: ApplicationId) -> List<Delay> {
+  @read_calibration_for(id, calibration => calibration.delays())
+}
+
+// Returns the failed application that this one retries, or none if this isn't a retry.
+fn State.application_to_retry(self, id: ApplicationId) -> Application? {
+  @application((id.0, try @application(id).retry_of))
 }
 
 // Returns what an application sends, with an entry for each instrument of its calibration.
@@ -55,8 +57,8 @@ pub fn State.delays_to_send(self, id: ApplicationId) -> List<Delay> {
           }
     }
 
-  delays = @read_calibration_for(id, calibration => calibration.delays())
-  retried = @retried_by(id) else return delays
+  delays = @delays_for(id)
+  retried = @application_to_retry(id) else return delays
   only_failed(delays, retried.outcomes())
 }
 
@@ -200,7 +202,7 @@ pub fn State.begin_turn(edit self, id: ApplicationId) {
     }
   }
 
-  var application = @applications.get(id) else panic("no application is ever removed")
+  var application = @application(id)
   if application.progress is not :pending { return }
   if application.retry_of is some(number) and @first_lost((id.0, number)) is not none {
     application.progress = :outdated
@@ -280,7 +282,7 @@ pub fn State.standing_application(self, rig: Str) -> Int? {
 
   (_, number) = try @last_begun.get(turns.rig_need(rig))
   id: ApplicationId = (rig, number)
-  application = @applications.get(id) else panic("no application is ever removed")
+  application = @application(id)
   if not application.is_applied() { return none }
   if not @taken_over(id).all(need => @last_begun.get(need) == id) { return none }
   if application.retry_of is none or @is_every_delay_held(id) { number } else { none }
@@ -301,7 +303,7 @@ fn State.still_held_from(self, id: ApplicationId) -> List<Programmed> {
         and @confirmed(id, delay.endpoint, delay.ticks, delay.tick_ps))
   }
 
-  application = @applications.get(id) else panic("no application is ever removed")
+  application = @application(id)
   delays = @delays_to_send(id)
   tick_ps = @tick_for(id)
   var held = List<Programmed>()
@@ -343,8 +345,8 @@ spec fn State.lacks(self, delay: Delay, tick_ps: Int) -> Bool {
 fn State.is_every_delay_held(self, id: ApplicationId) -> Bool {
   claim result == @has_every_delay_held(id)
 
-  application = @applications.get(id) else panic("no application is ever removed")
-  delays = @read_calibration_for(id, calibration => calibration.delays())
+  application = @application(id)
+  delays = @delays_for(id)
   @first_not_held(delays, @tick_for(id)) is none and delays.all(delay => {
     if delay.ticks is none { return true }
     last = @last_begun.get(turns.endpoint_need(delay.endpoint)) else return false
@@ -357,8 +359,8 @@ fn State.is_every_delay_held(self, id: ApplicationId) -> Bool {
 fn State.first_lost(self, id: ApplicationId) -> Text? {
   claim (result is not none) == @has_lost_any(id)
 
-  application = @applications.get(id) else panic("no application is ever removed")
-  delays = @read_calibration_for(id, calibration => calibration.delays())
+  application = @application(id)
+  delays = @delays_for(id)
   at = try @first_not_held(only_set(delays, application.outcomes()), @tick_for(id))
   delays[at].name
 }
@@ -378,11 +380,12 @@ pub fn State.end_application(edit self, id: ApplicationId, outcomes: List<Outcom
     }
   }
 
-  var application = @applications.get(id) else panic("no application is ever removed")
+  var application = @application(id)
   if application.progress is not :pending { return }
   application.progress = match outcomes {
     some(sent) => {
-      all = @retried_by(id).map(retried => after_retry(retried.outcomes(), sent)) else sent
+      all = @application_to_retry(id).map(retried => after_retry(retried.outcomes(), sent))
+        else sent
       :finished(ending(@calibration_for(id), all, now))
     }
     none => :interrupted
