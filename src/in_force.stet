@@ -2,6 +2,7 @@
 import json { Json }
 import ./calibration { Calibration }
 import ./rig { Rig }
+import ./specs
 import ./state { State }
 
 // It has nothing else if `in_force` is false.
@@ -20,13 +21,15 @@ pub fn of(state: State, rig: Str) -> InForce? {
   // A calibration is shown just when an application of it stands, and it fits the rig now.
   claim if result is some(shown) and shown.in_force {
     shown.application is some(number)
-      and state.stands((rig, number))
+      and specs.stands(state, (rig, number))
       and state.applications.row((rig, number))?.calibration == shown.calibration
-      and fits_now(state, rig, number)
+      and specs.fits_now(state, (rig, number))
   }
 
   claim every number: Int {
-    if state.stands((rig, number)) and fits_now(state, rig, number) { result?.in_force == true }
+    if specs.stands(state, (rig, number)) and specs.fits_now(state, (rig, number)) {
+      result?.in_force == true
+    }
   }
 
   setup = try state.rigs.get(rig)
@@ -45,13 +48,6 @@ pub fn of(state: State, rig: Str) -> InForce? {
     skew_ps,
     within_tick: skew_ps.map(ps => ps < setup.tick_ps),
   }
-}
-
-spec fn fits_now(state: State, rig: Str, number: Int) -> Bool {
-  state.applications.row((rig, number)) is some(application)
-    and state.calibrations.row((rig, application.calibration)) is some(calibration)
-    and state.rigs.row(rig) is some(setup)
-    and calibration.fits(setup)
 }
 
 // Only one that's done counts. Returns its number too.

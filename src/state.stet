@@ -12,6 +12,7 @@ import ./endpoint
 import ./job { Job }
 import ./rig { Rig }
 import ./skew { Probed }
+import ./specs
 import ./turns { Need }
 import ./units { Tick }
 
@@ -164,18 +165,9 @@ fn results(setup: Rig, probed: [Probed], now: Moment) -> Results {
   Results { finished_at: now, findings: skew.calibrate(probed, setup.tick_ps, setup.tolerance_ps) }
 }
 
-// While this holds, the number that a new calibration or application gets is free. `State.rules`
-// has every change keep it true.
-spec fn State.has_no_number_past_count(self) -> Bool {
-  every id: CalibrationId {
-    if @calibrations.row(id) is not none { 1 <= id.1 <= @calibrations.count_in(:under(id.0)) }
-  }
-    and every id: ApplicationId {
-      if @applications.row(id) is not none { 1 <= id.1 <= @applications.count_in(:under(id.0)) }
-    }
+pub proof fn a_new_store_has_no_number_past_count() {
+  claim specs.has_no_number_past_count(State {})
 }
-
-pub proof fn a_new_store_has_no_number_past_count() { claim State {}.has_no_number_past_count() }
 
 pub State is saved_state.Stored {
   fn rules(before: State, after: State, edit tx: Tx) {
@@ -245,7 +237,9 @@ pub State is saved_state.Stored {
     application_rules(before, after, edit tx)
 
     if not tx.skips_proof {
-      proved require if before.has_no_number_past_count() { after.has_no_number_past_count() }
+      proved require if specs.has_no_number_past_count(before) {
+        specs.has_no_number_past_count(after)
+      }
     }
   }
 }

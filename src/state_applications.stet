@@ -50,7 +50,7 @@ pub fn State.delays_to_send(self, id: ApplicationId) -> List<Delay> {
       i < calibration.setup.instruments.size
         and delay.endpoint == calibration.setup.instruments[i].endpoint
         and delay.ticks
-          == if application.retry_of is none or @had_failed(id, i) {
+          == if application.retry_of is none or specs.had_failed(self, id, i) {
             calibration.findings()[i].alignment()?.delay_ticks
           } else {
             none
@@ -62,18 +62,8 @@ pub fn State.delays_to_send(self, id: ApplicationId) -> List<Delay> {
   only_failed(delays, retried.outcomes())
 }
 
-pub spec fn State.may_apply(self, id: CalibrationId) -> Bool {
-  @rigs.row(id.0) is some(setup)
-    and @calibrations.row(id) is some(calibration)
-    and calibration.has_delays()
-    and calibration.fits(setup)
-    and @calibrations.count_by(it => it.pending, id.0) == 0
-    and @applications.count_by(it => it.pending, id.0) == 0
-    and endpoint.find_repeat(calibration.setup.instruments) is none
-}
-
 fn State.check_may_apply(self, id: CalibrationId) {
-  claim succeeds == @may_apply(id)
+  claim succeeds == specs.may_apply(self, id)
 
   setup = @rigs.get(id.0) else fail Refusal.no_such_rig
   calibration = @calibrations.get(id) else fail Refusal.no_such_calibration
@@ -98,7 +88,7 @@ fn State.add_application(edit self, id: CalibrationId, now: Moment, retry_of: In
 
 // Adds a pending application of the calibration, and returns its number.
 pub fn State.begin_application(edit self, id: CalibrationId, now: Moment) -> Int {
-  claim succeeds == (old self).may_apply(id)
+  claim succeeds == specs.may_apply(old self, id)
   claim if succeeds {
     @applications.row((id.0, result)) is some(added)
       and added.progress is :pending
@@ -111,80 +101,36 @@ pub fn State.begin_application(edit self, id: CalibrationId, now: Moment) -> Int
 }
 
 // Adds a pending retry of a failed application, and returns its number.
-pub fn State.begin_retry(edit self, id: ApplicationId, now: Moment) -> Int {
+pub fn State.begin_retry(edit self, failed_id: ApplicationId, now: Moment) -> Int {
   // A request is refused only for one of these reasons.
   claim succeeds
-    == ((old @applications).row(id) is some(was)
+    == ((old @applications).row(failed_id) is some(was)
       and was.progress is :finished(ending)
       and (any outcome in ending.outcomes { outcome is :failed(_) })
-      and (old self).may_apply((id.0, was.calibration))
-      and not (old self).has_lost_any(id))
+      and specs.may_apply(old self, (failed_id.0, was.calibration))
+      and not specs.retry_would_be_outdated(old self, failed_id))
   claim if succeeds {
-    (old @applications).row(id) is some(was)
-      and @applications.row((id.0, result)) is some(added)
+    (old @applications).row(failed_id) is some(was)
+      and @applications.row((failed_id.0, result)) is some(added)
       and added.progress is :pending
       and added.calibration == was.calibration
-      and added.retry_of == id.1
+      and added.retry_of == failed_id.1
   }
 
-  retried = @applications.get(id) else fail Refusal.no_such_application
-  if not retried.is_failed() { fail Refusal.not_failed }
-  @check_may_apply((id.0, retried.calibration))
-  if @first_lost(id) is some(name) { fail Refusal.outdated(name) }
-  @add_application((id.0, retried.calibration), now, retry_of: id.1)
-}
-
-// Whether the instrument at that position is shown as set in the application, and no longer holds
-// that delay.
-pub spec fn State.has_lost(self, id: ApplicationId, at: Int) -> Bool {
-  application = @applications.row(id) else return false
-  calibration = @calibrations.row((id.0, application.calibration)) else return false
-  application.outcomes().get(at) is some(:set)
-    and 0 <= at < calibration.findings().size
-    and at < calibration.setup.instruments.size
-    and calibration.findings()[at].outcome is :aligned(alignment)
-    and not @holds(
-      turns.endpoint_need(calibration.setup.instruments[at].endpoint),
-      alignment.delay_ticks,
-      calibration.setup.tick_ps,
-    )
-}
-
-pub spec fn State.has_lost_any(self, id: ApplicationId) -> Bool {
-  @applications.row(id) is some(application)
-    and any at in 0..application.outcomes().size { @has_lost(id, at) }
-}
-
-// Whether this is a retry that would carry over a delay which is no longer held.
-pub spec fn State.is_outdated(self, id: ApplicationId) -> Bool {
-  @applications.row(id)?.retry_of is some(number) and @has_lost_any((id.0, number))
+  failed = @applications.get(failed_id) else fail Refusal.no_such_application
+  if not failed.is_failed() { fail Refusal.not_failed }
+  @check_may_apply((failed_id.0, failed.calibration))
+  if @first_lost_from(failed_id) is some(name) { fail Refusal.outdated(name) }
+  @add_application((failed_id.0, failed.calibration), now, retry_of: failed_id.1)
 }
 
 // Returns what an application takes over: its rig, and each endpoint that it has a delay to send
 // to.
 fn State.taken_over(self, id: ApplicationId) -> List<Need> {
-  claim every need: Need { result.has(need) == @takes_over(id, need) }
+  claim every need: Need { result.has(need) == specs.takes_over(self, id, need) }
 
   sent = @delays_to_send(id).filter(delay => delay.ticks is not none)
   [turns.rig_need(id.0)] + sent.map(delay => turns.endpoint_need(delay.endpoint))
-}
-
-pub spec fn State.takes_over(self, id: ApplicationId, need: Need) -> Bool {
-  application = @applications.row(id) else return false
-  calibration = @calibrations.row((id.0, application.calibration)) else return false
-  need == turns.rig_need(id.0) or any i in 0..calibration.findings().size {
-    calibration.findings()[i].outcome is :aligned(_)
-      and (application.retry_of is none or @had_failed(id, i))
-      and i < calibration.setup.instruments.size
-      and need == turns.endpoint_need(calibration.setup.instruments[i].endpoint)
-  }
-}
-
-// Whether this is a retry, and the instrument at that position failed in what it retries.
-pub spec fn State.had_failed(self, id: ApplicationId, at: Int) -> Bool {
-  @applications.row(id)?.retry_of is some(number)
-    and @applications.row((id.0, number)) is some(retried)
-    and retried.outcomes().get(at) is some(:failed(_))
 }
 
 // Records that an application's turn has begun, which takes any that it replaces out of force, or
@@ -193,9 +139,10 @@ pub spec fn State.had_failed(self, id: ApplicationId, at: Int) -> Bool {
 pub fn State.begin_turn(edit self, id: ApplicationId) {
   // It goes ahead unless it's outdated.
   claim (@applications.row(id)?.progress == :pending)
-    == ((old @applications).row(id)?.progress == :pending and not (old self).is_outdated(id))
+    == ((old @applications).row(id)?.progress == :pending
+      and not specs.is_outdated_retry(old self, id))
   claim every need: Need {
-    if @applications.row(id)?.progress == :pending and @takes_over(id, need) {
+    if @applications.row(id)?.progress == :pending and specs.takes_over(self, id, need) {
       @last_begun.row(need) == id
     } else {
       @last_begun.row(need) == (old @last_begun).row(need)
@@ -204,7 +151,7 @@ pub fn State.begin_turn(edit self, id: ApplicationId) {
 
   var application = @application(id)
   if application.progress is not :pending { return }
-  if application.retry_of is some(number) and @first_lost((id.0, number)) is not none {
+  if application.retry_of is some(number) and @first_lost_from((id.0, number)) is not none {
     application.progress = :outdated
     @applications.put(id, application)
     return
@@ -213,71 +160,12 @@ pub fn State.begin_turn(edit self, id: ApplicationId) {
   for need in @taken_over(id) { @last_begun.put(need, id) }
 }
 
-// Whether no instrument failed in the application, and it's still the last to have begun with its
-// rig or with a delay for any endpoint that it sent to. A retry also needs the instruments that it
-// left alone to have kept their delays.
-pub spec fn State.stands(self, id: ApplicationId) -> Bool {
-  @applications.row(id) is some(application)
-    and application.progress is :finished(ending)
-    and (every outcome in ending.outcomes { outcome is :set | :skipped })
-    and @calibrations.row((id.0, application.calibration)) is not none
-    and (application.retry_of is none or @has_every_delay_held(id))
-    and every need: Need {
-      if @takes_over(id, need) { @last_begun.row(need) == id }
-    }
-}
-
-// Whether each aligned instrument confirmed this calibration's count and tick to the last
-// application that began with a delay for it, and that one wasn't asked for after this one.
-pub spec fn State.has_every_delay_held(self, id: ApplicationId) -> Bool {
-  application = @applications.row(id) else return false
-  calibration = @calibrations.row((id.0, application.calibration)) else return false
-  every i in 0..calibration.findings().size {
-    if calibration.findings()[i].outcome is :aligned(alignment) {
-      i < calibration.setup.instruments.size
-        and @is_held(
-          turns.endpoint_need(calibration.setup.instruments[i].endpoint),
-          alignment.delay_ticks,
-          calibration.setup.tick_ps,
-          application.sequence,
-        )
-    }
-  }
-}
-
-// Whether the last application to begin with a delay for that endpoint shows it as set to this one.
-pub spec fn State.holds(self, need: Need, ticks: Int, tick_ps: Int) -> Bool {
-  @last_begun.row(need) is some(last) and @confirmed(last, need, ticks, tick_ps)
-}
-
-pub spec fn State.is_held(self, need: Need, ticks: Int, tick_ps: Int, sequence: Int) -> Bool {
-  @last_begun.row(need) is some(last)
-    and @applications.row(last) is some(sender)
-    and sender.sequence <= sequence
-    and @confirmed(last, need, ticks, tick_ps)
-}
-
-// Whether the application itself sent that delay to that endpoint, and shows it as set.
-pub spec fn State.confirmed(self, id: ApplicationId, need: Need, ticks: Int, tick_ps: Int) -> Bool {
-  application = @applications.row(id) else return false
-  calibration = @calibrations.row((id.0, application.calibration)) else return false
-  calibration.setup.tick_ps == tick_ps and any i in 0..application.outcomes().size {
-    application.outcomes()[i] is :set
-      and (application.retry_of is none or @had_failed(id, i))
-      and i < calibration.findings().size
-      and calibration.findings()[i].outcome is :aligned(alignment)
-      and alignment.delay_ticks == ticks
-      and i < calibration.setup.instruments.size
-      and need == turns.endpoint_need(calibration.setup.instruments[i].endpoint)
-  }
-}
-
 // Returns the number of the rig's application that was applied, and that no other has replaced. Its
 // calibration is in force while it fits.
 pub fn State.standing_application(self, rig: Str) -> Int? {
-  claim if result is some(number) { @stands((rig, number)) }
+  claim if result is some(number) { specs.stands(self, (rig, number)) }
   claim every number: Int {
-    if @stands((rig, number)) { result == number }
+    if specs.stands(self, (rig, number)) { result == number }
   }
 
   (_, number) = try @last_begun.get(turns.rig_need(rig))
@@ -285,7 +173,7 @@ pub fn State.standing_application(self, rig: Str) -> Int? {
   application = @application(id)
   if not application.is_applied() { return none }
   if not @taken_over(id).all(need => @last_begun.get(need) == id) { return none }
-  if application.retry_of is none or @is_every_delay_held(id) { number } else { none }
+  if application.retry_of is none or @all_hold_since(id) { number } else { none }
 }
 
 // A delay as an instrument knows it, whichever rig or calibration it came from.
@@ -300,7 +188,7 @@ fn State.still_held_from(self, id: ApplicationId) -> List<Programmed> {
   claim every delay: Programmed {
     result.has(delay)
       == (@last_begun.row(delay.endpoint) == id
-        and @confirmed(id, delay.endpoint, delay.ticks, delay.tick_ps))
+        and specs.confirmed(self, id, delay.endpoint, delay.ticks, delay.tick_ps))
   }
 
   application = @application(id)
@@ -318,13 +206,18 @@ fn State.still_held_from(self, id: ApplicationId) -> List<Programmed> {
 
 // Returns the position of the first that has a delay, and whose instrument doesn't hold it.
 fn State.first_not_held(self, delays: [Delay], tick_ps: Int) -> Int? {
-  claim if result is some(at) { 0 <= at < delays.size and @lacks(delays[at], tick_ps) }
-  claim every i in 0..(result else delays.size) { not @lacks(delays[i], tick_ps) }
+  claim if result is some(at) {
+    0 <= at < delays.size and not specs.holds_if_listed(self, delays[at], tick_ps)
+  }
+
+  claim every i in 0..(result else delays.size) { specs.holds_if_listed(self, delays[i], tick_ps) }
 
   // Most come from one sender, so all of a sender's are worked out at once.
   var held = Set<Programmed>()
   for at, delay in delays {
-    invariant every known in held { @holds(known.endpoint, known.ticks, known.tick_ps) }
+    invariant every known in held {
+      specs.holds(self, known.endpoint, known.ticks, known.tick_ps)
+    }
 
     wanted = programmed(delay, tick_ps) else continue
     if held.has(wanted) { continue }
@@ -336,14 +229,10 @@ fn State.first_not_held(self, delays: [Delay], tick_ps: Int) -> Int? {
   none
 }
 
-spec fn State.lacks(self, delay: Delay, tick_ps: Int) -> Bool {
-  delay.ticks is some(ticks) and not @holds(turns.endpoint_need(delay.endpoint), ticks, tick_ps)
-}
-
 // Whether every aligned instrument still holds its delay, from this application or from one that
 // was asked for earlier. A later one ends it for good, even by sending the same delay.
-fn State.is_every_delay_held(self, id: ApplicationId) -> Bool {
-  claim result == @has_every_delay_held(id)
+fn State.all_hold_since(self, id: ApplicationId) -> Bool {
+  claim result == specs.all_hold_since(self, id)
 
   application = @application(id)
   delays = @delays_for(id)
@@ -354,14 +243,14 @@ fn State.is_every_delay_held(self, id: ApplicationId) -> Bool {
   })
 }
 
-// Returns the name of the first instrument that's shown as set in the application, and no longer
-// holds that delay. If there is one, a retry of it is outdated.
-fn State.first_lost(self, id: ApplicationId) -> Text? {
-  claim (result is not none) == @has_lost_any(id)
+// Returns the name of the first instrument that's shown as set in the failed application, and no
+// longer holds that delay.
+fn State.first_lost_from(self, failed_id: ApplicationId) -> Text? {
+  claim (result is not none) == specs.retry_would_be_outdated(self, failed_id)
 
-  application = @application(id)
-  delays = @delays_for(id)
-  at = try @first_not_held(only_set(delays, application.outcomes()), @tick_for(id))
+  failed = @application(failed_id)
+  delays = @delays_for(failed_id)
+  at = try @first_not_held(only_set(delays, failed.outcomes()), @tick_for(failed_id))
   delays[at].name
 }
 
@@ -374,7 +263,7 @@ pub fn State.end_application(edit self, id: ApplicationId, outcomes: List<Outcom
       and ended.is_applied()
       and @calibrations.row((id.0, ended.calibration)) is some(calibration) {
     outcomes is some(sent) and every i, finding in calibration.findings() {
-      if finding.outcome is :aligned(_) and (old self).had_failed(id, i) {
+      if finding.outcome is :aligned(_) and specs.had_failed(old self, id, i) {
         sent.get(i) is some(:set)
       }
     }
