@@ -1,5 +1,5 @@
 // The stored data, and the rules that every change to it has to pass.
-part state_applications
+part state_applications, state_held, state_sending
 
 import server/saved_state { Tx }
 import server/store

@@ -1,4 +1,4 @@
-// The changes that applications make to the stored data, and their rules.
+// How an application is asked for, begins its turn and ends, and the rules for those changes.
 part of state
 
 pub data ApplicationIndexes { pub pending: store.Index<Text>, pub pending_order: store.Index<Int> }
@@ -9,57 +9,6 @@ ApplicationIndexes is store.Indexes<ApplicationId, Application> {
     @pending.add_unique(id.0)
     @pending_order.add(application.sequence)
   }
-}
-
-// Returns the calibration that an application applies.
-pub fn State.calibration_for(self, id: ApplicationId) -> Calibration {
-  @calibration((id.0, @application(id).calibration))
-}
-
-// Looks at that calibration without copying it, since it may have megabytes of readings.
-inline fn State.read_calibration_for<R: Owned>(
-  self,
-  id: ApplicationId,
-  look: fn(Calibration) -> R,
-) -> R {
-  @calibrations.read((id.0, @application(id).calibration), look)
-    else panic("no calibration is ever removed")
-}
-
-pub fn State.tick_for(self, id: ApplicationId) -> Tick {
-  @read_calibration_for(id, calibration => calibration.setup.tick_ps)
-}
-
-// Returns an entry for each instrument of that calibration, whether or not it's sent its delay.
-fn State.delays_for(self, id: ApplicationId) -> List<Delay> {
-  @read_calibration_for(id, calibration => calibration.delays())
-}
-
-// Returns the failed application that this one retries, or none if this isn't a retry.
-fn State.application_to_retry(self, id: ApplicationId) -> Application? {
-  @application((id.0, try @application(id).retry_of))
-}
-
-// Returns what an application sends, with an entry for each instrument of its calibration.
-pub fn State.delays_to_send(self, id: ApplicationId) -> List<Delay> {
-  // Each gets its own delay, and in a retry just those that had failed get any.
-  claim @applications.row(id) is some(application)
-    and @calibrations.row((id.0, application.calibration)) is some(calibration)
-    and result.size == calibration.findings().size
-    and every i, delay in result {
-      i < calibration.setup.instruments.size
-        and delay.endpoint == calibration.setup.instruments[i].endpoint
-        and delay.ticks
-          == if application.retry_of is none or specs.had_failed(self, id, i) {
-            calibration.findings()[i].alignment()?.delay_ticks
-          } else {
-            none
-          }
-    }
-
-  delays = @delays_for(id)
-  retried = @application_to_retry(id) else return delays
-  only_failed(delays, retried.outcomes())
 }
 
 fn State.check_may_apply(self, id: CalibrationId) {
@@ -124,15 +73,6 @@ pub fn State.begin_retry(edit self, failed_id: ApplicationId, now: Moment) -> In
   @add_application((failed_id.0, failed.calibration), now, retry_of: failed_id.1)
 }
 
-// Returns what an application takes over: its rig, and each endpoint that it has a delay to send
-// to.
-fn State.taken_over(self, id: ApplicationId) -> List<Need> {
-  claim every need: Need { result.has(need) == specs.takes_over(self, id, need) }
-
-  sent = @delays_to_send(id).filter(delay => delay.ticks is not none)
-  [turns.rig_need(id.0)] + sent.map(delay => turns.endpoint_need(delay.endpoint))
-}
-
 // Records that an application's turn has begun, which takes any that it replaces out of force, or
 // else ends it as outdated. This has to be saved before it sends anything. Does nothing if it has
 // ended, and is safe to repeat.
@@ -158,100 +98,6 @@ pub fn State.begin_turn(edit self, id: ApplicationId) {
   }
 
   for need in @taken_over(id) { @last_begun.put(need, id) }
-}
-
-// Returns the number of the rig's application that was applied, and that no other has replaced. Its
-// calibration is in force while it fits.
-pub fn State.standing_application(self, rig: Str) -> Int? {
-  claim if result is some(number) { specs.stands(self, (rig, number)) }
-  claim every number: Int {
-    if specs.stands(self, (rig, number)) { result == number }
-  }
-
-  (_, number) = try @last_begun.get(turns.rig_need(rig))
-  id: ApplicationId = (rig, number)
-  application = @application(id)
-  if not application.is_applied() { return none }
-  if not @taken_over(id).all(need => @last_begun.get(need) == id) { return none }
-  if application.retry_of is none or @all_hold_since(id) { number } else { none }
-}
-
-// A delay as an instrument knows it, whichever rig or calibration it came from.
-data Programmed { endpoint: Need, ticks: Int, tick_ps: Int }
-
-fn programmed(delay: Delay, tick_ps: Int) -> Programmed? {
-  Programmed { ticks: try delay.ticks, endpoint: turns.endpoint_need(delay.endpoint), tick_ps }
-}
-
-// Returns the delays that an application sent and had confirmed, where no other has begun since.
-fn State.still_held_from(self, id: ApplicationId) -> List<Programmed> {
-  claim every delay: Programmed {
-    result.has(delay)
-      == (@last_begun.row(delay.endpoint) == id
-        and specs.confirmed(self, id, delay.endpoint, delay.ticks, delay.tick_ps))
-  }
-
-  application = @application(id)
-  delays = @delays_to_send(id)
-  tick_ps = @tick_for(id)
-  var held = List<Programmed>()
-  for i, outcome in application.outcomes() {
-    if outcome is not :set { continue }
-    sent = programmed(delays[i], tick_ps) else continue
-    if @last_begun.get(sent.endpoint) == id { held.push(sent) }
-  }
-
-  held
-}
-
-// Returns the position of the first that has a delay, and whose instrument doesn't hold it.
-fn State.first_not_held(self, delays: [Delay], tick_ps: Int) -> Int? {
-  claim if result is some(at) {
-    0 <= at < delays.size and not specs.holds_if_listed(self, delays[at], tick_ps)
-  }
-
-  claim every i in 0..(result else delays.size) { specs.holds_if_listed(self, delays[i], tick_ps) }
-
-  // Most come from one sender, so all of a sender's are worked out at once.
-  var held = Set<Programmed>()
-  for at, delay in delays {
-    invariant every known in held {
-      specs.holds(self, known.endpoint, known.ticks, known.tick_ps)
-    }
-
-    wanted = programmed(delay, tick_ps) else continue
-    if held.has(wanted) { continue }
-    last = @last_begun.get(wanted.endpoint) else return at
-    held.extend(@still_held_from(last))
-    if not held.has(wanted) { return at }
-  }
-
-  none
-}
-
-// Whether every aligned instrument still holds its delay, from this application or from one that
-// was asked for earlier. A later one ends it for good, even by sending the same delay.
-fn State.all_hold_since(self, id: ApplicationId) -> Bool {
-  claim result == specs.all_hold_since(self, id)
-
-  application = @application(id)
-  delays = @delays_for(id)
-  @first_not_held(delays, @tick_for(id)) is none and delays.all(delay => {
-    if delay.ticks is none { return true }
-    last = @last_begun.get(turns.endpoint_need(delay.endpoint)) else return false
-    @applications.read(last, sender => sender.sequence <= application.sequence) == true
-  })
-}
-
-// Returns the name of the first instrument that's shown as set in the failed application, and no
-// longer holds that delay.
-fn State.first_lost_from(self, failed_id: ApplicationId) -> Text? {
-  claim (result is not none) == specs.retry_would_be_outdated(self, failed_id)
-
-  failed = @application(failed_id)
-  delays = @delays_for(failed_id)
-  at = try @first_not_held(only_set(delays, failed.outcomes()), @tick_for(failed_id))
-  delays[at].name
 }
 
 // Ends an application with the outcomes of its `delays_to_send`, or as interrupted if there are
