@@ -1,5 +1,5 @@
-// The stored data, and the rules that every change to it has to pass.
-part state_applications, state_held, state_sending
+// The stored data. Every change to it has to pass the rules in state_rules.stet.
+part state_applications, state_held, state_rules, state_sending
 
 import server/saved_state { Tx }
 import server/store
@@ -163,83 +163,4 @@ fn results(setup: Rig, probed: [Probed], now: Moment) -> Results {
   require are_probes_of(setup, probed)
 
   Results { finished_at: now, findings: skew.calibrate(probed, setup.tick_ps, setup.tolerance_ps) }
-}
-
-pub proof fn a_new_store_has_no_number_past_count() {
-  claim specs.has_no_number_past_count(State {})
-}
-
-pub State is saved_state.Stored {
-  fn rules(before: State, after: State, edit tx: Tx) {
-    // A new table won't compile until it's listed here.
-    State { rigs, calibrations, applications: _, last_begun: _ } = after
-
-    rigs_stay = rigs.all_changes(before.rigs, (_, _, rig) => rig is not none)
-    kept_rigs = tx.keeps_rule("a rig is never removed", rigs_stay)
-    proved require kept_rigs
-
-    rows_stay = calibrations.all_changes(before.calibrations, (_, _, row) => row is not none)
-    kept_rows = tx.keeps_rule("a calibration is never removed", rows_stay)
-    proved require kept_rows
-
-    only_pending = calibrations.all_old_rows(before.calibrations, row => row.progress is :pending)
-    kept_history = tx.keeps_rule("a calibration that has ended never changes", only_pending)
-    proved require kept_history
-
-    same_request = calibrations.all_changes(before.calibrations, (_, was, now) => {
-      (some(old_row), some(row)) = (was, now) else return true
-      row.setup == old_row.setup and row.requested_at == old_row.requested_at
-    })
-
-    kept_request = tx.keeps_rule("a calibration keeps its setup and its date", same_request)
-    proved require kept_request
-
-    starts_from_rig = calibrations.all_changes(before.calibrations, (id, was, now) => {
-      (none, some(row)) = (was, now) else return true
-      row.progress is :pending and rigs.get(id.0) == row.setup
-    })
-
-    kept_start =
-      tx.keeps_rule("a calibration starts pending, with its rig's setup", starts_from_rig)
-    proved require kept_start
-
-    no_repeats = calibrations.all_changes(before.calibrations, (_, was, now) => {
-      (none, some(row)) = (was, now) else return true
-      endpoint.find_repeat(row.setup.instruments) is none
-    })
-
-    kept_endpoints = tx.keeps_rule("a new calibration has no endpoint twice", no_repeats)
-    proved require kept_endpoints
-
-    right_findings = calibrations.all_changes(before.calibrations, (_, _, now) => {
-      row = now else return true
-      row.has_right_findings()
-    })
-
-    kept_findings = tx.keeps_rule("findings are computed from their own setup", right_findings)
-    proved require kept_findings
-
-    // The next number is a count of the rig's rows, so a gap would make it one that's in use.
-    no_gap = calibrations.all_changes(before.calibrations, (id, was, _) => {
-      was is not none or 1 <= id.1 <= calibrations.count_under(id.0)
-    })
-
-    kept_numbers = tx.keeps_rule("a rig's calibrations are numbered from 1, with no gap", no_gap)
-    proved require kept_numbers
-
-    one_pending = calibrations.all_changes(before.calibrations, (id, _, now) => {
-      now?.progress != :pending or calibrations.count_by(it => it.pending, id.0) <= 1
-    })
-
-    kept_one_pending = tx.keeps_rule("a rig has at most one calibration pending", one_pending)
-    proved require kept_one_pending
-
-    application_rules(before, after, edit tx)
-
-    if not tx.skips_proof {
-      proved require if specs.has_no_number_past_count(before) {
-        specs.has_no_number_past_count(after)
-      }
-    }
-  }
 }

@@ -169,7 +169,7 @@ test "a new calibration has the next number" {
 }
 
 test "a rig can't have a second calibration pending" {
-  expect rule_against_put(:pending, 2, row(:pending)) == "a rig has at most one calibration pending"
+  expect rule_against_put(:pending, 2, row(:pending)) == "a rig has at most one job pending"
 }
 
 test "a rig that was saved with one endpoint in two spellings can't be calibrated" {
@@ -260,7 +260,7 @@ test "a new application is pending, has the next number, and is of a calibration
 }
 
 test "nothing else can start on a rig that has an application pending" {
-  rule = "nothing starts on a rig that's busy"
+  rule = "a rig has at most one job pending"
   expect rule_against_application(:pending, 2, application_row(:pending)) == rule
   expect rule_broken_by(
     with_application(:pending),
