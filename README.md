@@ -155,7 +155,7 @@ Nothing is refused without a reason:
 
 These rules, and those for what's in force, rely on four things that are only tested: whether a calibration fits, whether two spellings are one endpoint, finding what a rig has pending, and keeping requests in the order that they were made. Rows that an earlier version saved aren't checked again.
 
-**What's shown** (src/report.stet). The report of a calibration that was saved in that way has each instrument once, with its own name, endpoint and readings. The statuses, arrivals and delays in it keep the rules above, and `largest_delay_ps` is the largest of those delays. A calibration that isn't done shows no instruments. The proof stops at the report's fields, before they're written as JSON or CSV or compared. An application's report, including its `status`, is only tested.
+**What's shown** (src/calibration_report.stet). The report of a calibration that was saved in that way has each instrument once, with its own name, endpoint and readings. The statuses, arrivals and delays in it keep the rules above, and `largest_delay_ps` is the largest of those delays. A calibration that isn't done shows no instruments. The proof stops at the report's fields, before they're written as JSON or CSV or compared. An application's report, including its `status`, is only tested.
 
 **What's in force** (src/in_force.stet, src/state_applications.stet).
 

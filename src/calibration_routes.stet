@@ -7,10 +7,10 @@ import server/rules
 import server/sheets
 import server/verbs { Verbs }
 import ./calibration { CalibrationId }
+import ./calibration_report { Report, Summary, report, summary }
 import ./comparison { Comparison }
 import ./paging { Paging }
 import ./refusals { explain }
-import ./report { Report, Summary, report, summary }
 import ./spreadsheet
 import ./state { State, database }
 

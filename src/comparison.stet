@@ -1,6 +1,6 @@
 // How each instrument changed from one calibration of a rig to another.
 import json { Json }
-import ./report { InstrumentReport, InstrumentStatus, Report, Summary }
+import ./calibration_report { InstrumentReport, InstrumentStatus, Report, Summary }
 
 pub data Measurement { status: InstrumentStatus, arrival_ps: Int?, delay_ps: Int? }
 

@@ -1,6 +1,6 @@
 // Calibrations as a spreadsheet, with a row for each instrument of each one.
 import csv
-import ./report { InstrumentReport, Report, Summary }
+import ./calibration_report { InstrumentReport, Report, Summary }
 
 const calibration_headings: List<Text> = [
   "rig", "calibration", "calibration_status", "requested_at", "finished_at", "tick_ps",

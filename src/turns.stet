@@ -41,7 +41,7 @@ spec fn can_start(turns: [Turn], at: Int) -> Bool {
   not turns[at].has_started and not is_held_up(turns, at)
 }
 
-pub proof fn nothing_is_probed_for_two_at_once(line: Line, one: Int, other: Int, need: Need) {
+pub proof fn no_two_running_jobs_share_a_need(line: Line, one: Int, other: Int, need: Need) {
   require 0 <= one < line.turns.size and 0 <= other < line.turns.size
   require line.turns[one].has_started and line.turns[one].needs.has(need)
   require line.turns[other].has_started and line.turns[other].needs.has(need)
