@@ -8,7 +8,7 @@ import ./application { ApplicationId }
 import ./application_report { Report, Summary, report, summary }
 import ./in_force { InForce }
 import ./paging { Paging }
-import ./refusals { explain }
+import ./refusals { refuse }
 import ./state { State, database }
 
 pub fn add_routes(edit router: http.Router<()>) {
@@ -32,7 +32,7 @@ fn accepted(state: State, id: ApplicationId) -> Response {
 fn start(_: Anyone<NoLimit>, request: Request, rig: Str, calibration: Int) -> Response {
   database.write(request, rules.no_caller(), (state, tx) => {
     number = state.begin_application((rig, calibration), tx.now) catch refusal {
-      fail explain(refusal)
+      return refuse(request, refusal)
     }
 
     accepted(state, (rig, number))
@@ -41,7 +41,10 @@ fn start(_: Anyone<NoLimit>, request: Request, rig: Str, calibration: Int) -> Re
 
 fn retry(_: Anyone<NoLimit>, request: Request, rig: Str, retried: Int) -> Response {
   database.write(request, rules.no_caller(), (state, tx) => {
-    number = state.begin_retry((rig, retried), tx.now) catch refusal { fail explain(refusal) }
+    number = state.begin_retry((rig, retried), tx.now) catch refusal {
+      return refuse(request, refusal)
+    }
+
     accepted(state, (rig, number))
   })
 }
@@ -49,13 +52,7 @@ fn retry(_: Anyone<NoLimit>, request: Request, rig: Str, retried: Int) -> Respon
 fn cancel(_: Anyone<NoLimit>, request: Request, rig: Str, number: Int) -> Response {
   database.write(request, rules.no_caller(), (state, tx) => {
     tx.allow_when_full()  // The delays have to stop even if there's little room left.
-    state.cancel_application((rig, number)) catch refusal {
-      fail match refusal {
-        :no_such_job => error.not_found()
-        :not_pending => error.conflict("the application has already ended", code: "not_pending")
-      }
-    }
-
+    state.cancel_application((rig, number)) catch refusal { return refuse(request, refusal) }
     http.json_of(200, report_of(state, (rig, number)))
   })
 }

@@ -8,11 +8,11 @@ import server/sheets
 import server/verbs { Verbs }
 import ./calibration { CalibrationId }
 import ./calibration_report { Report, Summary, report, summary }
-import ./comparison { Comparison }
+import ./comparison
 import ./paging { Paging }
-import ./refusals { explain }
+import ./refusals { refuse }
 import ./spreadsheet
-import ./state { State, database }
+import ./state { Refusal, State, database }
 
 pub fn add_routes(edit router: http.Router<()>) {
   router.write("POST /rigs/:rig/calibrations", start)
@@ -26,7 +26,7 @@ pub fn add_routes(edit router: http.Router<()>) {
 
 fn start(_: Anyone<NoLimit>, request: Request, rig: Str) -> Response {
   database.write(request, rules.no_caller(), (state, tx) => {
-    number = state.begin_calibration(rig, tx.now) catch refusal { fail explain(refusal) }
+    number = state.begin_calibration(rig, tx.now) catch refusal { return refuse(request, refusal) }
     http.json_of(202, report((rig, number), state.calibration((rig, number))))
       .header("location", "/rigs/{rig}/calibrations/{number}")
   })
@@ -35,13 +35,7 @@ fn start(_: Anyone<NoLimit>, request: Request, rig: Str) -> Response {
 fn cancel(_: Anyone<NoLimit>, request: Request, rig: Str, number: Int) -> Response {
   database.write(request, rules.no_caller(), (state, tx) => {
     tx.allow_when_full()  // The pulses have to stop even if there's little room left.
-    state.cancel_calibration((rig, number)) catch refusal {
-      fail match refusal {
-        :no_such_job => error.not_found()
-        :not_pending => error.conflict("the calibration has already ended", code: "not_pending")
-      }
-    }
-
+    state.cancel_calibration((rig, number)) catch refusal { return refuse(request, refusal) }
     http.json_of(200, report((rig, number), state.calibration((rig, number))))
   })
 }
@@ -67,26 +61,31 @@ fn show(_: Anyone, request: Request, rig: Str, number: Int) -> Report {
 }
 
 fn finished_report(state: State, id: CalibrationId) -> Report {
-  calibration = error.found(state.calibrations.get(id))
-  if calibration.progress is not :done(_) { fail explain(:not_done) }
+  calibration = state.calibrations.get(id) else fail Refusal.no_such_calibration
+  if calibration.progress is not :done(_) { fail Refusal.not_done }
   report(id, calibration)
 }
 
 data Pair is http.Query { from: Int, to: Int }
 
-fn compare(_: Anyone, request: Request, rig: Str, pair: Pair) -> Comparison {
+fn compare(_: Anyone, request: Request, rig: Str, pair: Pair) -> Response {
   database.read(request, state => {
-    comparison.compare(
+    compared = comparison.compare(
       finished_report(state, (rig, pair.from)),
       finished_report(state, (rig, pair.to)),
-    )
+    ) catch refusal {
+      return refuse(request, refusal)
+    }
+
+    http.json_of(200, compared)
   })
 }
 
 fn download_one(_: Anyone, request: Request, rig: Str, number: Int) -> Response {
   database.read(request, state => {
+    shown = finished_report(state, (rig, number)) catch refusal { return refuse(request, refusal) }
     var sheet = spreadsheet.new()
-    spreadsheet.add(edit sheet, finished_report(state, (rig, number)))
+    spreadsheet.add(edit sheet, shown)
     sheets.download("{rig}-calibration-{number}.csv", sheet)
   })
 }

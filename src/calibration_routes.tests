@@ -1,6 +1,8 @@
 import tasks
-import server/scenarios { Peers, anonymous, set_peer }
-import ./bench { calibrate, define, fetch, request, usual_bench, with_server }
+import server/scenarios { Peers, anonymous, set_disk_fault, set_peer }
+import ./bench {
+  calibrate, define, fetch, is_refused, request, usual_bench, wait_until_ended, with_server,
+}
 
 with scenarios, Peers = usual_bench()
 
@@ -31,6 +33,19 @@ test "when three engineers ask at once, the rig is calibrated for only one" {
     statuses = simulate(only: [], () => tasks.map_index(3, _ => request("east").status()))
     expect statuses.sorted() == [202, 409, 409]
     expect request("east").contains("rig_busy")
+  })
+}
+
+test "a refusal needs no room on the disk, and doesn't use up its idempotency key" {
+  with_server(() => {
+    define("east", ["scope"], probes: 10)
+    _ = request("east")
+    engineer = anonymous().with_header("idempotency-key", "k")
+    set_disk_fault(each(:ok, :full), optional: true)  // Nothing should be written meanwhile.
+    expect is_refused(engineer.post("/rigs/east/calibrations", ""), "rig_busy")
+    set_disk_fault(:ok)
+    _ = wait_until_ended("east", 1)
+    expect engineer.post("/rigs/east/calibrations", "").int_at("number") == 2
   })
 }
 

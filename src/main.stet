@@ -12,7 +12,6 @@ import ./application_routes
 import ./calibration_routes
 import ./job { Job }
 import ./probe { Lab }
-import ./refusals
 import ./rig_routes
 import ./sessions
 import ./state { database }
@@ -43,7 +42,7 @@ pub fn main() {
         port,
         http_config,
         auth.no_sign_in,
-        refusals.respond,
+        http.coded_errors,
         router => add_routes(edit router, leftovers),
         store: database.upkeep(),
       )

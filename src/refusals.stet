@@ -1,12 +1,18 @@
 // What a caller is told when the stored data rules a request out.
 import error
 import json { Json }
-import server/http
+import server/http { Request, Response }
 import ./state { Refusal }
 
-pub fn explain(refusal: Refusal) -> error.Error {
-  match refusal {
+// The body that `http.coded_errors` sends.
+data Refused is Json { error: Text, message: Text }
+
+// A change to the store that returns this is discarded, as if it had failed.
+pub fn refuse(request: Request, refusal: Refusal) -> Response {
+  failure = match refusal {
     :no_such_rig | :no_such_calibration | :no_such_application => error.not_found()
+    :calibration_ended => error.conflict("the calibration has already ended", code: "not_pending")
+    :application_ended => error.conflict("the application has already ended", code: "not_pending")
     :not_failed => error.conflict("only a failed application can be retried", code: "not_failed")
     :not_done =>
       error.conflict("the calibration is pending, interrupted or canceled", code: "not_done")
@@ -21,21 +27,11 @@ pub fn explain(refusal: Refusal) -> error.Error {
       "two of the rig's endpoints reach the same place, so define it again",
       code: "repeated_endpoint",
     )
-    :outdated(name) => error.with_sentence(
-      error.conflict(code: "outdated"),
-      `{name} no longer holds its delay, so apply a calibration instead`,
-      [("name", name)],
-    )
-  }
-}
-
-data Refused is Json { error: Text, message: Text }
-
-// Makes the response for any failure. An error's own message can't hold an instrument's name.
-pub fn respond(request: http.Request, failure: error.Error) -> http.Response {
-  if failure.client_code() == "outdated" and failure.sentence() is some((sentence, [(_, name)])) {
-    message = sentence.replace(`{name}`, name)
-    return http.json(409, json.encode(Refused { error: "outdated", message }))
+    :outdated(name) => {
+      // An `error.Error` can't have an instrument's name in its message.
+      message = "{name} no longer holds its delay, so apply a calibration instead"
+      return http.json(409, json.encode(Refused { error: "outdated", message }))
+    }
   }
 
   http.coded_errors(request, failure)

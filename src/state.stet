@@ -79,10 +79,13 @@ fn State.is_busy(self, rig: Str) -> Bool { @pending_count(rig) > 0 }
 
 fn State.next_sequence(self) -> Int { @calibrations.size() + @applications.size() }
 
+// Why a request is ruled out. `refusals.refuse` words each for the caller.
 pub type Refusal =
   | no_such_rig
   | no_such_calibration
   | no_such_application
+  | calibration_ended
+  | application_ended
   | not_failed
   | not_done
   | no_delays
@@ -90,5 +93,3 @@ pub type Refusal =
   | rig_busy
   | repeated_endpoint
   | outdated(Text)  // the first instrument that has lost its delay
-
-pub type CancelRefusal = no_such_job | not_pending

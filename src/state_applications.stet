@@ -134,14 +134,14 @@ pub fn State.cancel_application(edit self, id: ApplicationId) {
   claim succeeds == ((old @applications).row(id)?.progress is some(:pending | :canceled))
   claim if succeeds { @applications.row(id)?.progress == :canceled }
 
-  var application = @applications.get(id) else fail CancelRefusal.no_such_job
+  var application = @applications.get(id) else fail Refusal.no_such_application
   match application.progress {
     :pending => {
       application.progress = :canceled
       @applications.put(id, application)
     }
     :canceled => {}
-    :finished(_) | :interrupted | :outdated => fail CancelRefusal.not_pending
+    :finished(_) | :interrupted | :outdated => fail Refusal.application_ended
   }
 }
 

@@ -56,14 +56,14 @@ pub fn State.cancel_calibration(edit self, id: CalibrationId) {
   claim succeeds == ((old @calibrations).row(id)?.progress is some(:pending | :canceled))
   claim if succeeds { @calibrations.row(id)?.progress == :canceled }
 
-  var calibration = @calibrations.get(id) else fail CancelRefusal.no_such_job
+  var calibration = @calibrations.get(id) else fail Refusal.no_such_calibration
   match calibration.progress {
     :pending => {
       calibration.progress = :canceled
       @calibrations.put(id, calibration)
     }
     :canceled => {}
-    :done(_) | :interrupted => fail CancelRefusal.not_pending
+    :done(_) | :interrupted => fail Refusal.calibration_ended
   }
 }
 
