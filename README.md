@@ -177,9 +177,9 @@ It's only tested that the turn is recorded before anything is sent, that an appl
 
 Working out what each needs, keeping the line in step with what's saved, and sending only during a turn are only tested.
 
-**Probing** (src/probe.stet). A session that finishes has an entry for each instrument, with every reading or else a fault. A pulse or a delay is handed to the HTTP client with the operator's list of origins, and with redirects turned off.
+**Probing** (src/lab.stet). A session that finishes has an entry for each instrument, with every reading or else a fault. A pulse or a delay is handed to the HTTP client with the operator's list of origins, and with redirects turned off.
 
-**Sending delays** (src/probe.stet, src/state_applications.stet).
+**Sending delays** (src/lab.stet, src/state_applications.stet).
 
 - An application's list of delays pairs each instrument's endpoint with its own delay from the calibration. A retry's list has a delay just for those that had failed.
 - A session asks for an endpoint to be sent only the delay that its list has for it.

@@ -7,8 +7,8 @@ limits src/main.stet
   may read $BACKUP_SENT
   // `including` lets an operator link a subfolder to another disk, which they name in MORE_DATA.
   may edit ($DATA or data) including $MORE_DATA
-  only src/probe may use web.send_listed
-  only src/sessions may use src/probe.Lab.probe, src/probe.Lab.program
+  only src/lab may use web.send_listed
+  only src/sessions may use src/lab.Lab.probe, src/lab.Lab.program
   nobody may use saved_state.Tx.skip_proof
 
 limits src/fake_instruments/main.stet

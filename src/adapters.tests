@@ -5,7 +5,7 @@ import json
 import net
 import tasks
 import ./application { Delay, Outcome }
-import ./probe { Lab }
+import ./lab { Lab }
 import ./rig { Instrument, Rig }
 import ./skew { Fault, Probed }
 

@@ -11,7 +11,7 @@ import server/saved_state
 import ./application_routes
 import ./calibration_routes
 import ./job { Job }
-import ./probe { Lab }
+import ./lab { Lab }
 import ./rig_routes
 import ./sessions
 import ./state { database }

@@ -7,7 +7,7 @@ import server/rules
 import server/verbs { Verbs }
 import ./endpoint
 import ./paging { Paging }
-import ./probe { Lab }
+import ./lab { Lab }
 import ./rig { Rig, RigName }
 import ./state { database }
 

@@ -10,7 +10,7 @@ import server/work_queue
 import ./application { ApplicationId }
 import ./calibration { CalibrationId }
 import ./job { Job }
-import ./probe { Lab }
+import ./lab { Lab, answer_limit }
 import ./state { State, database }
 import ./turns { Line }
 
@@ -100,7 +100,7 @@ fn run_session(job: Job) {
 
   if has_ended or tasks.is_canceled() { return }
   interrupt(job)
-  _ = tasks.sleep(probe.answer_limit)  // It may have left a request under way.
+  _ = tasks.sleep(answer_limit)  // It may have left a request under way.
 }
 
 // Does the job and saves the results, unless the job is canceled. Returns false if this task is
