@@ -1,4 +1,6 @@
 // Sends probe pulses and delays to the instruments' endpoints. README.md describes the protocol.
+part lab_tries
+
 import client
 import decimal
 import json { Json }
@@ -35,105 +37,8 @@ data Reading is Json { arrival_ps: json.Number }
 
 fn Reading.arrival(self) -> Arrival? { Arrival.of(try decimal.read(@arrival_ps.source, places: 0)) }
 
-pub const answer_limit = 5s
-
-// A closed connection can hold one of this machine's ports for a minute, so a long session with a
-// quick adapter may use them all up. That's no fault of the instrument's, and costs it no try.
-const max_wait_for_port = 2m
-
-const max_rearm_time = 10s
-
-// Returns how long a busy instrument asks to be left alone. The client's own handling of
-// Retry-After would also obey a date, or a 502 or a 504.
-fn rearm_time(sent: web.SendResult) -> Duration {
-  :response(response) = sent else return 0s
-  if response.status is not 429 | 503 { return 0s }
-  [text] = response.headers.all("retry-after") else return 0s
-  if text.is_empty() or not text.bytes.all(c => c.is_digit()) { return 0s }
-  seconds = text.to_int() else return forever  // It has too many digits for an Int.
-  Duration.from_seconds(seconds)
-}
-
-// Whether it's a 2xx that timed out or broke off, which counts as no answer. The client would take
-// the status to mean that the work is done, and not try again. A body that's garbled, or whose end
-// can't be told from a break, is left as a bad reply.
-fn stopped_short(sent: web.SendResult) -> Bool {
-  sent is :truncated(200..=299, cause) and cause is not :bad_framing | :unmarked_end
-}
-
-// Sends one pulse or delay, and returns the reply if it's a whole one with a 2xx status. Neither
-// does any harm if it's repeated, so one that gets no answer is sent again.
-fn Lab.send(
-  self,
-  method: Str,
-  endpoint: Str,
-  body: web.Body,
-  go_on_after: fn(Duration) -> Bool,
-) -> web.Response {
-  claim before web.send_listed(allowed, to, request, _, _) {
-    allowed == @origins and to == web.full_url(endpoint) and request.max_redirects == 0
-  }
-
-  retry = web.Retry {
-    max_attempts: 3,
-    statuses: [429, 502, 503, 504],
-    respect_retry_after: false,
-    budget: false,
-    keep_last_response: true,
-  }
-
-  // With `truncate_body`, a 503 is tried again even if its body is too long or breaks off.
-  request = web.Request {
-    method,
-    body,
-    effect: :repeatable,
-    timeout: answer_limit,
-    max_body: 65_536,
-    truncate_body: true,
-  }
-
-  // Each try has a connection of its own. On one that was kept, whatever the adapter did after its
-  // last reply, such as repeating it or hanging up, would be taken for the answer to this try.
-  network = web.Network { reuse: :never }
-  var pause = 0s, waited_for_port = 0s
-  sent = web.with_retries(request, retry, () => {
-    while go_on_after(pause) {
-      answer = web.send_listed(
-        @origins,
-        web.full_url(endpoint),
-        request,
-        network: network,
-      ) catch _ {
-        :not_sent(:denied)
-      }
-
-      if answer is :not_sent(:too_many) and waited_for_port < max_wait_for_port {
-        pause = 1s
-        waited_for_port += pause
-        continue
-      }
-
-      pause = rearm_time(answer)
-      if pause > max_rearm_time { break }
-      return if stopped_short(answer) { :lost(:no_response) } else { answer }
-    }
-
-    :canceled(none)  // A cancel ends the tries.
-  })
-
-  if pause > max_rearm_time { fail Fault.bad_reply }
-
-  match sent {
-    :response(response) => {
-      if not response.ok() or response.truncated { fail Fault.bad_reply }
-      response
-    }
-    :too_large(_, _) | :truncated(_, _) => fail Fault.bad_reply
-    :not_sent(_) | :invalid(_) | :lost(_) | :timed_out | :canceled(_) => fail Fault.unreachable
-  }
-}
-
 fn Lab.fire(self, endpoint: Str, go_on_after: fn(Duration) -> Bool) -> Arrival {
+  // `send` claims this of whatever endpoint it's given. This adds that it's given the pulse's own.
   claim before web.send_listed(allowed, to, request, _, _) {
     allowed == @origins and to == web.full_url(endpoint) and request.max_redirects == 0
   }
