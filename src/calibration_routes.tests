@@ -36,6 +36,17 @@ test "when three engineers ask at once, the rig is calibrated for only one" {
   })
 }
 
+test "no refusal may be cached" {
+  with_server(() => {
+    define("east", ["scope"])
+    _ = request("east")
+    sheet = anonymous().get("/rigs/east/calibrations/1/sheet.csv")
+    for refusal in [request("east"), request("west"), fetch("east", 2), sheet] {
+      expect refusal.status() is 404 | 409 and refusal.header("cache-control") == "no-store"
+    }
+  })
+}
+
 test "a refusal needs no room on the disk, and doesn't use up its idempotency key" {
   with_server(() => {
     define("east", ["scope"], probes: 10)

@@ -7,8 +7,13 @@ import ./state { Refusal }
 // The body that `http.coded_errors` sends.
 data Refused is Json { error: Text, message: Text }
 
-// A change to the store that returns this is discarded, as if it had failed.
+// A change to the store that returns this is discarded, as if it had failed. The header is the one
+// that the server gives a failure.
 pub fn refuse(request: Request, refusal: Refusal) -> Response {
+  explain(request, refusal).header("cache-control", "no-store")
+}
+
+fn explain(request: Request, refusal: Refusal) -> Response {
   failure = match refusal {
     :no_such_rig | :no_such_calibration | :no_such_application => error.not_found()
     :calibration_ended => error.conflict("the calibration has already ended", code: "not_pending")
