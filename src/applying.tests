@@ -1,12 +1,10 @@
 // What an application sends and reports, and when one is refused.
 import tasks
-import server/scenarios {
-  FakeResponse, Peers, Reply, anonymous, checkpoint, kill, set_peer, start, wait,
-}
+import server/scenarios { FakeResponse, Peers, anonymous, checkpoint, kill, set_peer, start, wait }
 import ./bench {
-  answer_time, apply, busy, calibrate, cancel, cancel_application, define, delay_bench, fetch,
-  fetch_application, is_refused, request, request_apply, wait_for_application, wait_until_ended,
-  with_calibrated_rig,
+  answer_time, apply, busy, calibrate, cancel_application, cancel_calibration, define, delay_bench,
+  fetch_application, fetch_calibration, is_refused, request_application, request_calibration,
+  wait_for_application, with_calibrated_rig,
 }
 
 with scenarios, Peers = delay_bench()
@@ -15,7 +13,7 @@ test "each aligned instrument gets its delay in turn, and the calibration stays 
   with_calibrated_rig(() => {
     paths = ["calibrations/1", "calibrations/1/sheet.csv", "calibrations", "history.csv"]
     before = paths.map(path => anonymous().get("/rigs/a/{path}").body)
-    accepted = request_apply("a", 1)
+    accepted = request_application("a", 1)
     expect accepted.status() == 202 and accepted.text_at("status") == "pending"
     expect accepted.text_at("rig") == "a" and accepted.int_at("calibration") == 1
     expect accepted.int_at("number") == 1
@@ -93,26 +91,30 @@ test "refusals come in order, and take no number" {
     define("a", ["loose"], probes: 2)
     _ = calibrate("a")
     define("a", ["far"], probes: 1000)
-    _ = request("a")
-    _ = cancel("a", 3)
-    _ = request("a")
+    _ = request_calibration("a")
+    _ = cancel_calibration("a", 3)
+    _ = request_calibration("a")
 
     // The rig is busy, and only calibrations 3 and 4 fit it.
-    for number in [-1, 0, 9] { expect request_apply("a", number).status() == 404 }
-    expect request_apply("b", 1).status() == 404
-    for number in [3, 4] { expect is_refused(request_apply("a", number), "not_done") }
-    expect is_refused(request_apply("a", 2), "no_delays")
-    expect is_refused(request_apply("a", 1), "setup_changed")
+    for number in [-1, 0, 9] { expect request_application("a", number).status() == 404 }
+    expect request_application("b", 1).status() == 404
+    for number in [3, 4] {
+      expect is_refused(request_application("a", number), "not_done")
+    }
+
+    expect is_refused(request_application("a", 2), "no_delays")
+    expect is_refused(request_application("a", 1), "setup_changed")
     define("a", ["scope", "pulser", "loose"], probes: 2)
-    expect is_refused(request_apply("a", 3), "not_done")
-    expect is_refused(request_apply("a", 1), "rig_busy")
+    expect is_refused(request_application("a", 3), "not_done")
+    expect is_refused(request_application("a", 1), "rig_busy")
     expect fetch_application("a", 1).status() == 404 and fetch_application("b", 1).status() == 404
 
-    _ = cancel("a", 4)
-    expect request_apply("a", 1).int_at("number") == 1
-    expect is_refused(request_apply("a", 1), "rig_busy") and is_refused(request("a"), "rig_busy")
+    _ = cancel_calibration("a", 4)
+    expect request_application("a", 1).int_at("number") == 1
+    expect is_refused(request_application("a", 1), "rig_busy")
+      and is_refused(request_calibration("a"), "rig_busy")
     _ = wait_for_application("a", 1)
-    expect request("a").int_at("number") == 5
+    expect request_calibration("a").int_at("number") == 5
   })
 }
 
@@ -120,7 +122,7 @@ test "when engineers ask to apply and to calibrate at once, only one is accepted
   with_calibrated_rig(() => {
     set_peer("bench", :slow(4s), optional: true)
     statuses = simulate(only: [], () => tasks.map_index(3, i => {
-      (if i == 1 { request("a") } else { request_apply("a", 1) }).status()
+      (if i == 1 { request_calibration("a") } else { request_application("a", 1) }).status()
     }))
 
     expect statuses.sorted() == [202, 409, 409]
@@ -132,10 +134,10 @@ test "applications and calibrations share the four places" {
     for rig in ["b", "c", "d", "e"] {
       Peers.readings[rig] = [1000]
       define(rig, [rig], probes: 20)
-      _ = request(rig)
+      _ = request_calibration(rig)
     }
 
-    _ = request_apply("a", 1)
+    _ = request_application("a", 1)
     wait(1s)
     expect Peers.delays.is_empty()
     expect wait_for_application("a", 1).text_at("status") == "applied"
@@ -145,8 +147,8 @@ test "applications and calibrations share the four places" {
 test "an application waits for an instrument that it skips, and ignores a later edit of its rig" {
   with_calibrated_rig(() => {
     define("b", ["loose"], probes: 20)
-    _ = request("b")
-    _ = request_apply("a", 1)
+    _ = request_calibration("b")
+    _ = request_application("a", 1)
     define("a", ["far", "pulser"], tick_ps: 50)
     wait(1s)
     expect Peers.delays.is_empty()
@@ -166,7 +168,7 @@ test "a rig's list has only its own applications, newest first and without instr
     _ = apply("a", 1)
     Peers.delay_replies["pulser"] = [FakeResponse { status: 500 }]
     _ = apply("a", 1)
-    _ = request_apply("a", 1)
+    _ = request_application("a", 1)
     first = anonymous().get("/rigs/a/applications?limit=2")
     expect [0, 1].map(i => first.int_at("applications.{i}.number")) == [3, 2]
     expect [0, 1].map(i => first.text_at("applications.{i}.status")) == ["pending", "failed"]
@@ -181,7 +183,7 @@ test "a rig's list has only its own applications, newest first and without instr
 test "a canceled application sends nothing more, and its request under way is waited for" {
   with_calibrated_rig(() => {
     Peers.answer_times["scope"] = 2s
-    _ = request_apply("a", 1)
+    _ = request_application("a", 1)
     wait(1s)
     canceled = cancel_application("a", 1)
     expect canceled.status() == 200 and canceled.text_at("status") == "canceled"
@@ -198,12 +200,12 @@ test "a canceled application sends nothing more, and its request under way is wa
 test "a cancel ends a wait for a busy instrument, and that delay isn't tried again" {
   with_calibrated_rig(() => {
     Peers.delay_replies["scope"] = [busy(503, "10")]
-    _ = request_apply("a", 1)
+    _ = request_application("a", 1)
     wait(1s)
     _ = cancel_application("a", 1)
-    _ = request("a")
+    _ = request_calibration("a")
     wait(1s)
-    expect fetch("a", 2).text_at("status") == "done"
+    expect fetch_calibration("a", 2).text_at("status") == "done"
     wait(30s)
     expect Peers.delays_sent() == "scope=9"
   })
@@ -211,12 +213,12 @@ test "a cancel ends a wait for a busy instrument, and that delay isn't tried aga
 
 test "only a pending application can be canceled, and not as a calibration" {
   with_calibrated_rig(() => {
-    _ = request_apply("a", 1)
-    expect is_refused(cancel("a", 1), "not_pending")
+    _ = request_application("a", 1)
+    expect is_refused(cancel_calibration("a", 1), "not_pending")
     expect wait_for_application("a", 1).text_at("status") == "applied"
     Peers.delay_replies["scope"] = [FakeResponse { status: 500 }]
     expect apply("a", 1).text_at("status") == "failed"
-    _ = request_apply("a", 1)
+    _ = request_application("a", 1)
     kill()
     start([])
     expect wait_for_application("a", 3).text_at("status") == "interrupted"

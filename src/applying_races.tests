@@ -6,8 +6,8 @@ import server/scenarios {
   FakeResponse, Peers, anonymous, kill, power_loss, set_disk_fault, start, wait,
 }
 import ./bench {
-  answer_time, apply, calibrate, cancel, cancel_application, define, delay_bench, fetch,
-  fetch_application, fetch_in_force, is_refused, request, request_apply, request_retry, retry,
+  answer_time, apply, calibrate, cancel_application, define, delay_bench, fetch_application,
+  fetch_in_force, is_refused, request_application, request_calibration, request_retry, retry,
   wait_for_application, with_server,
 }
 
@@ -81,9 +81,9 @@ fn take_step(edit accepted: List<Accepted>, step: Step) {
   }
 
   reply = if step.action is :apply {
-    request_apply(step.rig.name, 1)
+    request_application(step.rig.name, 1)
   } else {
-    request(step.rig.name)
+    request_calibration(step.rig.name)
   }
 
   if reply.contains("rig_busy") { return }
@@ -143,7 +143,7 @@ test "however jobs are cut off, and however slow the disk, none is pending after
       expect shown.text_at("status") is "done" | "applied" | "canceled" | "interrupted"
     }
 
-    for rig in Rig.all { expect request(rig.name).status() == 202 }
+    for rig in Rig.all { expect request_calibration(rig.name).status() == 202 }
   })
 }
 
@@ -179,7 +179,7 @@ test "when a cancel races with the start of a turn, nothing is sent behind what'
     pause = 2ms * each(0..8)
     simulate(only: [], () => {
       _ = tasks.all(
-        () => request_apply("b", 1),
+        () => request_application("b", 1),
         () => {
           wait(pause)
           cancel_application("b", 1)
@@ -211,7 +211,7 @@ test "when retries race with another rig's application, what's in force is what 
       () => tasks.all(
         () => request_retry("a", 1),
         () => request_retry("b", 1),
-        () => request_apply("c", 1),
+        () => request_application("c", 1),
       ),
     )
 
@@ -298,7 +298,7 @@ test "however retries overlap, what's shown as set was in the instrument, and no
       }
 
       reply = match step.attempt {
-        :apply | :fail_at(_) => request_apply(step.rig.name, 1)
+        :apply | :fail_at(_) => request_application(step.rig.name, 1)
         :retry(number) => request_retry(step.rig.name, number)
       }
 

@@ -83,24 +83,26 @@ pub fn define(rig: Str, names: [Str], tick_ps: Int = 100, probes: Int = 3, schem
   expect anonymous().put("/rigs/{rig}", body).status() is 200 | 201
 }
 
-pub fn request(rig: Str) -> Reply { anonymous().post("/rigs/{rig}/calibrations", "") }
+pub fn request_calibration(rig: Str) -> Reply { anonymous().post("/rigs/{rig}/calibrations", "") }
 
-pub fn cancel(rig: Str, number: Int) -> Reply {
+pub fn cancel_calibration(rig: Str, number: Int) -> Reply {
   anonymous().post("/rigs/{rig}/calibrations/{number}/cancel", "")
 }
 
-pub fn fetch(rig: Str, number: Int) -> Reply {
+pub fn fetch_calibration(rig: Str, number: Int) -> Reply {
   anonymous().get("/rigs/{rig}/calibrations/{number}")
 }
 
-pub fn wait_until_ended(rig: Str, number: Int) -> Reply {
-  expect becomes_true(2m, () => fetch(rig, number).text_at("status") != "pending")
-  fetch(rig, number)
+pub fn wait_for_calibration(rig: Str, number: Int) -> Reply {
+  expect becomes_true(2m, () => fetch_calibration(rig, number).text_at("status") != "pending")
+  fetch_calibration(rig, number)
 }
 
-pub fn calibrate(rig: Str) -> Reply { wait_until_ended(rig, request(rig).int_at("number")) }
+pub fn calibrate(rig: Str) -> Reply {
+  wait_for_calibration(rig, request_calibration(rig).int_at("number"))
+}
 
-pub fn request_apply(rig: Str, calibration: Int) -> Reply {
+pub fn request_application(rig: Str, calibration: Int) -> Reply {
   anonymous().post("/rigs/{rig}/calibrations/{calibration}/apply", "")
 }
 
@@ -118,7 +120,7 @@ pub fn wait_for_application(rig: Str, number: Int) -> Reply {
 }
 
 pub fn apply(rig: Str, calibration: Int) -> Reply {
-  wait_for_application(rig, request_apply(rig, calibration).int_at("number"))
+  wait_for_application(rig, request_application(rig, calibration).int_at("number"))
 }
 
 pub fn request_retry(rig: Str, number: Int) -> Reply {

@@ -1,7 +1,8 @@
 import tasks
 import server/scenarios { Peers, anonymous, set_disk_fault, set_peer }
 import ./bench {
-  calibrate, define, fetch, is_refused, request, usual_bench, wait_until_ended, with_server,
+  calibrate, define, fetch_calibration, is_refused, request_calibration, usual_bench,
+  wait_for_calibration, with_server,
 }
 
 with scenarios, Peers = usual_bench()
@@ -10,7 +11,7 @@ test "a calibration is pending at first, and each rig numbers its own" {
   with_server(() => {
     for rig in ["east", "west"] {
       define(rig, ["scope"])
-      accepted = request(rig)
+      accepted = request_calibration(rig)
       expect accepted.status() == 202 and accepted.int_at("number") == 1
       expect anonymous().get(accepted.header("location")).text_at("status") == "pending"
     }
@@ -20,9 +21,9 @@ test "a calibration is pending at first, and each rig numbers its own" {
 test "a rig or a calibration that doesn't exist gets 404" {
   with_server(() => {
     define("east", ["scope"])
-    expect request("west").status() == 404
+    expect request_calibration("west").status() == 404
     expect anonymous().get("/rigs/west/calibrations").status() == 404
-    for number in [-1, 0, 1] { expect fetch("east", number).status() == 404 }
+    for number in [-1, 0, 1] { expect fetch_calibration("east", number).status() == 404 }
   })
 }
 
@@ -30,18 +31,24 @@ test "when three engineers ask at once, the rig is calibrated for only one" {
   with_server(() => {
     set_peer("bench", :slow(4s), optional: true)
     define("east", ["scope"])
-    statuses = simulate(only: [], () => tasks.map_index(3, _ => request("east").status()))
+    statuses =
+      simulate(only: [], () => tasks.map_index(3, _ => request_calibration("east").status()))
     expect statuses.sorted() == [202, 409, 409]
-    expect request("east").contains("rig_busy")
+    expect request_calibration("east").contains("rig_busy")
   })
 }
 
 test "no refusal may be cached" {
   with_server(() => {
     define("east", ["scope"])
-    _ = request("east")
+    _ = request_calibration("east")
     sheet = anonymous().get("/rigs/east/calibrations/1/sheet.csv")
-    for refusal in [request("east"), request("west"), fetch("east", 2), sheet] {
+    for refusal in [
+      request_calibration("east"),
+      request_calibration("west"),
+      fetch_calibration("east", 2),
+      sheet,
+    ] {
       expect refusal.status() is 404 | 409 and refusal.header("cache-control") == "no-store"
     }
   })
@@ -50,12 +57,12 @@ test "no refusal may be cached" {
 test "a refusal needs no room on the disk, and doesn't use up its idempotency key" {
   with_server(() => {
     define("east", ["scope"], probes: 10)
-    _ = request("east")
+    _ = request_calibration("east")
     engineer = anonymous().with_header("idempotency-key", "k")
     set_disk_fault(each(:ok, :full), optional: true)  // Nothing should be written meanwhile.
     expect is_refused(engineer.post("/rigs/east/calibrations", ""), "rig_busy")
     set_disk_fault(:ok)
-    _ = wait_until_ended("east", 1)
+    _ = wait_for_calibration("east", 1)
     expect engineer.post("/rigs/east/calibrations", "").int_at("number") == 2
   })
 }
@@ -66,7 +73,7 @@ test "a rig's history has only its own calibrations, newest first" {
     _ = calibrate("east-2")
     define("east", ["pulser", "scope", "loose", "digitizer", "absent"])
     for _ in 0..2 { _ = calibrate("east") }
-    _ = request("east")
+    _ = request_calibration("east")
 
     first = anonymous().get("/rigs/east/calibrations?limit=2")
     expect first.int_at("calibrations.0.number") == 3

@@ -2,7 +2,8 @@
 import tasks
 import server/scenarios { Peers, Reply, anonymous, kill, power_loss, set_disk_fault, start, wait }
 import ./bench {
-  calibrate, cancel, define, fetch, request, usual_bench, wait_until_ended, with_server,
+  calibrate, cancel_calibration, define, fetch_calibration, request_calibration, usual_bench,
+  wait_for_calibration, with_server,
 }
 
 with scenarios, Peers = usual_bench()
@@ -11,10 +12,10 @@ with scenarios, Peers = usual_bench()
 fn cancel_during_a_pulse() -> Reply {
   Peers.answer_times["scope"] = 1s
   define("east", ["scope"], probes: 1000)
-  _ = request("east")
+  _ = request_calibration("east")
   wait(1500ms)
   expect Peers.pulses.size == 2
-  cancel("east", 1)
+  cancel_calibration("east", 1)
 }
 
 test "a canceled calibration keeps its number and no readings, also after a restart" {
@@ -23,15 +24,15 @@ test "a canceled calibration keeps its number and no readings, also after a rest
     expect canceled.status() == 200 and canceled.text_at("status") == "canceled"
     expect canceled.int_at("instruments.size") == 0 and not canceled.contains("finished_at")
     define("east", ["scope"], probes: 2)
-    next = request("east")
+    next = request_calibration("east")
     expect next.status() == 202 and next.int_at("number") == 2
-    expect wait_until_ended("east", 2).text_at("status") == "done"
+    expect wait_for_calibration("east", 2).text_at("status") == "done"
     expect Peers.pulses.size == 4 and Peers.fired_at[2] - Peers.fired_at[1] >= 1s
 
     if each(true, false) { kill() } else { power_loss() }
     start([])
     wait(1s)
-    expect fetch("east", 1).body == canceled.body
+    expect fetch_calibration("east", 1).body == canceled.body
   })
 }
 
@@ -49,9 +50,9 @@ test "a pulse that times out after a cancel is waited for, and isn't tried again
   with_server(() => {
     Peers.answer_times["scope"] = 20s
     define("east", ["scope"])
-    _ = request("east")
+    _ = request_calibration("east")
     wait(1s)
-    _ = cancel("east", 1)
+    _ = cancel_calibration("east", 1)
     define("east", ["pulser"])
     _ = calibrate("east")
     expect Peers.pulses == ["scope", "pulser", "pulser", "pulser"]
@@ -66,14 +67,14 @@ test "one that's canceled while it waits fires nothing, and holds up nobody" {
     define("a", ["scope", "digitizer"], probes: 5)
     define("b", ["pulser", "digitizer", "spare"], probes: 5, scheme: "HTTP")
     define("c", ["spare"], probes: 2)
-    for rig in ["a", "b", "c"] { _ = request(rig) }
+    for rig in ["a", "b", "c"] { _ = request_calibration(rig) }
     wait(200ms)
     expect not Peers.pulses.has("spare")
-    expect cancel("b", 1).text_at("status") == "canceled"
-    expect wait_until_ended("c", 1).text_at("status") == "done"
-    expect fetch("a", 1).text_at("status") == "pending"
+    expect cancel_calibration("b", 1).text_at("status") == "canceled"
+    expect wait_for_calibration("c", 1).text_at("status") == "done"
+    expect fetch_calibration("a", 1).text_at("status") == "pending"
 
-    done = wait_until_ended("a", 1)
+    done = wait_for_calibration("a", 1)
     expect [0, 1].map(i => done.int_at("instruments.{i}.delay_ticks")) == [9, 0]
     wait(10s)
     expect not Peers.pulses.has("pulser") and Peers.pulses.size == 12
@@ -84,10 +85,10 @@ test "a cancel ends a wait for a busy instrument, and that pulse isn't tried aga
   with_server(() => {
     Peers.always_busy["scope"] = "10"
     define("east", ["scope"])
-    _ = request("east")
+    _ = request_calibration("east")
     wait(2s)
     canceled_at = Clock.monotonic()
-    expect cancel("east", 1).status() == 200
+    expect cancel_calibration("east", 1).status() == 200
     define("east", ["pulser"], probes: 2)
     expect calibrate("east").text_at("status") == "done"
     expect Clock.monotonic() - canceled_at < 1s
@@ -101,21 +102,21 @@ test "only a pending calibration can be canceled, and canceling again changes no
     canceled = cancel_during_a_pulse()
     define("east", ["scope"], probes: 2)
     done = calibrate("east")
-    again = cancel("east", 1)
+    again = cancel_calibration("east", 1)
     expect again.status() == 200 and again.body == canceled.body
-    for number in [-1, 0, 3] { expect cancel("east", number).status() == 404 }
-    expect cancel("west", 1).status() == 404
+    for number in [-1, 0, 3] { expect cancel_calibration("east", number).status() == 404 }
+    expect cancel_calibration("west", 1).status() == 404
 
-    _ = request("east")
+    _ = request_calibration("east")
     kill()
     start([])
     for number, status in Map.of_pairs([(2, "done"), (3, "interrupted")]) {
-      expect wait_until_ended("east", number).text_at("status") == status
-      refusal = cancel("east", number)
+      expect wait_for_calibration("east", number).text_at("status") == status
+      refusal = cancel_calibration("east", number)
       expect refusal.status() == 409 and refusal.contains("not_pending")
     }
 
-    expect fetch("east", 2).body == done.body
+    expect fetch_calibration("east", 2).body == done.body
   })
 }
 
@@ -140,14 +141,15 @@ test "lists, spreadsheets and comparisons treat a canceled calibration as an int
 test "when cancels race with the last pulse, all of them hear the ending that's saved" {
   with_server(() => {
     define("east", ["scope"], probes: 2)
-    _ = request("east")
+    _ = request_calibration("east")
     wait(190ms + 5ms * each(0..8))
-    statuses = simulate(only: [], () => tasks.map_index(3, _ => cancel("east", 1).status()))
-    ended = fetch("east", 1)
+    statuses =
+      simulate(only: [], () => tasks.map_index(3, _ => cancel_calibration("east", 1).status()))
+    ended = fetch_calibration("east", 1)
     expect (ended.text_at("status"), statuses) is ("canceled", [200, 200, 200])
       | ("done", [409, 409, 409])
     wait(10s)
-    expect fetch("east", 1).body == ended.body
+    expect fetch_calibration("east", 1).body == ended.body
   })
 }
 
@@ -156,16 +158,19 @@ test "whatever fails, a cancel that's acknowledged holds, and the next in line e
   with_server(() => {
     define("east", ["scope", "digitizer"], probes: 1000)
     define("west", ["digitizer", "pulser"], probes: 2)
-    for rig in ["east", "west"] { _ = request(rig) }
+    for rig in ["east", "west"] { _ = request_calibration(rig) }
     reply = simulate(() => {
-      first_try = cancel("east", 1)
+      first_try = cancel_calibration("east", 1)
       wait(1s)
       first_try
     })
 
-    if reply.end is :status(200) { expect fetch("east", 1).text_at("status") == "canceled" }
-    _ = cancel("east", 1)
-    _ = wait_until_ended("west", 1)
+    if reply.end is :status(200) {
+      expect fetch_calibration("east", 1).text_at("status") == "canceled"
+    }
+
+    _ = cancel_calibration("east", 1)
+    _ = wait_for_calibration("west", 1)
     fired = Peers.pulses.count(name => name == "scope")
     expect calibrate("west").int_at("instruments.0.delay_ticks") == 4
     expect Peers.pulses.count(name => name == "scope") == fired
@@ -175,11 +180,11 @@ test "whatever fails, a cancel that's acknowledged holds, and the next in line e
 test "a cancel that can't be saved is refused, and works once there's room" {
   with_server(() => {
     define("east", ["scope"], probes: 1000)
-    _ = request("east")
+    _ = request_calibration("east")
     set_disk_fault(:full)
-    expect cancel("east", 1).status() == 507
-    expect fetch("east", 1).text_at("status") == "pending"
+    expect cancel_calibration("east", 1).status() == 507
+    expect fetch_calibration("east", 1).text_at("status") == "pending"
     set_disk_fault(:ok)
-    expect cancel("east", 1).status() == 200
+    expect cancel_calibration("east", 1).status() == 200
   })
 }

@@ -1,7 +1,9 @@
 // Runs generated steps on the server and on a plain list of calibrations, and compares them.
 import tasks
 import server/scenarios { Peers, anonymous, kill, power_loss, start, wait }
-import ./bench { answer_time, define, fetch, request, usual_bench, with_server }
+import ./bench {
+  answer_time, define, fetch_calibration, request_calibration, usual_bench, with_server,
+}
 
 with scenarios, Peers = usual_bench()
 
@@ -28,7 +30,7 @@ fn end_pending(edit history: List<Entry>, status: Str) {
 
 fn ask(edit history: List<Entry>, wiring: Wiring, engineers: Int) {
   is_free = history.all(entry => entry.status != "pending")
-  statuses = tasks.map_index(engineers, _ => request("east").status())
+  statuses = tasks.map_index(engineers, _ => request_calibration("east").status())
   accepted = if is_free { 1 } else { 0 }
   expect statuses.count(status => status == 202) == accepted
   expect statuses.count(status => status == 409) == engineers - accepted
@@ -38,7 +40,7 @@ fn ask(edit history: List<Entry>, wiring: Wiring, engineers: Int) {
 fn compare(edit history: List<Entry>) {
   expect anonymous().get("/rigs/east/calibrations").int_at("calibrations.size") == history.size
   for i, edit entry in history {
-    shown = fetch("east", i + 1)
+    shown = fetch_calibration("east", i + 1)
     expect shown.text_at("status") == entry.status
     expect shown.int_at("tick_ps") == entry.wiring.tick_ps
     if entry.status == "done" {

@@ -2,9 +2,9 @@ import server/scenarios {
   FakeResponse, Peers, anonymous, kill, power_loss, send_sigterm, set_disk_fault, start, wait,
 }
 import ./bench {
-  apply, busy, calibrate, cancel, cancel_application, define, delay_bench, fetch_application,
-  fetch_in_force, request, request_apply, wait_for_application, wait_until_ended,
-  with_calibrated_rig, with_server,
+  apply, busy, calibrate, cancel_application, cancel_calibration, define, delay_bench,
+  fetch_application, fetch_in_force, request_application, request_calibration, wait_for_application,
+  wait_for_calibration, with_calibrated_rig, with_server,
 }
 
 with scenarios, Peers = delay_bench()
@@ -22,7 +22,7 @@ test "a calibration is in force once it's applied, also after a restart" {
   with_calibrated_rig(() => {
     expect fetch_in_force("a").status() == 200 and shown() == nothing
     expect fetch_in_force("b").status() == 404
-    _ = request_apply("a", 1)
+    _ = request_application("a", 1)
     expect shown() == nothing
     _ = wait_for_application("a", 1)
     expect shown() == first_in_force
@@ -66,7 +66,7 @@ test "the check matches by name, and leaves out skipped instruments and other ca
     define("a", ["scope", "pulser"], probes: 2)
     _ = calibrate("a")
     define("a", ["scope", "pulser", "loose"], probes: 1000)
-    _ = request("a")
+    _ = request_calibration("a")
     expect shown() == checked
   })
 }
@@ -115,7 +115,7 @@ test "a calibration is in force only while it fits" {
       else => define("a", ["scope", "pulser", "loose", "far"])
     }
 
-    refusal = request_apply("a", 1)
+    refusal = request_application("a", 1)
     expect shown() == nothing and refusal.status() == 409 and refusal.contains("setup_changed")
     define("a", ["loose", "pulser", "scope"], probes: 5, scheme: each("http", "HTTP"))
     expect shown() == first_in_force
@@ -168,11 +168,11 @@ test "an application that ends while it waits changes nothing" {
     _ = apply("a", 1)
     calibrate_b()
     define("c", ["far"], probes: 100)
-    _ = request("c")
-    _ = request_apply("b", 1)
+    _ = request_calibration("c")
+    _ = request_application("b", 1)
     wait(1s)
     expect fetch_application("b", 1).text_at("status") == "pending" and shown() == first_in_force
-    expect request("b").contains("rig_busy")
+    expect request_calibration("b").contains("rig_busy")
     if each(true, false) {
       expect cancel_application("b", 1).text_at("status") == "canceled"
     } else {
@@ -181,7 +181,7 @@ test "an application that ends while it waits changes nothing" {
       expect wait_for_application("b", 1).text_at("status") == "interrupted"
     }
 
-    _ = wait_until_ended("c", 1)
+    _ = wait_for_calibration("c", 1)
     wait(1s)
     expect Peers.delays_sent() == "scope=9 pulser=0" and shown() == first_in_force
   })
@@ -191,7 +191,7 @@ test "one that's cut off in its turn leaves nothing in force" {
   with_calibrated_rig(() => {
     _ = apply("a", 1)
     Peers.answer_times["scope"] = 2s
-    _ = request_apply("a", 1)
+    _ = request_application("a", 1)
     wait(1s)
     expect shown() == nothing
     ending = each("canceled", "interrupted")
@@ -213,7 +213,7 @@ test "so does one that a shutdown cuts off" {
   with_calibrated_rig(() => {
     _ = apply("a", 1)
     for name in ["scope", "pulser"] { Peers.answer_times[name] = 2s }
-    _ = request_apply("a", 1)
+    _ = request_application("a", 1)
     wait(1s)
     send_sigterm()
     start([])
@@ -225,11 +225,11 @@ test "on a full disk, nothing is sent until the turn can be saved" {
   with_calibrated_rig(() => {
     _ = apply("a", 1)
     define("b", ["loose"], probes: 20)
-    _ = request("b")
-    _ = request_apply("a", 1)
+    _ = request_calibration("b")
+    _ = request_application("a", 1)
     Peers.answer_times["loose"] = 2s
     wait(500ms)
-    _ = cancel("b", 1)
+    _ = cancel_calibration("b", 1)
     set_disk_fault(:full)
     wait(1m)
     expect Peers.delays.size == 2 and shown() == first_in_force

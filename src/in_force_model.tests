@@ -2,7 +2,7 @@
 import json
 import server/scenarios { FakeResponse, Peers, power_loss, start }
 import ./bench {
-  calibrate, define, delay_bench, fetch_in_force, request_apply, request_retry,
+  calibrate, define, delay_bench, fetch_in_force, request_application, request_retry,
   wait_for_application, with_server,
 }
 
@@ -90,7 +90,7 @@ fn Model.apply(edit self, rig: RigName, back: Back, faulty: [Device]) {
   calibration = max(@rigs[rig].calibrations.size - back, 1)
   measured = copy @rigs[rig].calibrations[calibration - 1]
   make_faulty(faulty)
-  reply = request_apply(rig.name, calibration)
+  reply = request_application(rig.name, calibration)
   if measured.arrivals.is_empty() or not measured.wiring.fits(@rigs[rig].wiring) {
     expect reply.contains(if measured.arrivals.is_empty() { "no_delays" } else { "setup_changed" })
     return

@@ -3,8 +3,9 @@ import server/scenarios {
   Peers, anonymous, kill, power_loss, send_sigterm, set_disk_fault, start, wait,
 }
 import ./bench {
-  calibrate, cancel, cancel_application, define, fetch, fetch_application, is_refused, request,
-  request_apply, usual_bench, wait_until_ended, with_server,
+  calibrate, cancel_application, cancel_calibration, define, fetch_application, fetch_calibration,
+  is_refused, request_application, request_calibration, usual_bench, wait_for_calibration,
+  with_server,
 }
 
 with scenarios, Peers = usual_bench()
@@ -25,21 +26,21 @@ test "a finished calibration is the same after a restart" {
     done = calibrate("east")
     stop(each(Stop.all))
     start([])
-    expect fetch("east", 1).body == done.body
+    expect fetch_calibration("east", 1).body == done.body
   })
 }
 
 test "a restart interrupts a session, which fires no more pulses and gives no delays" {
   with_server(() => {
     define("east", ["scope", "pulser"])
-    _ = request("east")
+    _ = request_calibration("east")
     wait(250ms)
     stop(each(Stop.all))
     fired = Peers.pulses.size
     expect 0 < fired < 6
 
     start([])
-    interrupted = wait_until_ended("east", 1)
+    interrupted = wait_for_calibration("east", 1)
     expect interrupted.text_at("status") == "interrupted"
     expect interrupted.int_at("instruments.size") == 0
     wait(10s)
@@ -51,12 +52,12 @@ test "a restart interrupts a session, which fires no more pulses and gives no de
 test "findings wait for room on a full disk, without being probed again" {
   with_server(() => {
     define("east", ["scope", "pulser"])
-    _ = request("east")
+    _ = request_calibration("east")
     set_disk_fault(:full)
     wait(1m)
-    expect fetch("east", 1).text_at("status") == "pending"
+    expect fetch_calibration("east", 1).text_at("status") == "pending"
     set_disk_fault(:ok)
-    expect wait_until_ended("east", 1).int_at("instruments.0.delay_ticks") == 9
+    expect wait_for_calibration("east", 1).int_at("instruments.0.delay_ticks") == 9
     expect Peers.pulses.size == 6
   })
 }
@@ -82,7 +83,7 @@ test "whatever fails, a calibration ends, gives no wrong delay and frees its rig
     })
 
     expect engineer.post("/rigs/east/calibrations", "").int_at("number") == 1
-    ended = wait_until_ended("east", 1)
+    ended = wait_for_calibration("east", 1)
     if ended.text_at("status") == "done" {
       is_aligned = [0, 1].map(i => ended.text_at("instruments.{i}.status") == "aligned")
       if is_aligned[0] {
@@ -100,13 +101,13 @@ test "whatever fails, a calibration ends, gives no wrong delay and frees its rig
 test "the server starts on a full disk, even with a session to interrupt" {
   with_server(() => {
     define("east", ["scope", "pulser"])
-    _ = request("east")
+    _ = request_calibration("east")
     kill()
     set_disk_fault(:full)
     start([])
-    expect fetch("east", 1).text_at("status") == "pending"
+    expect fetch_calibration("east", 1).text_at("status") == "pending"
     set_disk_fault(:ok)
-    expect wait_until_ended("east", 1).text_at("status") == "interrupted"
+    expect wait_for_calibration("east", 1).text_at("status") == "interrupted"
   })
 }
 
@@ -122,14 +123,14 @@ test "an application that was cut off is interrupted by the time that the server
     define("east", ["scope", "pulser"])
     _ = calibrate("east")
     Peers.answer_times["scope"] = 2s
-    _ = request_apply("east", 1)
+    _ = request_application("east", 1)
     wait(1s)
     kill()
     start_until_healthy()
     match each(0..3) {
       0 => expect fetch_application("east", 1).text_at("status") == "interrupted"
       1 => expect is_refused(cancel_application("east", 1), "not_pending")
-      else => expect request_apply("east", 1).int_at("number") == 2
+      else => expect request_application("east", 1).int_at("number") == 2
     }
   })
 }
@@ -137,13 +138,13 @@ test "an application that was cut off is interrupted by the time that the server
 test "so is a calibration" {
   with_server(() => {
     define("east", ["scope", "pulser"])
-    _ = request("east")
+    _ = request_calibration("east")
     kill()
     start_until_healthy()
     match each(0..3) {
-      0 => expect fetch("east", 1).text_at("status") == "interrupted"
-      1 => expect is_refused(cancel("east", 1), "not_pending")
-      else => expect request("east").int_at("number") == 2
+      0 => expect fetch_calibration("east", 1).text_at("status") == "interrupted"
+      1 => expect is_refused(cancel_calibration("east", 1), "not_pending")
+      else => expect request_calibration("east").int_at("number") == 2
     }
   })
 }

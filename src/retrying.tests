@@ -3,8 +3,8 @@ import tasks
 import server/scenarios { FakeResponse, Peers, anonymous, kill, start, wait }
 import ./bench {
   answer_time, apply, busy, calibrate, cancel_application, define, delay_bench, fetch_application,
-  fetch_in_force, is_refused, request, request_apply, request_retry, retry, wait_for_application,
-  wait_until_ended, with_server,
+  fetch_in_force, is_refused, request_application, request_calibration, request_retry, retry,
+  wait_for_application, wait_for_calibration, with_server,
 }
 
 with scenarios, Peers = delay_bench()
@@ -126,15 +126,15 @@ test "a retry's refusals come in order, and take no number" {
     expect request_retry("b", 1).status() == 404
     define_a(tick_ps: 50)
     expect is_refused(request_retry("a", 1), "setup_changed")
-    _ = request("a")
+    _ = request_calibration("a")
     expect is_refused(request_retry("a", 1), "setup_changed")
     define_a()
     expect is_refused(request_retry("a", 1), "rig_busy")
-    _ = wait_until_ended("a", 2)
+    _ = wait_for_calibration("a", 2)
 
     expect request_retry("a", 1).int_at("number") == 2
     expect is_refused(request_retry("a", 2), "not_failed")
-    for reply in [request_retry("a", 1), request_apply("a", 1), request("a")] {
+    for reply in [request_retry("a", 1), request_application("a", 1), request_calibration("a")] {
       expect is_refused(reply, "rig_busy")
     }
 
@@ -148,7 +148,7 @@ test "a retry's refusals come in order, and take no number" {
 test "a retry waits for an instrument that it leaves alone, and can be canceled meanwhile" {
   with_failed(["scope"], () => {
     define("b", ["counter"], probes: 50)
-    _ = request("b")
+    _ = request_calibration("b")
     _ = request_retry("a", 1)
     wait(1s)
     expect fetch_application("a", 2).text_at("status") == "pending" and Peers.delays.is_empty()
@@ -156,7 +156,7 @@ test "a retry waits for an instrument that it leaves alone, and can be canceled 
     expect canceled.status() == 200 and canceled.text_at("status") == "canceled"
     expect canceled.int_at("retry_of") == 1 and is_refused(request_retry("a", 2), "not_failed")
 
-    _ = wait_until_ended("b", 1)
+    _ = wait_for_calibration("b", 1)
     expect retry("a", 1).int_at("number") == 3 and Peers.delays_sent() == "scope=9"
     expect shown() == in_force_by(3)
   })
@@ -184,7 +184,7 @@ test "when engineers ask to retry and to apply at once, only one is accepted" {
   with_failed(["scope"], () => {
     Peers.answer_times["scope"] = 4s
     statuses = simulate(only: [], () => tasks.map_index(3, i => {
-      (if i == 1 { request_apply("a", 1) } else { request_retry("a", 1) }).status()
+      (if i == 1 { request_application("a", 1) } else { request_retry("a", 1) }).status()
     }))
 
     expect statuses.sorted() == [202, 409, 409]
@@ -251,7 +251,7 @@ test "so it is while another application is in its turn with that one, or if it 
   with_failed(["scope"], () => {
     calibrate_b(["pulser"])  // the same delay
     Peers.answer_times["pulser"] = 4s
-    _ = request_apply("b", 1)
+    _ = request_application("b", 1)
     wait(1s)
     expect_outdated(1, "pulser")
     expect cancel_application("b", 1).status() == 200
@@ -339,9 +339,9 @@ test "an old failure can't be retried once another calibration has been applied"
     define_a(tick_ps: 50)
     expect is_refused(request_retry("a", 1), "setup_changed")
     define_a()
-    _ = request("a")
+    _ = request_calibration("a")
     expect is_refused(request_retry("a", 1), "rig_busy")
-    _ = wait_until_ended("a", 3)
+    _ = wait_for_calibration("a", 3)
     Peers.delays = []
     expect apply("a", 1).int_at("number") == 3
     expect Peers.delays_sent() == "scope=9 counter=4 pulser=0"
@@ -355,8 +355,8 @@ fn retry_behind_b(own_ps: Int) {
   Peers.readings["own"] = [own_ps]
   calibrate_b(["own", "scope", "counter"])
   define("c", ["own"], probes: 20)
-  _ = request("c")
-  expect request_apply("b", 1).status() == 202
+  _ = request_calibration("c")
+  expect request_application("b", 1).status() == 202
   accepted = request_retry("a", 1)
   expect accepted.status() == 202 and accepted.int_at("number") == 2
 }
@@ -398,7 +398,7 @@ test "it's outdated if that application is cut off before it confirms them" {
   with_failed(["scope"], () => {
     retry_behind_b(5150)
     Peers.answer_times["scope"] = 4s
-    _ = wait_until_ended("c", 1)
+    _ = wait_for_calibration("c", 1)
     wait(1s)
     expect cancel_application("b", 1).status() == 200
     expect wait_for_application("a", 2).text_at("status") == "outdated"

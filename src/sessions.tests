@@ -1,6 +1,9 @@
 import json
 import server/scenarios { Peers, Reply, anonymous, checkpoint, set_peer, wait }
-import ./bench { calibrate, define, fetch, request, usual_bench, wait_until_ended, with_server }
+import ./bench {
+  calibrate, define, fetch_calibration, request_calibration, usual_bench, wait_for_calibration,
+  with_server,
+}
 
 with scenarios, Peers = usual_bench()
 
@@ -93,10 +96,10 @@ test "an instrument that asks for over ten seconds gets one pulse, and isn't wai
   with_server(() => {
     Peers.always_busy["scope"] = "11"
     define("east", ["scope"])
-    _ = request("east")
+    _ = request_calibration("east")
     wait(500ms)
-    expect column(fetch("east", 1), "status") == `"unmeasured"`
-    expect column(fetch("east", 1), "fault") == `"bad_reply"`
+    expect column(fetch_calibration("east", 1), "status") == `"unmeasured"`
+    expect column(fetch_calibration("east", 1), "fault") == `"bad_reply"`
     expect Peers.pulses.size == 1
   })
 }
@@ -104,13 +107,13 @@ test "an instrument that asks for over ten seconds gets one pulse, and isn't wai
 test "editing a rig changes only the calibrations that are asked for later" {
   with_server(() => {
     define("east", ["scope", "pulser"])
-    _ = request("east")
+    _ = request_calibration("east")
     define("east", ["digitizer", "pulser"], tick_ps: 7)
-    expect fetch("east", 1).text_at("status") == "pending"
-    first = wait_until_ended("east", 1)
+    expect fetch_calibration("east", 1).text_at("status") == "pending"
+    first = wait_for_calibration("east", 1)
     expect column(first, "delay_ticks") == "9 0"
     expect column(calibrate("east"), "delay_ticks") == "68 0"
-    expect fetch("east", 1).body == first.body
+    expect fetch_calibration("east", 1).body == first.body
   })
 }
 
@@ -123,7 +126,7 @@ test "a request that's repeated with its key fires no more pulses" {
     }
 
     wait(10s)
-    expect Peers.pulses.size == 3 and fetch("east", 2).status() == 404
+    expect Peers.pulses.size == 3 and fetch_calibration("east", 2).status() == 404
   })
 }
 
@@ -137,11 +140,11 @@ test "four rigs are probed at once, and the rest wait for their turn" {
     }
 
     since = checkpoint()
-    for rig in rigs { _ = request(rig) }
+    for rig in rigs { _ = request_calibration(rig) }
     wait(1s)
     expect since.outgoing_calls("POST").size == 4
     for rig in rigs {
-      expect column(wait_until_ended(rig, 1), "delay_ticks") == "0"
+      expect column(wait_for_calibration(rig, 1), "delay_ticks") == "0"
     }
 
     expect Peers.pulses.size == 18

@@ -2,13 +2,14 @@
 import time
 import server/scenarios { Peers, wait }
 import ./bench {
-  answer_time, cancel, define, fetch, request, usual_bench, wait_until_ended, with_server,
+  answer_time, cancel_calibration, define, fetch_calibration, request_calibration, usual_bench,
+  wait_for_calibration, with_server,
 }
 
 with scenarios, Peers = usual_bench()
 
 fn delays(rig: Str) -> List<Int> {
-  done = wait_until_ended(rig, 1)
+  done = wait_for_calibration(rig, 1)
   List.filled_by(2, i => done.int_at("instruments.{i}.delay_ticks"))
 }
 
@@ -17,7 +18,7 @@ test "a rig waits for an earlier one that shares an instrument, however that's s
     Peers.readings = Map.of_pairs([("scope", [4200]), ("pulser", [4000]), ("digitizer", [5150])])
     define("a", ["scope", "digitizer"], probes: 5)
     define("b", ["pulser", "digitizer"], probes: 5, scheme: "HTTP")
-    expect request("a").status() == 202 and request("b").status() == 202
+    expect request_calibration("a").status() == 202 and request_calibration("b").status() == 202
     expect delays("a") == [9, 0] and delays("b") == [11, 0]
     expect Peers.pulses.size == 20 and Peers.pulses.find("pulser") == 10
     expect Peers.fired_at[10] - Peers.fired_at[9] >= answer_time
@@ -34,10 +35,10 @@ test "rigs that share an instrument go in the order asked, and take no place whi
     }
 
     define("quick", ["scope", "pulser"])
-    for rig in rigs { _ = request(rig) }
-    _ = request("quick")
+    for rig in rigs { _ = request_calibration(rig) }
+    _ = request_calibration("quick")
     expect delays("quick") == [9, 0]
-    expect fetch("d", 1).text_at("status") == "pending"
+    expect fetch_calibration("d", 1).text_at("status") == "pending"
 
     for rig in rigs { expect delays(rig) == [5, 0] }
     expect Peers.pulses.filter(name => rigs.has(name)) == rigs.flat_map(rig => List.filled(10, rig))
@@ -53,9 +54,9 @@ test "a free place goes to the earliest calibration that can use it" {
 
     define("a", ["digitizer"])
     define("early", ["scope", "digitizer"])
-    for rig in ["a", "b", "c", "d", "early", "late"] { _ = request(rig) }
+    for rig in ["a", "b", "c", "d", "early", "late"] { _ = request_calibration(rig) }
     expect delays("early") == [4, 0]
-    expect fetch("b", 1).text_at("status") == "pending"
+    expect fetch_calibration("b", 1).text_at("status") == "pending"
   })
 }
 
@@ -63,11 +64,11 @@ test "what's shared is decided by the setups as they were asked for" {
   with_server(() => {
     define("a", ["scope", "digitizer"])
     define("b", ["digitizer", "pulser"])
-    for rig in ["a", "b"] { _ = request(rig) }
+    for rig in ["a", "b"] { _ = request_calibration(rig) }
     define("a", ["loose"])
     define("b", ["absent"])
     define("c", ["loose", "absent"])
-    _ = request("c")
+    _ = request_calibration("c")
     expect delays("b") == [4, 0]
     expect pulse_times("loose")[0] < pulse_times("digitizer")[0]
     expect pulse_times("digitizer")[3] > pulse_times("scope")[2]
@@ -80,13 +81,13 @@ fn define_two_at_a_slow_instrument() {
 }
 
 fn ask_for_both() {
-  for rig in ["a", "b"] { _ = request(rig) }
+  for rig in ["a", "b"] { _ = request_calibration(rig) }
   wait(3s)
 }
 
 fn check_that_both_end_in_turn() {
   for rig in ["a", "b"] {
-    if fetch(rig, 1).status() == 200 { _ = wait_until_ended(rig, 1) }
+    if fetch_calibration(rig, 1).status() == 200 { _ = wait_for_calibration(rig, 1) }
   }
 
   times = pulse_times("digitizer")
@@ -144,14 +145,15 @@ fn ask(edit accepted: List<Asked>, wiring: Wiring) {
   names = [own] + wiring.common().map(common => Text(common.name))
   scheme = if wiring.is_in_capitals { "HTTP" } else { "http" }
   define(wiring.name(), names.map(name => name[..]), probes: 2, scheme: scheme)
-  reply = request(wiring.name())
+  reply = request_calibration(wiring.name())
   if reply.contains("rig_busy") { return }
   accepted.push(Asked { wiring, number: reply.int_at("number"), own })
 }
 
 fn try_to_cancel(edit asked: Asked) {
   sent_at = Clock.now()
-  if cancel(asked.wiring.name(), asked.number).status() == 200 and asked.cancel is none {
+  if cancel_calibration(asked.wiring.name(), asked.number).status() == 200
+      and asked.cancel is none {
     asked.cancel = CancelCall { sent_at, answered_at: Clock.now() }
   }
 }
@@ -175,13 +177,13 @@ fn end_of(asked: Asked) -> Moment {
     return max(call.sent_at, last_pulse + answer_time)
   }
 
-  finished_at = fetch(asked.wiring.name(), asked.number).text_at("finished_at")
+  finished_at = fetch_calibration(asked.wiring.name(), asked.number).text_at("finished_at")
   time.parse(finished_at) else panic("it's a time")
 }
 
 fn check_turns(accepted: [Asked]) {
   for asked in accepted {
-    ended = wait_until_ended(asked.wiring.name(), asked.number)
+    ended = wait_for_calibration(asked.wiring.name(), asked.number)
     expect ended.text_at("status") == if asked.cancel is none { "done" } else { "canceled" }
     expect ended.int_at("without_delay.size") == 0
     if asked.cancel is some(call) {

@@ -1,5 +1,5 @@
 import server/scenarios { Peers, Reply, anonymous, day, move_clock }
-import ./bench { calibrate, define, request, usual_bench, with_server }
+import ./bench { calibrate, define, request_calibration, usual_bench, with_server }
 
 with scenarios, Peers = usual_bench()
 
@@ -119,7 +119,7 @@ test "a history has the rig's calibrations in order, and can be limited to some 
       move_clock(day * 7)
     }
 
-    _ = request("east")
+    _ = request_calibration("east")
     all = history("")
     expect column(all, "calibration") == ["1", "1", "2", "2", "3"]
     expect column(all, "calibration_status") == ["done", "done", "done", "done", "pending"]
@@ -133,7 +133,7 @@ test "a download is refused if there's nothing to show, or its days make no sens
   with_server(() => {
     expect history("").status() == 404
     define("east", ["scope"])
-    _ = request("east")
+    _ = request_calibration("east")
     expect anonymous().get("/rigs/east/calibrations/1/sheet.csv").status() == 409
     expect anonymous().get("/rigs/east/calibrations/2/sheet.csv").status() == 404
     expect history("from=yesterday").status() == 400
