@@ -137,6 +137,17 @@ pub fn is_refused(reply: Reply, code: Str) -> Bool {
 
 pub fn fetch_in_force(rig: Str) -> Reply { anonymous().get("/rigs/{rig}/in-force") }
 
+pub fn in_force_on(rig: Str) -> Text { fetch_in_force(rig).body }
+
+pub const nothing_in_force = `{"in_force":false}`
+
+// What's shown when that application has brought calibration 1 of a rig on the `delay_bench` into
+// force.
+pub fn in_force_by(application: Int) -> Text {
+  shown = `{"in_force":true,"calibration":1,"application":N,"without_delay":["loose"],"checked_by":1,"skew_ps":50,"within_tick":true}`
+  shown.replace("N", "{application}")
+}
+
 // The scope's delay comes to 9 ticks beside the pulser, and to 18 beside "far".
 pub fn delay_bench() -> Bench {
   Bench {
@@ -156,4 +167,10 @@ pub fn with_calibrated_rig(scene: fn()) {
     expect calibrate("a").text_at("status") == "done"
     scene()
   })
+}
+
+// Calibrates a second rig, once with each of two spellings of its endpoints.
+pub fn calibrate_b(names: [Str], tick_ps: Int = 100) {
+  define("b", names, tick_ps, probes: 2, scheme: each("http", "HTTP"))
+  _ = calibrate("b")
 }

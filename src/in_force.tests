@@ -2,17 +2,13 @@ import server/scenarios {
   FakeResponse, Peers, anonymous, kill, power_loss, send_sigterm, set_disk_fault, start, wait,
 }
 import ./bench {
-  apply, busy, calibrate, cancel_application, cancel_calibration, define, delay_bench,
-  fetch_application, fetch_in_force, request_application, request_calibration, wait_for_application,
-  wait_for_calibration, with_calibrated_rig, with_server,
+  apply, busy, calibrate, calibrate_b, cancel_application, cancel_calibration, define, delay_bench,
+  fetch_application, fetch_in_force, in_force_by, in_force_on, nothing_in_force,
+  request_application, request_calibration, wait_for_application, wait_for_calibration,
+  with_calibrated_rig, with_server,
 }
 
 with scenarios, Peers = delay_bench()
-
-const nothing = `{"in_force":false}`
-const first_in_force = `{"in_force":true,"calibration":1,"application":1,"without_delay":["loose"],"checked_by":1,"skew_ps":50,"within_tick":true}`
-
-fn shown(rig: Str = "a") -> Text { fetch_in_force(rig).body }
 
 fn crash() {
   if each(true, false) { kill() } else { power_loss() }
@@ -20,15 +16,15 @@ fn crash() {
 
 test "a calibration is in force once it's applied, also after a restart" {
   with_calibrated_rig(() => {
-    expect fetch_in_force("a").status() == 200 and shown() == nothing
+    expect fetch_in_force("a").status() == 200 and in_force_on("a") == nothing_in_force
     expect fetch_in_force("b").status() == 404
     _ = request_application("a", 1)
-    expect shown() == nothing
+    expect in_force_on("a") == nothing_in_force
     _ = wait_for_application("a", 1)
-    expect shown() == first_in_force
+    expect in_force_on("a") == in_force_by(1)
     if each(true, false) { crash() } else { send_sigterm() }
     start([])
-    expect shown() == first_in_force
+    expect in_force_on("a") == in_force_by(1)
   })
 }
 
@@ -37,7 +33,8 @@ fn check_with(scope: [Int], pulser: Int) -> Text {
   Peers.readings["scope"] = scope
   Peers.readings["pulser"] = [pulser]
   _ = calibrate("a")
-  shown().trim_prefix(`{"in_force":true,"calibration":1,"application":1,"without_delay":["loose"],`)
+  in_force_on("a")
+    .trim_prefix(`{"in_force":true,"calibration":1,"application":1,"without_delay":["loose"],`)
 }
 
 test "the delays in force are checked against the newest calibration" {
@@ -49,7 +46,7 @@ test "the delays in force are checked against the newest calibration" {
 
     _ = apply("a", 3)
     expect Peers.delays_sent() == "scope=9 pulser=0 scope=10 pulser=0"
-    expect shown()
+    expect in_force_on("a")
       == `{"in_force":true,"calibration":3,"application":2,"without_delay":["loose"],"checked_by":4}`
   })
 }
@@ -62,12 +59,12 @@ test "the check matches by name, and leaves out skipped instruments and other ca
     expect check_with([4349], 5150) == `"checked_by":2,"skew_ps":99,"within_tick":true}`
 
     // One doesn't fit, and the next is pending.
-    checked = shown()
+    checked = in_force_on("a")
     define("a", ["scope", "pulser"], probes: 2)
     _ = calibrate("a")
     define("a", ["scope", "pulser", "loose"], probes: 1000)
     _ = request_calibration("a")
-    expect shown() == checked
+    expect in_force_on("a") == checked
   })
 }
 
@@ -82,7 +79,7 @@ test "an instrument that has become unstable is skipped, and the newer calibrati
     Peers.delays = []
     expect apply("a", 2).text_at("instruments.0.status") == "skipped"
     expect Peers.delays_sent() == "counter=4 pulser=0"
-    expect shown()
+    expect in_force_on("a")
       == `{"in_force":true,"calibration":2,"application":2,"without_delay":["scope"],"checked_by":2,"skew_ps":50,"within_tick":true}`
   })
 }
@@ -92,12 +89,12 @@ test "an application that fails leaves nothing in force, until another succeeds"
     _ = apply("a", 1)
     for body in [`{"delay_ticks": 7}`, `{"arrival_ps": 4200}`] {
       Peers.delay_replies["scope"] = [FakeResponse { body }]
-      expect apply("a", 1).text_at("status") == "failed" and shown() == nothing
+      expect apply("a", 1).text_at("status") == "failed" and in_force_on("a") == nothing_in_force
     }
 
     Peers.delay_replies["scope"] = [busy(429, "1")]
     _ = apply("a", 1)
-    expect shown() == first_in_force.replace(`"application":1`, `"application":4`)
+    expect in_force_on("a") == in_force_by(4)
     list = anonymous().get("/rigs/a/applications")
     expect [0, 1, 2, 3].map(i => list.int_at("applications.{i}.number")) == [4, 3, 2, 1]
   })
@@ -116,9 +113,11 @@ test "a calibration is in force only while it fits" {
     }
 
     refusal = request_application("a", 1)
-    expect shown() == nothing and refusal.status() == 409 and refusal.contains("setup_changed")
+    expect in_force_on("a") == nothing_in_force
+      and refusal.status() == 409
+      and refusal.contains("setup_changed")
     define("a", ["loose", "pulser", "scope"], probes: 5, scheme: each("http", "HTTP"))
-    expect shown() == first_in_force
+    expect in_force_on("a") == in_force_by(1)
     expect apply("a", 1).int_at("number") == 2
     expect Peers.delays_sent() == "scope=9 pulser=0 scope=9 pulser=0"
   })
@@ -131,22 +130,17 @@ test "another application of the rig ends it for good, even with other instrumen
     _ = calibrate("a")
     _ = apply("a", 2)
     define("a", ["scope", "pulser", "loose"])
-    expect shown() == nothing
+    expect in_force_on("a") == nothing_in_force
   })
-}
-
-fn calibrate_b() {
-  define("b", ["far", "scope"], probes: 2, scheme: each("http", "HTTP"))
-  _ = calibrate("b")
 }
 
 test "another rig's delay for one of its instruments ends it" {
   with_calibrated_rig(() => {
-    calibrate_b()
+    calibrate_b(["far", "scope"])
     _ = apply("a", 1)
     _ = apply("b", 1)
     expect Peers.delays_sent() == "scope=9 pulser=0 far=0 scope=18"
-    expect fetch_in_force("b").int_at("calibration") == 1 and shown() == nothing
+    expect fetch_in_force("b").int_at("calibration") == 1 and in_force_on("a") == nothing_in_force
   })
 }
 
@@ -159,19 +153,20 @@ test "an instrument that either rig skips ends nothing" {
     _ = apply("a", 1)
     _ = apply("b", 1)
     expect Peers.delays_sent() == "scope=9 pulser=0 far=0 loose=0"
-    expect fetch_in_force("b").int_at("calibration") == 1 and shown() == first_in_force
+    expect fetch_in_force("b").int_at("calibration") == 1 and in_force_on("a") == in_force_by(1)
   })
 }
 
 test "an application that ends while it waits changes nothing" {
   with_calibrated_rig(() => {
     _ = apply("a", 1)
-    calibrate_b()
+    calibrate_b(["far", "scope"])
     define("c", ["far"], probes: 100)
     _ = request_calibration("c")
     _ = request_application("b", 1)
     wait(1s)
-    expect fetch_application("b", 1).text_at("status") == "pending" and shown() == first_in_force
+    expect fetch_application("b", 1).text_at("status") == "pending"
+      and in_force_on("a") == in_force_by(1)
     expect request_calibration("b").contains("rig_busy")
     if each(true, false) {
       expect cancel_application("b", 1).text_at("status") == "canceled"
@@ -183,7 +178,7 @@ test "an application that ends while it waits changes nothing" {
 
     _ = wait_for_calibration("c", 1)
     wait(1s)
-    expect Peers.delays_sent() == "scope=9 pulser=0" and shown() == first_in_force
+    expect Peers.delays_sent() == "scope=9 pulser=0" and in_force_on("a") == in_force_by(1)
   })
 }
 
@@ -193,7 +188,7 @@ test "one that's cut off in its turn leaves nothing in force" {
     Peers.answer_times["scope"] = 2s
     _ = request_application("a", 1)
     wait(1s)
-    expect shown() == nothing
+    expect in_force_on("a") == nothing_in_force
     ending = each("canceled", "interrupted")
     if ending == "canceled" {
       _ = cancel_application("a", 2)
@@ -203,7 +198,8 @@ test "one that's cut off in its turn leaves nothing in force" {
     }
 
     wait(10s)
-    expect fetch_application("a", 2).text_at("status") == ending and shown() == nothing
+    expect fetch_application("a", 2).text_at("status") == ending
+      and in_force_on("a") == nothing_in_force
     expect Peers.delays_sent() == "scope=9 pulser=0 scope=9"
   })
 }
@@ -217,7 +213,8 @@ test "so does one that a shutdown cuts off" {
     wait(1s)
     send_sigterm()
     start([])
-    expect wait_for_application("a", 2).text_at("status") == "interrupted" and shown() == nothing
+    expect wait_for_application("a", 2).text_at("status") == "interrupted"
+      and in_force_on("a") == nothing_in_force
   })
 }
 
@@ -232,7 +229,7 @@ test "on a full disk, nothing is sent until the turn can be saved" {
     _ = cancel_calibration("b", 1)
     set_disk_fault(:full)
     wait(1m)
-    expect Peers.delays.size == 2 and shown() == first_in_force
+    expect Peers.delays.size == 2 and in_force_on("a") == in_force_by(1)
     set_disk_fault(:ok)
     expect wait_for_application("a", 2).text_at("status") == "applied"
     expect fetch_in_force("a").int_at("application") == 2

@@ -2,24 +2,13 @@
 import tasks
 import server/scenarios { FakeResponse, Peers, anonymous, kill, start, wait }
 import ./bench {
-  answer_time, apply, busy, calibrate, cancel_application, define, delay_bench, fetch_application,
-  fetch_in_force, is_refused, request_application, request_calibration, request_retry, retry,
-  wait_for_application, wait_for_calibration, with_server,
+  answer_time, apply, busy, calibrate, calibrate_b, cancel_application, define, delay_bench,
+  fetch_application, fetch_in_force, in_force_by, in_force_on, is_refused, nothing_in_force,
+  request_application, request_calibration, request_retry, retry, wait_for_application,
+  wait_for_calibration, with_server,
 }
 
 with scenarios, Peers = delay_bench()
-
-const nothing = `{"in_force":false}`
-
-fn shown(rig: Str = "a") -> Text { fetch_in_force(rig).body }
-
-// What's shown when that application has brought calibration 1 into force.
-fn in_force_by(application: Int) -> Text {
-  `{"in_force":true,"calibration":1,"application":N,"without_delay":["loose"],"checked_by":1,"skew_ps":50,"within_tick":true}`.replace(
-    "N",
-    "{application}",
-  )
-}
 
 fn define_a(tick_ps: Int = 100) {
   define("a", ["scope", "counter", "pulser", "loose"], tick_ps, probes: 2)
@@ -71,11 +60,11 @@ test "a retry sends only to the instrument that failed, and the first report sta
       `{"name":"loose","status":"skipped"}`,
     ]
     expect Peers.delays_sent() == "scope=9" and Peers.delays[0].tick_ps == 100
-    expect shown() == in_force_by(2)
+    expect in_force_on("a") == in_force_by(2)
 
     kill()
     start([])
-    expect shown() == in_force_by(2)
+    expect in_force_on("a") == in_force_by(2)
     expect fetch_application("a", 2).body == ended.body
     expect fetch_application("a", 1).body == first.body and not first.contains("retry_of")
   })
@@ -87,12 +76,12 @@ test "a retry that fails can be retried in its turn" {
     second = retry("a", 1)
     expect Peers.delays_sent() == "scope=9 pulser=0"
     expect Peers.delays[1].at - Peers.delays[0].at >= answer_time
-    expect second.text_at("status") == "failed" and shown() == nothing
+    expect second.text_at("status") == "failed" and in_force_on("a") == nothing_in_force
     expect second.text_at("instruments.0.status") == "set"
     expect second.text_at("instruments.2.fault") == "bad_reply"
 
     expect retry("a", 2).text_at("status") == "applied"
-    expect Peers.delays_sent() == "scope=9 pulser=0 pulser=0" and shown() == in_force_by(3)
+    expect Peers.delays_sent() == "scope=9 pulser=0 pulser=0" and in_force_on("a") == in_force_by(3)
     list = anonymous().get("/rigs/a/applications")
     expect [0, 1, 2].map(i => list.int_at("applications.{i}.number")) == [3, 2, 1]
     expect [0, 1].map(i => list.int_at("applications.{i}.retry_of")) == [2, 1]
@@ -115,7 +104,7 @@ test "a retry sends the delay of its own calibration, and not the newest" {
     Peers.readings["pulser"] = [5200]
     expect calibrate("a").int_at("instruments.0.delay_ticks") == 10
     expect retry("a", 1).int_at("calibration") == 1 and Peers.delays_sent() == "scope=9"
-    expect shown()
+    expect in_force_on("a")
       == `{"in_force":true,"calibration":1,"application":2,"without_delay":["loose"],"checked_by":2,"skew_ps":100,"within_tick":false}`
   })
 }
@@ -158,7 +147,7 @@ test "a retry waits for an instrument that it leaves alone, and can be canceled 
 
     _ = wait_for_calibration("b", 1)
     expect retry("a", 1).int_at("number") == 3 and Peers.delays_sent() == "scope=9"
-    expect shown() == in_force_by(3)
+    expect in_force_on("a") == in_force_by(3)
   })
 }
 
@@ -171,7 +160,7 @@ test "a restart interrupts a retry, and applying again sends every delay" {
     start([])
     cut_off = wait_for_application("a", 2)
     expect cut_off.text_at("status") == "interrupted" and cut_off.int_at("retry_of") == 1
-    expect shown() == nothing and is_refused(request_retry("a", 2), "not_failed")
+    expect in_force_on("a") == nothing_in_force and is_refused(request_retry("a", 2), "not_failed")
 
     whole = apply("a", 1)
     expect whole.int_at("number") == 3 and whole.text_at("status") == "applied"
@@ -191,11 +180,6 @@ test "when engineers ask to retry and to apply at once, only one is accepted" {
   })
 }
 
-fn calibrate_b(names: [Str], tick_ps: Int = 100) {
-  define("b", names, tick_ps, probes: 2, scheme: each("http", "HTTP"))
-  _ = calibrate("b")
-}
-
 fn apply_b(names: [Str], tick_ps: Int = 100) {
   calibrate_b(names, tick_ps)
   _ = apply("b", 1)
@@ -205,9 +189,9 @@ test "a retry ends another rig's calibration only if it sends to one of its inst
   common = each("scope", "pulser")
   with_failed(["scope"], () => {
     apply_b([common])
-    before = shown("b")
-    expect before != nothing and retry("a", 1).text_at("status") == "applied"
-    expect shown("b") == if common == "scope" { nothing } else { before }
+    before = in_force_on("b")
+    expect before != nothing_in_force and retry("a", 1).text_at("status") == "applied"
+    expect in_force_on("b") == if common == "scope" { nothing_in_force } else { before }
   })
 }
 
@@ -239,9 +223,9 @@ test "a retry is refused if an instrument that it leaves alone was changed" {
       }
     }
 
-    before = shown()
+    before = in_force_on("a")
     expect_outdated(1, if change == 1 { "pulser" } else { "counter" })
-    expect shown() == before
+    expect in_force_on("a") == before
     _ = apply("a", 1)
     expect fetch_in_force("a").int_at("calibration") == 1
   })
@@ -268,7 +252,7 @@ test "so it is if an instrument that it takes to be set has since failed in anot
     _ = retry("a", 1)
     expect_outdated(2, "scope")
     _ = retry("a", 3)
-    expect shown() == in_force_by(4)
+    expect in_force_on("a") == in_force_by(4)
   })
 }
 
@@ -311,7 +295,7 @@ test "a retry comes into force after other applications that left the same delay
     }
 
     number = retry("a", 1).int_at("number")
-    expect shown() == in_force_by(number)
+    expect in_force_on("a") == in_force_by(number)
   })
 }
 
@@ -319,9 +303,9 @@ test "a later delay for any of its instruments ends a retry's calibration, even 
   name = each("scope", "counter", "pulser")
   with_failed(["scope"], () => {
     _ = retry("a", 1)
-    expect shown() == in_force_by(2)
+    expect in_force_on("a") == in_force_by(2)
     apply_b([name])
-    expect shown() == nothing
+    expect in_force_on("a") == nothing_in_force
   })
 }
 
@@ -331,10 +315,10 @@ test "an old failure can't be retried once another calibration has been applied"
     _ = calibrate("a")
     _ = apply("a", 2)
     lined_up = `{"in_force":true,"calibration":2,"application":2,"without_delay":["loose"],"checked_by":2,"skew_ps":0,"within_tick":true}`
-    expect shown() == lined_up
+    expect in_force_on("a") == lined_up
 
     expect_outdated(1, "counter")
-    expect Peers.delays_sent() == "scope=13 counter=8 pulser=0" and shown() == lined_up
+    expect Peers.delays_sent() == "scope=13 counter=8 pulser=0" and in_force_on("a") == lined_up
 
     define_a(tick_ps: 50)
     expect is_refused(request_retry("a", 1), "setup_changed")
@@ -377,7 +361,7 @@ test "a retry that's outdated by its turn sends nothing, and takes nothing out o
       start([])
     }
 
-    expect fetch_in_force("b").int_at("application") == 1 and shown() == nothing
+    expect fetch_in_force("b").int_at("application") == 1 and in_force_on("a") == nothing_in_force
     expect is_refused(request_retry("a", 2), "not_failed")
     expect is_refused(cancel_application("a", 2), "not_pending")
     expect fetch_application("a", 2).body == ended.body
@@ -390,7 +374,7 @@ test "a retry goes ahead if what was applied while it waited left the same delay
     retry_behind_b(5150)
     expect wait_for_application("a", 2).text_at("status") == "applied"
     expect Peers.delays_sent() == "own=0 scope=9 counter=4 scope=9"
-    expect shown() == in_force_by(2) and shown("b") == nothing
+    expect in_force_on("a") == in_force_by(2) and in_force_on("b") == nothing_in_force
   })
 }
 
@@ -402,7 +386,7 @@ test "it's outdated if that application is cut off before it confirms them" {
     wait(1s)
     expect cancel_application("b", 1).status() == 200
     expect wait_for_application("a", 2).text_at("status") == "outdated"
-    expect Peers.delays_sent() == "own=0 scope=9" and shown() == nothing
+    expect Peers.delays_sent() == "own=0 scope=9" and in_force_on("a") == nothing_in_force
   })
 }
 
@@ -434,7 +418,7 @@ test "an outdated failure can be retried again once its own calibration has been
     ended = retry("a", 1)
     expect ended.int_at("number") == 4 and ended.text_at("status") == "applied"
     expect Peers.delays_sent() == "scope=9"
-    expect shown()
+    expect in_force_on("a")
       == `{"in_force":true,"calibration":1,"application":4,"without_delay":[],"checked_by":2,"skew_ps":400,"within_tick":false}`
   })
 }
@@ -444,7 +428,7 @@ test "a retry that carries nothing over isn't outdated" {
     ended = retry("a", 1)
     expect ended.int_at("number") == 3 and ended.text_at("status") == "applied"
     expect Peers.delays_sent() == "scope=9 counter=4 pulser=0"
-    expect shown()
+    expect in_force_on("a")
       == `{"in_force":true,"calibration":1,"application":3,"without_delay":[],"checked_by":2,"skew_ps":400,"within_tick":false}`
   })
 }
