@@ -2,13 +2,11 @@
 // instruments were sent.
 import tasks
 import time
-import server/scenarios {
-  FakeResponse, Peers, anonymous, kill, power_loss, set_disk_fault, start, wait,
-}
+import server/scenarios { FakeResponse, Peers, anonymous, power_loss, set_disk_fault, start, wait }
 import ./bench {
-  answer_time, apply, calibrate, cancel_application, define, delay_bench, fetch_application,
-  fetch_in_force, is_refused, request_application, request_calibration, request_retry, retry,
-  wait_for_application, with_server,
+  Crash, answer_time, apply, calibrate, cancel_application, crash, define, delay_bench,
+  fetch_application, fetch_in_force, is_refused, request_application, request_calibration,
+  request_retry, retry, wait_for_application, with_server,
 }
 
 with scenarios, Peers = delay_bench()
@@ -86,7 +84,7 @@ fn take_step(edit accepted: List<Accepted>, step: Step) {
     request_calibration(step.rig.name)
   }
 
-  if reply.contains("rig_busy") { return }
+  if is_refused(reply, "rig_busy") { return }
   accepted.push(Accepted { rig: step.rig, path: reply.header("location") })
 }
 
@@ -124,7 +122,7 @@ type SyncMs = Int where 0 <= it <= 200
 
 test "however jobs are cut off, and however slow the disk, none is pending after a start" (
   steps: Steps,
-  loses_power: Bool,
+  how: Crash,
   sync_ms: SyncMs,
 ) {
   with_server(() => {
@@ -135,7 +133,7 @@ test "however jobs are cut off, and however slow the disk, none is pending after
       take_step(edit accepted, step)
     }
 
-    if loses_power { power_loss() } else { kill() }
+    crash(how)
     set_disk_fault(:slow(Duration.from_ms(sync_ms)))
     start([])
     expect anonymous().get("/healthz").status() == 200

@@ -1,7 +1,8 @@
 // What the scenes share: the real server, beside a bench of fake instruments.
 import json
 import server/scenarios {
-  FakeResponse, PeerRequest, Peers, Reply, anonymous, becomes_true, peer_address,
+  FakeResponse, PeerRequest, Peers, Reply, anonymous, becomes_true, kill, peer_address, power_loss,
+  send_sigterm,
 }
 import ./main
 
@@ -72,6 +73,20 @@ pub fn with_server(scene: fn()) {
   scenarios.run(main.main, settings: ["INSTRUMENT_ORIGINS={peer_address("bench")}"], scene)
 }
 
+pub type Crash = kill | power_loss
+
+pub fn crash(how: Crash) {
+  match how {
+    :kill => kill()
+    :power_loss => power_loss()
+  }
+}
+
+// Tries each kind of crash, and a shutdown.
+pub fn stop_each_way() {
+  if each(true, false) { crash(each(Crash.all)) } else { send_sigterm() }
+}
+
 // Defines a rig with a tolerance of 20 ps.
 pub fn define(rig: Str, names: [Str], tick_ps: Int = 100, probes: Int = 3, scheme: Str = "http") {
   origin = peer_address("bench").replace("http:", "{scheme}:")
@@ -132,7 +147,7 @@ pub fn retry(rig: Str, number: Int) -> Reply {
 }
 
 pub fn is_refused(reply: Reply, code: Str) -> Bool {
-  reply.status() == 409 and reply.contains(code)
+  reply.status() == 409 and reply.text_at("error") == code
 }
 
 pub fn fetch_in_force(rig: Str) -> Reply { anonymous().get("/rigs/{rig}/in-force") }

@@ -34,7 +34,7 @@ test "when three engineers ask at once, the rig is calibrated for only one" {
     statuses =
       simulate(only: [], () => tasks.map_index(3, _ => request_calibration("east").status()))
     expect statuses.sorted() == [202, 409, 409]
-    expect request_calibration("east").contains("rig_busy")
+    expect is_refused(request_calibration("east"), "rig_busy")
   })
 }
 

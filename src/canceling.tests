@@ -1,9 +1,9 @@
 // What becomes of a calibration that's canceled, and of those that wait for it.
 import tasks
-import server/scenarios { Peers, Reply, anonymous, kill, power_loss, set_disk_fault, start, wait }
+import server/scenarios { Peers, Reply, anonymous, kill, set_disk_fault, start, wait }
 import ./bench {
-  calibrate, cancel_calibration, define, fetch_calibration, request_calibration, usual_bench,
-  wait_for_calibration, with_server,
+  Crash, calibrate, cancel_calibration, crash, define, fetch_calibration, is_refused,
+  request_calibration, usual_bench, wait_for_calibration, with_server,
 }
 
 with scenarios, Peers = usual_bench()
@@ -29,7 +29,7 @@ test "a canceled calibration keeps its number and no readings, also after a rest
     expect wait_for_calibration("east", 2).text_at("status") == "done"
     expect Peers.pulses.size == 4 and Peers.fired_at[2] - Peers.fired_at[1] >= 1s
 
-    if each(true, false) { kill() } else { power_loss() }
+    crash(each(Crash.all))
     start([])
     wait(1s)
     expect fetch_calibration("east", 1).body == canceled.body
@@ -112,8 +112,7 @@ test "only a pending calibration can be canceled, and canceling again changes no
     start([])
     for number, status in Map.of_pairs([(2, "done"), (3, "interrupted")]) {
       expect wait_for_calibration("east", number).text_at("status") == status
-      refusal = cancel_calibration("east", number)
-      expect refusal.status() == 409 and refusal.contains("not_pending")
+      expect is_refused(cancel_calibration("east", number), "not_pending")
     }
 
     expect fetch_calibration("east", 2).body == done.body
@@ -126,8 +125,7 @@ test "lists, spreadsheets and comparisons treat a canceled calibration as an int
     define("east", ["scope"], probes: 2)
     _ = calibrate("east")
     for path in ["calibrations/1/sheet.csv", "comparison?from=1&to=2", "comparison?from=2&to=1"] {
-      refusal = anonymous().get("/rigs/east/{path}")
-      expect refusal.status() == 409 and refusal.contains("not_done")
+      expect is_refused(anonymous().get("/rigs/east/{path}"), "not_done")
     }
 
     expect anonymous().get("/rigs/east/calibrations").text_at("calibrations.1.status") == "canceled"

@@ -1,5 +1,5 @@
 import server/scenarios { Peers, anonymous, day, move_clock }
-import ./bench { calibrate, define, request_calibration, usual_bench, with_server }
+import ./bench { calibrate, define, is_refused, request_calibration, usual_bench, with_server }
 
 with scenarios, Peers = usual_bench()
 
@@ -34,8 +34,8 @@ test "only calibrations that are done can be compared" {
     define("east", ["scope"])
     _ = calibrate("east")
     _ = request_calibration("east")
-    expect anonymous().get("/rigs/east/comparison?from=1&to=2").status() == 409
-    expect anonymous().get("/rigs/east/comparison?from=2&to=1").status() == 409
+    expect is_refused(anonymous().get("/rigs/east/comparison?from=1&to=2"), "not_done")
+    expect is_refused(anonymous().get("/rigs/east/comparison?from=2&to=1"), "not_done")
     expect anonymous().get("/rigs/east/comparison?from=1&to=3").status() == 404
     expect anonymous().get("/rigs/east/comparison?from=1").status() == 400
   })

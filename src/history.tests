@@ -1,8 +1,9 @@
 // Runs generated steps on the server and on a plain list of calibrations, and compares them.
 import tasks
-import server/scenarios { Peers, anonymous, kill, power_loss, start, wait }
+import server/scenarios { Peers, anonymous, start, wait }
 import ./bench {
-  answer_time, define, fetch_calibration, request_calibration, usual_bench, with_server,
+  Crash, answer_time, crash, define, fetch_calibration, request_calibration, usual_bench,
+  with_server,
 }
 
 with scenarios, Peers = usual_bench()
@@ -14,7 +15,7 @@ table Wiring | first: Str  | tick_ps: Int | delay_ticks: Int {
   rewired    | "scope"     | 100          | 9
 }
 
-type Step = wire(Wiring) | ask | three_ask | finish | crash | power_cut
+type Step = wire(Wiring) | ask | three_ask | finish | kill | power_loss
 type Steps = List<Step> where it.size <= 12
 
 // `report` is what it showed when it was first seen to have ended.
@@ -35,6 +36,13 @@ fn ask(edit history: List<Entry>, wiring: Wiring, engineers: Int) {
   expect statuses.count(status => status == 202) == accepted
   expect statuses.count(status => status == 409) == engineers - accepted
   if is_free { history.push(Entry { wiring }) }
+}
+
+fn restart(edit history: List<Entry>, how: Crash) {
+  crash(how)
+  start([])
+  wait(1s)
+  end_pending(edit history, "interrupted")
 }
 
 fn compare(edit history: List<Entry>) {
@@ -69,12 +77,8 @@ fn check_steps(steps: [Step]) {
           wait(10s)
           end_pending(edit history, "done")
         }
-        :crash | :power_cut => {
-          if step is :crash { kill() } else { power_loss() }
-          start([])
-          wait(1s)
-          end_pending(edit history, "interrupted")
-        }
+        :kill => restart(edit history, :kill)
+        :power_loss => restart(edit history, :power_loss)
       }
 
       compare(edit history)
@@ -97,12 +101,12 @@ test "so does a history with every kind of step" {
     :ask,
     :finish,
     :ask,
-    :crash,
+    :kill,
     :three_ask,
     :wire(:rewired),
     :finish,
     :ask,
-    :power_cut,
+    :power_loss,
     :ask,
     :finish,
   ])

@@ -1,18 +1,14 @@
 import server/scenarios {
-  FakeResponse, Peers, anonymous, kill, power_loss, send_sigterm, set_disk_fault, start, wait,
+  FakeResponse, Peers, anonymous, kill, send_sigterm, set_disk_fault, start, wait,
 }
 import ./bench {
-  apply, busy, calibrate, calibrate_b, cancel_application, cancel_calibration, define, delay_bench,
-  fetch_application, fetch_in_force, in_force_by, in_force_on, nothing_in_force,
-  request_application, request_calibration, wait_for_application, wait_for_calibration,
-  with_calibrated_rig, with_server,
+  Crash, apply, busy, calibrate, calibrate_b, cancel_application, cancel_calibration, crash, define,
+  delay_bench, fetch_application, fetch_in_force, in_force_by, in_force_on, is_refused,
+  nothing_in_force, request_application, request_calibration, stop_each_way, wait_for_application,
+  wait_for_calibration, with_calibrated_rig, with_server,
 }
 
 with scenarios, Peers = delay_bench()
-
-fn crash() {
-  if each(true, false) { kill() } else { power_loss() }
-}
 
 test "a calibration is in force once it's applied, also after a restart" {
   with_calibrated_rig(() => {
@@ -22,7 +18,7 @@ test "a calibration is in force once it's applied, also after a restart" {
     expect in_force_on("a") == nothing_in_force
     _ = wait_for_application("a", 1)
     expect in_force_on("a") == in_force_by(1)
-    if each(true, false) { crash() } else { send_sigterm() }
+    stop_each_way()
     start([])
     expect in_force_on("a") == in_force_by(1)
   })
@@ -113,9 +109,7 @@ test "a calibration is in force only while it fits" {
     }
 
     refusal = request_application("a", 1)
-    expect in_force_on("a") == nothing_in_force
-      and refusal.status() == 409
-      and refusal.contains("setup_changed")
+    expect in_force_on("a") == nothing_in_force and is_refused(refusal, "setup_changed")
     define("a", ["loose", "pulser", "scope"], probes: 5, scheme: each("http", "HTTP"))
     expect in_force_on("a") == in_force_by(1)
     expect apply("a", 1).int_at("number") == 2
@@ -167,7 +161,7 @@ test "an application that ends while it waits changes nothing" {
     wait(1s)
     expect fetch_application("b", 1).text_at("status") == "pending"
       and in_force_on("a") == in_force_by(1)
-    expect request_calibration("b").contains("rig_busy")
+    expect is_refused(request_calibration("b"), "rig_busy")
     if each(true, false) {
       expect cancel_application("b", 1).text_at("status") == "canceled"
     } else {
@@ -193,7 +187,7 @@ test "one that's cut off in its turn leaves nothing in force" {
     if ending == "canceled" {
       _ = cancel_application("a", 2)
     } else {
-      crash()
+      crash(each(Crash.all))
       start([])
     }
 

@@ -2,7 +2,7 @@
 import json
 import server/scenarios { FakeResponse, Peers, power_loss, start }
 import ./bench {
-  calibrate, define, delay_bench, fetch_in_force, request_application, request_retry,
+  calibrate, define, delay_bench, fetch_in_force, is_refused, request_application, request_retry,
   wait_for_application, with_server,
 }
 
@@ -92,7 +92,10 @@ fn Model.apply(edit self, rig: RigName, back: Back, faulty: [Device]) {
   make_faulty(faulty)
   reply = request_application(rig.name, calibration)
   if measured.arrivals.is_empty() or not measured.wiring.fits(@rigs[rig].wiring) {
-    expect reply.contains(if measured.arrivals.is_empty() { "no_delays" } else { "setup_changed" })
+    expect is_refused(
+      reply,
+      if measured.arrivals.is_empty() { "no_delays" } else { "setup_changed" },
+    )
     return
   }
 
@@ -102,7 +105,7 @@ fn Model.apply(edit self, rig: RigName, back: Back, faulty: [Device]) {
 fn Model.retry(edit self, rig: RigName, back: Back, faulty: [Device]) {
   failures = copy @rigs[rig].failures
   retried = failures.get(max(failures.size - 1 - back, 0)) else {
-    expect request_retry(rig.name, 1).contains("not_failed")
+    expect is_refused(request_retry(rig.name, 1), "not_failed")
     return
   }
 
@@ -110,7 +113,7 @@ fn Model.retry(edit self, rig: RigName, back: Back, faulty: [Device]) {
   reply = request_retry(rig.name, retried.application)
   measured = copy @rigs[rig].calibrations[retried.calibration - 1]
   if not measured.wiring.fits(@rigs[rig].wiring) {
-    expect reply.contains("setup_changed")
+    expect is_refused(reply, "setup_changed")
     return
   }
 
@@ -119,7 +122,7 @@ fn Model.retry(edit self, rig: RigName, back: Back, faulty: [Device]) {
       continue
     }
 
-    expect reply.text_at("error") == "outdated" and reply.text_at("message").starts_with(name)
+    expect is_refused(reply, "outdated") and reply.text_at("message").starts_with(name)
     return
   }
 

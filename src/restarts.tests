@@ -1,30 +1,18 @@
 // What becomes of a calibration when the server stops, or its disk or network fails.
-import server/scenarios {
-  Peers, anonymous, kill, power_loss, send_sigterm, set_disk_fault, start, wait,
-}
+import server/scenarios { Peers, anonymous, kill, set_disk_fault, start, wait }
 import ./bench {
   calibrate, cancel_application, cancel_calibration, define, fetch_application, fetch_calibration,
-  is_refused, request_application, request_calibration, usual_bench, wait_for_calibration,
-  with_server,
+  is_refused, request_application, request_calibration, stop_each_way, usual_bench,
+  wait_for_calibration, with_server,
 }
 
 with scenarios, Peers = usual_bench()
-
-type Stop = crash | power_cut | shutdown
-
-fn stop(how: Stop) {
-  match how {
-    :crash => kill()
-    :power_cut => power_loss()
-    :shutdown => send_sigterm()
-  }
-}
 
 test "a finished calibration is the same after a restart" {
   with_server(() => {
     define("east", ["scope", "pulser", "loose", "absent"])
     done = calibrate("east")
-    stop(each(Stop.all))
+    stop_each_way()
     start([])
     expect fetch_calibration("east", 1).body == done.body
   })
@@ -35,7 +23,7 @@ test "a restart interrupts a session, which fires no more pulses and gives no de
     define("east", ["scope", "pulser"])
     _ = request_calibration("east")
     wait(250ms)
-    stop(each(Stop.all))
+    stop_each_way()
     fired = Peers.pulses.size
     expect 0 < fired < 6
 

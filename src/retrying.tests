@@ -199,7 +199,7 @@ test "a retry ends another rig's calibration only if it sends to one of its inst
 fn expect_outdated(number: Int, name: Str) {
   sent = Peers.delays.size
   refusal = request_retry("a", number)
-  expect refusal.status() == 409 and refusal.text_at("error") == "outdated"
+  expect is_refused(refusal, "outdated")
   expect refusal.text_at("message")
     == "{name} no longer holds its delay, so apply a calibration instead"
   wait(1s)

@@ -2,8 +2,8 @@
 import time
 import server/scenarios { Peers, wait }
 import ./bench {
-  answer_time, cancel_calibration, define, fetch_calibration, request_calibration, usual_bench,
-  wait_for_calibration, with_server,
+  answer_time, cancel_calibration, define, fetch_calibration, is_refused, request_calibration,
+  usual_bench, wait_for_calibration, with_server,
 }
 
 with scenarios, Peers = usual_bench()
@@ -146,7 +146,7 @@ fn ask(edit accepted: List<Asked>, wiring: Wiring) {
   scheme = if wiring.is_in_capitals { "HTTP" } else { "http" }
   define(wiring.name(), names.map(name => name[..]), probes: 2, scheme: scheme)
   reply = request_calibration(wiring.name())
-  if reply.contains("rig_busy") { return }
+  if is_refused(reply, "rig_busy") { return }
   accepted.push(Asked { wiring, number: reply.int_at("number"), own })
 }
 

@@ -1,5 +1,5 @@
 import server/scenarios { Peers, Reply, anonymous, day, move_clock }
-import ./bench { calibrate, define, request_calibration, usual_bench, with_server }
+import ./bench { calibrate, define, is_refused, request_calibration, usual_bench, with_server }
 
 with scenarios, Peers = usual_bench()
 
@@ -134,7 +134,7 @@ test "a download is refused if there's nothing to show, or its days make no sens
     expect history("").status() == 404
     define("east", ["scope"])
     _ = request_calibration("east")
-    expect anonymous().get("/rigs/east/calibrations/1/sheet.csv").status() == 409
+    expect is_refused(anonymous().get("/rigs/east/calibrations/1/sheet.csv"), "not_done")
     expect anonymous().get("/rigs/east/calibrations/2/sheet.csv").status() == 404
     expect history("from=yesterday").status() == 400
     expect history("from=2027-03-02&to=2027-03-01").status() == 400
