@@ -8,6 +8,7 @@ import ./application { Delay, Outcome }
 import ./lab { Lab }
 import ./rig { Instrument, Rig }
 import ./skew { Fault, Probed }
+import ./wire { Received, go_on, next_request, reply }
 
 // Counts the requests that each instrument has had.
 shared type Tally { counts: Map<Text, Int> = Map() }
@@ -29,21 +30,15 @@ data Asked { name: Text, earlier: Int, ticks: Int? }
 // The connection stays open unless the adapter hangs up.
 type Act = send(Text) | pause(Duration) | hang_up
 
-fn next_request(connection: net.Conn) -> Asked? {
-  var bytes = List<u8>()
-  while not bytes.ends_with(if bytes.starts_with("PUT") { "\}" } else { "\r\n\r\n" }) {
-    bytes.append(try connection.next())
-  }
-
-  name = (try bytes.words().get(1))[1..].utf8_lossy()
-  body = try bytes.cut_bytes("\r\n\r\n").1
+fn count(request: Received) -> Asked {
+  Received { name, body } = request
   ticks = if body.is_empty() { none } else { some(json.parse(body).at("delay_ticks").int()) }
   Asked { earlier: Requests.add(name) - 1, name, ticks }
 }
 
 fn talk(connection: net.Conn, habit: fn(Asked) -> List<Act>) {
-  while next_request(connection) is some(asked) {
-    for act in habit(asked) {
+  while next_request(connection) is some(request) {
+    for act in habit(count(request)) {
       match act {
         :send(text) => connection.add(text)
         :pause(time) => _ = tasks.sleep(time)
@@ -72,8 +67,6 @@ fn beside_adapter<R: Owned>(
 
   (result else panic("nothing canceled it"), Requests.take_counts())
 }
-
-fn go_on(time: Duration) -> Bool { time == 0s or tasks.sleep(time) is :woke }
 
 fn endpoint_of(name: Str) -> Text { "http://127.0.0.1:5025/{name}" }
 
@@ -131,10 +124,6 @@ fn Asked.body(self, arrival: Int) -> Text {
     some(ticks) => json.object().put("delay_ticks", ticks).finish()
     none => json.object().put("arrival_ps", arrival).finish()
   }
-}
-
-fn reply(body: Str, status: Int = 200, headers: Str = "") -> Text {
-  "HTTP/1.1 {status} X\r\n{headers}content-length: {body.size}\r\n\r\n{body}"
 }
 
 fn Asked.reply(self, headers: Str = "") -> Text { reply(@body(arrival_of(@name)), 200, headers) }

@@ -5,16 +5,11 @@ import fake_net
 import sim
 import server/fakes
 import ./rig { Instrument }
+import ./wire { go_on, last_reply, next_request, reply }
 
 with fake_net, Http = client.new_pool()
 
 fn lab() -> Lab { Lab { origins: ["http://127.0.0.1:5025"] } }
-
-fn always_go_on(time: Duration) -> Bool { time == 0s or tasks.sleep(time) is :woke }
-
-fn reply(body: Str, status: Int = 200, headers: Str = "") -> Text {
-  "HTTP/1.1 {status} X\r\n{headers}connection: close\r\ncontent-length: {body.size}\r\n\r\n{body}"
-}
 
 fn rig_at(endpoint: Str) -> Rig {
   Rig {
@@ -29,7 +24,7 @@ fn rig_at(endpoint: Str) -> Rig {
 // up on those that no pulse asks for.
 fn probe_with(replies: [Text], endpoint: Str = "http://127.0.0.1:5025/probe") -> Probed {
   (results, _) = tasks.all(
-    () => lab().probe(rig_at(endpoint), always_go_on),
+    () => lab().probe(rig_at(endpoint), go_on),
     () => tasks.limit_waits(1m, () => {
       for bytes in replies { _ = fakes.serve_once(5025, bytes) }
     }),
@@ -38,11 +33,11 @@ fn probe_with(replies: [Text], endpoint: Str = "http://127.0.0.1:5025/probe") ->
   (results else panic("nothing canceled it"))[0]
 }
 
-fn saw(arrival: Int) -> Text { reply("\{\"arrival_ps\":{arrival},\"model\":\"DS-4\"}") }
+fn saw(arrival: Int) -> Text { last_reply("\{\"arrival_ps\":{arrival},\"model\":\"DS-4\"}") }
 
 test "a pulse is a POST to the endpoint" {
   (arrival, request) = tasks.all(
-    () => lab().fire("http://127.0.0.1:5025/probe?channel=2", always_go_on),
+    () => lab().fire("http://127.0.0.1:5025/probe?channel=2", go_on),
     () => fakes.serve_once(5025, saw(4200)),
   )
 
@@ -55,12 +50,12 @@ test "every reading is recorded, in order" {
 
 test "a whole number is a reading, however it's written" {
   written = each("-4200", "-4200.0", "-4.2e3", "-4.200000E+03", "-42000e-1")
-  expect probe_with([reply("\{\"arrival_ps\":{written}}"), reply(`{"arrival_ps":1e12}`)])
+  expect probe_with([last_reply("\{\"arrival_ps\":{written}}"), last_reply(`{"arrival_ps":1e12}`)])
     == Probed { name: "scope", readings: [-4200, 1_000_000_000_000] }
 }
 
 test "a pulse is fired again if the instrument is busy or hangs up" {
-  probed = probe_with([reply("", 503), "", saw(4200), saw(4201)])
+  probed = probe_with([last_reply("", 503), "", saw(4200), saw(4201)])
   expect probed == Probed { name: "scope", readings: [4200, 4201] }
 }
 
@@ -68,11 +63,11 @@ test "a pulse is fired again if the instrument is busy or hangs up" {
 fn busy() -> Text {
   each(
     "",
-    reply("", 429),
-    reply("", 502),
-    reply("", 503),
-    reply("", 504),
-    reply("x".repeat(70_000), 503),
+    last_reply("", 429),
+    last_reply("", 502),
+    last_reply("", 503),
+    last_reply("", 504),
+    last_reply("x".repeat(70_000), 503),
     "HTTP/1.1 503 X\r\ncontent-length: 9\r\n\r\ncut",
   )
 }
@@ -97,14 +92,14 @@ test "after a third failure, an instrument gets no more pulses" {
 
 test "while this machine has no port to connect from, a pulse waits and keeps its tries" {
   for _ in 0..55 { Net.connect.answer_next(:too_many) }
-  probed = probe_with([reply("", 503), reply("", 503), saw(4200), saw(4201)])
+  probed = probe_with([last_reply("", 503), last_reply("", 503), saw(4200), saw(4201)])
   expect probed == Probed { name: "scope", readings: [4200, 4201] }
 }
 
 test "it doesn't wait forever" {
   for _ in 0..120 + 3 { Net.connect.answer_next(:too_many) }  // once a second, and three tries
   began = Clock.monotonic()
-  expect lab().fire("http://127.0.0.1:5025/probe", always_go_on) fails :unreachable
+  expect lab().fire("http://127.0.0.1:5025/probe", go_on) fails :unreachable
   expect 2m <= Clock.monotonic() - began < 130s
 }
 
@@ -144,10 +139,10 @@ fn Busy.reply(self) -> Text {
     :seconds(seconds) => "{seconds}"
     :too_long(wait) => wait.text
     :other(form) => form.text
-    :absent => return reply("", @status.code)
+    :absent => return last_reply("", @status.code)
   }
 
-  reply("", @status.code, "Retry-After: {value}\r\n")
+  last_reply("", @status.code, "Retry-After: {value}\r\n")
 }
 
 // Sends these replies in turn, and returns when each one was asked for.
@@ -163,9 +158,7 @@ fn check_tries(refusals: [Busy]) {
   replies = refusals.map(busy => busy.reply()) + [saw(4200)]
   ((outcome, ended_at), times) = tasks.all(
     () => {
-      arrival = "{lab().fire("http://127.0.0.1:5025/probe", always_go_on)}" catch fault {
-        "{fault}"
-      }
+      arrival = "{lab().fire("http://127.0.0.1:5025/probe", go_on)}" catch fault { "{fault}" }
 
       (arrival, Clock.monotonic())
     },
@@ -208,7 +201,7 @@ test "so it does for every form of Retry-After, and for the longest waits" {
 test "too long a Retry-After ends the tries as a bad reply, whatever came before it or with it" {
   earlier = List.filled(each(0..=2), busy())
   headers = "retry-after: 11\r\n" + each("", "x-should-retry: true\r\n")
-  too_long = reply(each("", "x".repeat(70_000)), each(429, 503), headers)
+  too_long = last_reply(each("", "x".repeat(70_000)), each(429, 503), headers)
   expect set_nine_with(earlier + [too_long, holds("9")]) == (:failed(:bad_reply), earlier.size + 1)
 }
 
@@ -222,7 +215,7 @@ fn answer_once_and_hang_up() -> (Int, Int) {
     while connection.next() is not none {
       pulses += 1
       if pulses > 1 { break }
-      connection.add("HTTP/1.1 200 X\r\ncontent-length: 16\r\n\r\n" + `{"arrival_ps":7}`)
+      connection.add(reply(`{"arrival_ps":7}`))
     }
   }
 
@@ -232,7 +225,7 @@ fn answer_once_and_hang_up() -> (Int, Int) {
 test "a hang-up with no reply counts as one of the three tries, each on a new connection" {
   ((hang_ups, connections), results) = tasks.all(
     () => tasks.limit_waits(1m, answer_once_and_hang_up),
-    () => lab().probe(rig_at("http://127.0.0.1:5025/probe"), always_go_on),
+    () => lab().probe(rig_at("http://127.0.0.1:5025/probe"), go_on),
   )
 
   expect results == [Probed { name: "scope", readings: [7], fault: :unreachable }]
@@ -244,25 +237,16 @@ test "a hang-up with no reply counts as one of the three tries, each on a new co
 // nothing, and hangs up on the next pulse.
 type Habit = keeps | forgets
 
-// A pulse has no body, and may come in pieces.
-fn next_pulse(connection: net.Conn) -> List<u8>? {
-  var request = List<u8>()
-  while not request.ends_with("\r\n\r\n") { request.append(try connection.next()) }
-  request
-}
-
 const slow_arrival = 4200
 
 // The instrument at /N sees every pulse at N ps. The one at `slow_arrival` takes a second over
 // each.
 fn answer_pulses(connection: net.Conn, habit: Habit) {
-  while next_pulse(connection) is some(request) {
-    path = request.words().get(1) else panic("a request has a path")
-    body = "\{\"arrival_ps\":{path[1..].utf8_lossy()}}"
-    _ = tasks.sleep(if path == "/{slow_arrival}".bytes { 1s } else { 10ms })
-    connection.add("HTTP/1.1 200 X\r\ncontent-length: {body.size}\r\n\r\n{body}")
+  while next_request(connection) is some(request) {
+    _ = tasks.sleep(if request.name == "{slow_arrival}" { 1s } else { 10ms })
+    connection.add(reply("\{\"arrival_ps\":{request.name}}"))
     if habit is :forgets {
-      _ = next_pulse(connection)
+      _ = next_request(connection)
       return
     }
   }
@@ -286,7 +270,7 @@ fn serve(port: net.Port, habit: Habit, room: Int) -> Int {
 test "once a session is over, an instrument that takes one client is free for another" {
   (answer, _) = tasks.race(
     () => {
-      _ = lab().probe(rig_at("http://127.0.0.1:5025/7"), always_go_on)
+      _ = lab().probe(rig_at("http://127.0.0.1:5025/7"), go_on)
       tasks.limit_waits(1s, () => fakes.send_request(5025, "POST /8 HTTP/1.1\r\n\r\n", true, 0).0)
     },
     () => serve(5025, :keeps, 1),
@@ -298,7 +282,7 @@ test "once a session is over, an instrument that takes one client is free for an
 // Probes the instrument at /N that many times, and returns when that ended.
 fn time_session(arrival: Int, probes: Int) -> MonotonicTime {
   rig = Rig { ..rig_at("http://127.0.0.1:5025/{arrival}"), probes }
-  expect lab().probe(rig, always_go_on)
+  expect lab().probe(rig, go_on)
     == [Probed { name: "scope", readings: List.filled(probes, arrival) }]
   Clock.monotonic()
 }
@@ -322,7 +306,7 @@ test "connections that other rigs have left don't use up a pulse's tries" {
   (sessions, _) = tasks.race(
     () => tasks.map_index(4, i => {
       _ = tasks.sleep(40ms * i)
-      lab().probe(rig_at("http://127.0.0.1:5025/{i}"), always_go_on)
+      lab().probe(rig_at("http://127.0.0.1:5025/{i}"), go_on)
     }),
     () => serve(5025, :forgets, 8),
   )
@@ -354,7 +338,7 @@ fn check_session(number: Int, session: Session) {
 
   _ = tasks.sleep(Duration.from_ms(session.start_ms))
   both = Lab { origins: ["http://127.0.0.1:5025", "http://127.0.0.1:5026"] }
-  expect both.probe(Rig { tick_ps: 100, tolerance_ps: 20, probes: 2, instruments }, always_go_on)
+  expect both.probe(Rig { tick_ps: 100, tolerance_ps: 20, probes: 2, instruments }, go_on)
     == arrivals.map(arrival => Probed { name: "{arrival}", readings: [arrival, arrival] })
 }
 
@@ -374,13 +358,13 @@ test "however sessions overlap, each gets its own readings and leaves no connect
 
 test "no other bad reply is followed by another pulse" {
   bad = each(
-    reply("", 400),
-    reply("", 404),
-    reply("", 408),
-    reply("", 500),
-    reply("", 501),
-    reply(`{}`),
-    reply(`{"arrival_ps":4200}` + " ".repeat(70_000)),
+    last_reply("", 400),
+    last_reply("", 404),
+    last_reply("", 408),
+    last_reply("", 500),
+    last_reply("", 501),
+    last_reply(`{}`),
+    last_reply(`{"arrival_ps":4200}` + " ".repeat(70_000)),
   )
 
   expect probe_with([bad, saw(4200), saw(4201)]) == Probed { name: "scope", fault: :bad_reply }
@@ -388,7 +372,7 @@ test "no other bad reply is followed by another pulse" {
 
 test "a redirect isn't followed, even to a listed origin that would answer" {
   location = each("http://127.0.0.1:5025/other", "/other")
-  redirect = reply("", each(301, 302, 303, 307, 308), "location: {location}\r\n")
+  redirect = last_reply("", each(301, 302, 303, 307, 308), "location: {location}\r\n")
   expect probe_with([redirect, saw(4200), saw(4201)]) == Probed { name: "scope", fault: :bad_reply }
 }
 
@@ -398,19 +382,19 @@ test "an instrument that goes away is unreachable, and keeps its readings" {
 
 test "a reply without a whole number of picoseconds is never taken for a reading" {
   bad = each(
-    reply(`{}`),
-    reply(`{"arrival_ps":null}`),
-    reply(`{"arrival_ps":41.5}`),
-    reply(`{"arrival_ps":4.2e-9}`),
-    reply(`{"arrival_ps":4200.0000000000000000001}`),
-    reply(`{"arrival_ps":"4200"}`),
-    reply(`{"arrival_ps":1000000000001}`),
-    reply(`{"arrival_ps":-1.000000000001e12}`),
-    reply(`{"arrival_ps":1e999999999}`),
-    reply(`{"arrival_ps":1,"arrival_ps":2}`),
-    reply("4200"),
-    reply(`{"arrival_ps":4200}`, 500),
-    reply(`{"arrival_ps":4200}`, 302),
+    last_reply(`{}`),
+    last_reply(`{"arrival_ps":null}`),
+    last_reply(`{"arrival_ps":41.5}`),
+    last_reply(`{"arrival_ps":4.2e-9}`),
+    last_reply(`{"arrival_ps":4200.0000000000000000001}`),
+    last_reply(`{"arrival_ps":"4200"}`),
+    last_reply(`{"arrival_ps":1000000000001}`),
+    last_reply(`{"arrival_ps":-1.000000000001e12}`),
+    last_reply(`{"arrival_ps":1e999999999}`),
+    last_reply(`{"arrival_ps":1,"arrival_ps":2}`),
+    last_reply("4200"),
+    last_reply(`{"arrival_ps":4200}`, 500),
+    last_reply(`{"arrival_ps":4200}`, 302),
   )
 
   expect probe_with([bad]) == Probed { name: "scope", fault: :bad_reply }
@@ -418,7 +402,7 @@ test "a reply without a whole number of picoseconds is never taken for a reading
 
 test "a host that isn't listed is never called" {
   (results, request) = tasks.all(
-    () => lab().probe(rig_at("http://127.0.0.1:5026/probe"), always_go_on),
+    () => lab().probe(rig_at("http://127.0.0.1:5026/probe"), go_on),
     () => tasks.limit_waits(1m, () => fakes.serve_once(5026, saw(4200))),
   )
 
@@ -439,23 +423,22 @@ test "whatever its characters, an endpoint that's allowed gets its pulse" {
 
 test "a session that's canceled has no results" {
   rig = rig_at("http://127.0.0.1:5025/probe")
-  expect tasks.cancel_when(() => lab().probe(rig, always_go_on), () => { _ = tasks.sleep(1ms) })
-    is none
+  expect tasks.cancel_when(() => lab().probe(rig, go_on), () => { _ = tasks.sleep(1ms) }) is none
 }
 
 test "a session that's told to stop has no results, and starts no other pulse or try" {
   replies: List<Text> = [
-    reply("", 503),
+    last_reply("", 503),
     "",
     saw(4200),
-    reply("", 429, "retry-after: 2\r\n"),
+    last_reply("", 429, "retry-after: 2\r\n"),
     saw(4201),
   ]
   tries = each(0..=5)  // It's told while the last of these is under way.
   (results, times) = tasks.all(
     () => lab().probe(
       rig_at("http://127.0.0.1:5025/probe"),
-      time => always_go_on(time) and Http.send_listed.calls.size < tries,
+      time => go_on(time) and Http.send_listed.calls.size < tries,
     ),
     () => tasks.limit_waits(1m, () => serve_and_time(replies)),
   )
@@ -463,7 +446,7 @@ test "a session that's told to stop has no results, and starts no other pulse or
   expect results is none and times.size == tries
 }
 
-fn holds(count: Str) -> Text { reply("\{\"delay_ticks\":{count},\"model\":\"DS-4\"}") }
+fn holds(count: Str) -> Text { last_reply("\{\"delay_ticks\":{count},\"model\":\"DS-4\"}") }
 
 fn delay(name: Str, ticks: Int?) -> Delay {
   Delay { name, endpoint: "http://127.0.0.1:5025/{name}", ticks }
@@ -472,7 +455,7 @@ fn delay(name: Str, ticks: Int?) -> Delay {
 // Sends the delays to instruments that give these replies in turn. Returns the requests too.
 fn program_with(delays: [Delay], replies: [Text]) -> (List<Outcome>, List<Text>) {
   (outcomes, requests) = tasks.all(
-    () => lab().program(delays, 100, always_go_on),
+    () => lab().program(delays, 100, go_on),
     () => tasks.limit_waits(1m, () => replies.map(bytes => fakes.serve_once(5025, bytes))),
   )
 
@@ -487,7 +470,7 @@ fn set_nine_with(replies: [Text]) -> (Outcome, Int) {
 
 test "each delay is a PUT to its own endpoint, even zero, and even after one has failed" {
   delays = [delay("scope", 9), delay("loose", none), delay("pulser", 0)]
-  (outcomes, requests) = program_with(delays, [reply("", 500), holds("0"), holds("0")])
+  (outcomes, requests) = program_with(delays, [last_reply("", 500), holds("0"), holds("0")])
   expect outcomes == [:failed(:bad_reply), :skipped, :set] and requests.size == 2
   expect requests[0].starts_with("PUT /scope ") and requests[1].starts_with("PUT /pulser ")
   expect requests[0].ends_with(`{"delay_ticks":9,"tick_ps":100}`)
@@ -523,11 +506,11 @@ test "a reply without a whole number of ticks confirms nothing, and isn't tried 
     holds("9.0000000000000000000001"),
     holds("18446744073709551625.5"),
     holds(`9,"delay_ticks":7`),
-    reply("9"),
-    reply("", 204),
-    reply(`{"delay_ticks":9}`, 500),
-    reply(`{"delay_ticks":9}`, 307, "location: /other\r\n"),
-    reply(`{"delay_ticks":9}` + " ".repeat(70_000)),
+    last_reply("9"),
+    last_reply("", 204),
+    last_reply(`{"delay_ticks":9}`, 500),
+    last_reply(`{"delay_ticks":9}`, 307, "location: /other\r\n"),
+    last_reply(`{"delay_ticks":9}` + " ".repeat(70_000)),
   )
 
   expect set_nine_with([bad, holds("9")]) == (:failed(:bad_reply), 1)
@@ -538,6 +521,6 @@ test "a delay has three tries, as a pulse does" {
   expect set_nine_with([failure, failure, holds("9")]) == (:set, 3)
   last: Outcome = if failure == "" { :failed(:unreachable) } else { :failed(:bad_reply) }
   expect set_nine_with([failure, failure, failure, holds("9")]) == (last, 3)
-  expect set_nine_with([reply("", 429, "retry-after: 11\r\n"), holds("9")])
+  expect set_nine_with([last_reply("", 429, "retry-after: 11\r\n"), holds("9")])
     == (:failed(:bad_reply), 1)
 }
