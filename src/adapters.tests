@@ -142,7 +142,7 @@ test "a reply that's sent twice changes nothing" {
   expect apply(repeats_the_scope) == (all_set, [1, 1, 1])
 }
 
-test "nor does a line ending after each reply" {
+test "a line ending after each reply changes nothing" {
   expect calibrate(adds_a_line_ending) == ("9 4 0", [10, 10, 10])
   expect apply(adds_a_line_ending) == (all_set, [1, 1, 1])
 }
@@ -164,7 +164,7 @@ test "an adapter that hangs up without saying so costs no try" {
   expect apply(rearms_and_hangs_up) == (all_set, [1, 3, 1])
 }
 
-test "nor is it slower than one that says so" {
+test "an adapter that hangs up without saying so is no slower than one that says so" {
   names = List.filled_by(40, i => "channel{i}")
   times = ["connection: close\r\n", ""].map(header => {
     began = Clock.monotonic()
@@ -254,7 +254,9 @@ test "only the first reply to a pulse counts, whatever the adapter does next" (
   }
 }
 
-test "so it is for a delay" (scripts: [Script; 3]) {
+test "only the first reply to a delay counts, whatever the adapter does next" (
+  scripts: [Script; 3],
+) {
   (outcomes, counts) = apply(asked => follow(scripts, asked))
   for i, script in scripts {
     var requests = 0

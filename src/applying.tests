@@ -86,7 +86,7 @@ test "a host that's taken off the list gets no delay" {
   })
 }
 
-test "refusals come in order, and take no number" {
+test "an application's refusals come in order, and take no number" {
   with_calibrated_rig(() => {
     define("a", ["loose"], probes: 2)
     _ = calibrate("a")

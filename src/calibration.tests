@@ -20,7 +20,7 @@ test "a calibration fits whatever the order, the spelling, the tolerance and the
   expect fits(rig_of([at("pulser", "%62#c"), at("scope", "a?y=2&x=1")]))
 }
 
-test "it doesn't fit another tick, other names or other endpoints" {
+test "a calibration doesn't fit another tick, other names or other endpoints" {
   scope = at("scope", "a?x=1&y=2")
   expect not fits(Rig { ..usual_rig(), tick_ps: 50 })
   expect not fits(rig_of([scope]))

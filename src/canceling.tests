@@ -60,7 +60,7 @@ test "a pulse that times out after a cancel is waited for, and isn't tried again
   })
 }
 
-test "one that's canceled while it waits fires nothing, and holds up nobody" {
+test "a calibration that's canceled while it waits fires nothing, and holds up nobody" {
   with_server(() => {
     Peers.readings = Map.of_pairs([("scope", [4200]), ("pulser", [4000]), ("digitizer", [5150])])
     Peers.readings["spare"] = [1000]

@@ -94,7 +94,7 @@ test "a rig's history agrees with a plain list, and its pulses never overlap" (s
   check_steps(steps)
 }
 
-test "so does a history with every kind of step" {
+test "a history with every kind of step agrees with a plain list" {
   check_steps([
     :three_ask,
     :wire(:fine),

@@ -47,7 +47,7 @@ test "the delays in force are checked against the newest calibration" {
   })
 }
 
-test "the check matches by name, and leaves out skipped instruments and other calibrations" {
+test "delays in force are checked by name, without skipped instruments or other calibrations" {
   with_calibrated_rig(() => {
     _ = apply("a", 1)
     Peers.readings["loose"] = [9000]
@@ -117,7 +117,7 @@ test "a calibration is in force only while it fits" {
   })
 }
 
-test "another application of the rig ends it for good, even with other instruments" {
+test "a rig's next application ends what's in force for good, even with other instruments" {
   with_calibrated_rig(() => {
     _ = apply("a", 1)
     define("a", ["far"])
@@ -128,7 +128,7 @@ test "another application of the rig ends it for good, even with other instrumen
   })
 }
 
-test "another rig's delay for one of its instruments ends it" {
+test "another rig's delay for one of its instruments takes a calibration out of force" {
   with_calibrated_rig(() => {
     calibrate_b(["far", "scope"])
     _ = apply("a", 1)
@@ -138,7 +138,7 @@ test "another rig's delay for one of its instruments ends it" {
   })
 }
 
-test "an instrument that either rig skips ends nothing" {
+test "an instrument that either rig skips takes nothing out of force" {
   with_calibrated_rig(() => {
     Peers.readings["scope"] = [4200, 4300]
     Peers.readings["loose"] = [6000]
@@ -176,7 +176,7 @@ test "an application that ends while it waits changes nothing" {
   })
 }
 
-test "one that's cut off in its turn leaves nothing in force" {
+test "an application that's cut off in its turn leaves nothing in force" {
   with_calibrated_rig(() => {
     _ = apply("a", 1)
     Peers.answer_times["scope"] = 2s
@@ -199,7 +199,7 @@ test "one that's cut off in its turn leaves nothing in force" {
 }
 
 // A shutdown waits for the request under way, and cuts the session off a moment later.
-test "so does one that a shutdown cuts off" {
+test "an application that a shutdown cuts off leaves nothing in force" {
   with_calibrated_rig(() => {
     _ = apply("a", 1)
     for name in ["scope", "pulser"] { Peers.answer_times[name] = 2s }

@@ -228,7 +228,7 @@ test "what's shown as in force agrees with a plain model" (steps: Steps) {
   })
 }
 
-test "so it does when both rigs start with a failure to retry" (
+test "what's in force agrees with the model when both rigs start with a failure to retry" (
   wirings: (Wiring, Wiring),
   steps: Steps,
 ) {

@@ -96,7 +96,7 @@ test "while this machine has no port to connect from, a pulse waits and keeps it
   expect probed == Probed { name: "scope", readings: [4200, 4201] }
 }
 
-test "it doesn't wait forever" {
+test "a pulse waits for a port for two minutes, and no longer" {
   for _ in 0..120 + 3 { Net.connect.answer_next(:too_many) }  // once a second, and three tries
   began = Clock.monotonic()
   expect lab().fire("http://127.0.0.1:5025/probe", go_on) fails :unreachable
@@ -188,7 +188,7 @@ test "whatever a busy instrument says, a pulse's next try comes when it should" 
   check_tries(refusals)
 }
 
-test "so it does for every form of Retry-After, and for the longest waits" {
+test "the next try comes when it should for every form of Retry-After, and the longest waits" {
   advice: Advice = match each(0..3) {
     0 => :seconds(each(0..=10))
     1 => :too_long(each(LongWait.all))
@@ -302,7 +302,7 @@ test "a quick rig doesn't wait for a slow one whose adapter takes one client at 
   expect quick_ended + 10s < slow_ended and Http.send_listed.calls.size == 20 + 2
 }
 
-test "connections that other rigs have left don't use up a pulse's tries" {
+test "rigs get their readings from an adapter that answers only once on each connection" {
   (sessions, _) = tasks.race(
     () => tasks.map_index(4, i => {
       _ = tasks.sleep(40ms * i)
@@ -356,7 +356,7 @@ test "however sessions overlap, each gets its own readings and leaves no connect
   expect left_open == [0, 0]
 }
 
-test "no other bad reply is followed by another pulse" {
+test "a bad reply that doesn't say busy is followed by no other pulse" {
   bad = each(
     last_reply("", 400),
     last_reply("", 404),
@@ -482,7 +482,7 @@ test "the count that was sent confirms a delay, however it's written" {
   expect set_nine_with([holds(each("9", "9.0", "0.9e1", "9.000000E+00", "90e-1"))]) == (:set, 1)
 }
 
-test "any other whole number is a mismatch, and isn't tried again" {
+test "a count other than the one sent is a mismatch, and isn't tried again" {
   (written, shown) = each(
     ("7", "7"),
     ("0", "0"),

@@ -1,4 +1,4 @@
-// What becomes of a calibration when the server stops, or its disk or network fails.
+// What becomes of a job when the server stops, or its disk or network fails.
 import server/scenarios { Peers, anonymous, kill, set_disk_fault, start, wait }
 import ./bench {
   calibrate, cancel_application, cancel_calibration, define, fetch_application, fetch_calibration,
@@ -123,7 +123,7 @@ test "an application that was cut off is interrupted by the time that the server
   })
 }
 
-test "so is a calibration" {
+test "a calibration that was cut off is interrupted by the time that the server is healthy" {
   with_server(() => {
     define("east", ["scope", "pulser"])
     _ = request_calibration("east")

@@ -231,7 +231,7 @@ test "a retry is refused if an instrument that it leaves alone was changed" {
   })
 }
 
-test "so it is while another application is in its turn with that one, or if it was cut off" {
+test "a retry is refused while an instrument it leaves alone is being set, or if that's cut off" {
   with_failed(["scope"], () => {
     calibrate_b(["pulser"])  // the same delay
     Peers.answer_times["pulser"] = 4s
@@ -244,7 +244,7 @@ test "so it is while another application is in its turn with that one, or if it 
   })
 }
 
-test "so it is if an instrument that it takes to be set has since failed in another retry" {
+test "a retry is refused if an instrument that it takes to be set has failed in another retry" {
   with_failed(["scope", "pulser"], () => {
     fail_next(["pulser"])
     _ = retry("a", 1)
@@ -256,7 +256,7 @@ test "so it is if an instrument that it takes to be set has since failed in anot
   })
 }
 
-test "the refusal names the first that has lost its delay, in the calibration's order" {
+test "an outdated retry names the first instrument to lack its delay, in the calibration's order" {
   with_failed(["scope"], () => {
     apply_b(["pulser", "counter", "scope"], tick_ps: 50)
     define("a", ["loose", "pulser", "counter", "scope"], probes: 2)
@@ -264,7 +264,7 @@ test "the refusal names the first that has lost its delay, in the calibration's 
   })
 }
 
-test "the refusal spells an instrument's name as the rig does" {
+test "an outdated retry's refusal spells an instrument's name as the rig does" {
   name = each(`ch "1" {name}`, "Zähler ±5")
   with_server(() => {
     Peers.readings[name] = [4700]
@@ -378,7 +378,7 @@ test "a retry goes ahead if what was applied while it waited left the same delay
   })
 }
 
-test "it's outdated if that application is cut off before it confirms them" {
+test "a retry is outdated if an application ahead of it is cut off before confirming its delays" {
   with_failed(["scope"], () => {
     retry_behind_b(5150)
     Peers.answer_times["scope"] = 4s

@@ -102,7 +102,7 @@ test "a session that's stopped, as for memory, ends and passes its turn on" {
   })
 }
 
-test "so it does if it's stopped again while its ending is saved" {
+test "a session that's stopped again while its ending is saved still passes its turn on" {
   with_server(() => {
     define_two_at_a_slow_instrument()
     simulate(

@@ -60,7 +60,7 @@ test "a pending calibration may end" {
   ) is none
 }
 
-test "one that has ended can't be changed" {
+test "a calibration that has ended can't be changed" {
   ended = each(done_after(1s), Progress.interrupted, Progress.canceled)
   expect rule_against_put(ended, 1, row(each(done_after(2s), Progress.pending)))
     == "a calibration that has ended never changes"
@@ -344,7 +344,7 @@ test "a failed application can be retried, and stays as it was" {
   expect state.applications.get(first) == application_row(scope_failed())
 }
 
-test "no other application can be retried" {
+test "an application that hasn't failed can't be retried" {
   var state = with_application(
     each(finished_with([:set, :set]), :pending, :interrupted, :canceled, :outdated)
   )
