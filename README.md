@@ -116,6 +116,12 @@ A delay is a `PUT` to the same endpoint, with `{"delay_ticks": 9, "tick_ps": 100
 ## Limits
 
 - **Delays that change unseen.** The service can't see a delay that's changed by hand, lost at power-off, or set late by a request that timed out or was cut off. A restart doesn't wait for such a request. So "in force" says what the instruments last confirmed, and calibrating again checks only the cables.
+- **Skipped instruments.** A skipped instrument keeps whatever delay it had, even though `in-force` lists it in `without_delay`.
+- **A data file that's cut short.** After a crash, the service accepts a data file that has been cut short, as by a bad copy. The calibrations in the missing part are lost, and their numbers are used again.
+- **Any path can be called.** Any caller can define a rig, and so can have the service call any path at a listed origin, even one that resets an instrument.
+- **Instruments that never answer.** Four rigs with such instruments take all four places, and hold up all other rigs by 15 seconds an instrument.
+- **Strict replies.** A reply has to be strict JSON in UTF-8, even in the fields that are ignored. One with `NaN` or a Latin-1 `°` is a `bad_reply`.
+- **Marks in spreadsheets.** A spreadsheet may put a `'` inside a name or an endpoint, and not just before it. For example, `ch1,+5V` is written as `ch1,'+5V`.
 - **Memory.** All history stays in memory, which is over 2 MB for a calibration of the largest rig. When memory is nearly full, requests that add data get 507, other requests may fail, and a session may end as `interrupted`, until you raise `STET_MEMORY` and restart.
 - **Ports.** If an adapter leaves the closing to the service, each request holds one of this machine's ports for a minute. Tens of thousands in that time can use them up, and the session then waits for more. Over IPv6 that can't be told from an instrument that's `unreachable`.
 - **A slow instrument.** A pulse that times out is tried again at once, so a slow instrument may still have it in hand when the next one comes. The same goes for a pulse that a restart cuts off.
